@@ -1,0 +1,62 @@
+// The geometry of a line of evenly spaced, isotropic elements.
+//
+// An *offset* is how far a direction is from the beam's, given as the phase difference in radians
+// that it causes between neighboring elements. With real weights, the pattern's magnitude is even
+// in the offset and repeats every full turn, so the offsets from 0 to pi describe all of it.
+import math { pi, tau }
+
+// One solve of the largest array would need over 16 GB, so this limit excludes nothing usable.
+pub type ElementCount = Int where 2 <= it <= 65_535
+
+// In wavelengths. The phases of a wider array than this would lose their precision.
+pub type Spacing = F64 where 0.0 < it <= 1e6, "must be above 0 and at most 1000000"
+
+// In dB relative to the beam's peak. Below this range, the solver runs out of precision.
+pub type SidelobeLevel = F64 where -80.0 <= it < 0.0, "must be at least -80 and below 0"
+
+// In degrees from broadside, and positive toward the last element.
+pub type Direction = F64 where -90.0 <= it <= 90.0
+
+// `sidelobe_db` is the level that the healthy array is designed for.
+pub data Antenna { elements: ElementCount, spacing: Spacing, sidelobe_db: SidelobeLevel }
+
+pub data Offsets { low: F64, high: F64 }
+
+// The ratio of the beam's peak field to a sidelobe's, at the design level.
+pub fn Antenna.design_ratio(self) -> F64 { F64(10).pow(-@sidelobe_db / 20.0) }
+
+// The offset at which the healthy array's Dolph-Chebyshev main lobe falls to the design level. No
+// taper reaches that level with a narrower one.
+pub fn Antenna.main_lobe_edge(self) -> F64 {
+  2.0 * (1.0 / (@design_ratio().acosh() / F64(@elements - 1)).cosh()).acos()
+}
+
+// The offset of the horizon that's farther from the beam.
+fn Antenna.horizon(self, direction: Direction) -> F64 {
+  tau * @spacing * (1.0 + direction.to_radians().sin().abs())
+}
+
+// The visible offsets that a taper should suppress, or none if the main lobe fills the view. They
+// leave out grating lobes, which are copies of the main lobe that no taper can remove.
+pub fn Antenna.sidelobe_offsets(self, direction: Direction) -> Offsets? {
+  low = @main_lobe_edge()
+  horizon = @horizon(direction)
+  if horizon <= low { return none }
+  Offsets { low, high: min(horizon, pi) }
+}
+
+// All that's visible outside the main lobe, including any part of a grating lobe.
+pub fn Antenna.offsets_outside_main_lobe(self, direction: Direction) -> Offsets? {
+  sidelobes = try @sidelobe_offsets(direction)
+  gap_to_grating_lobe = max(tau - @horizon(direction), 0.0)
+  Offsets { ..sidelobes, low: min(sidelobes.low, gap_to_grating_lobe) }
+}
+
+// The phase of each element that steers the beam, in degrees from -180 to 180.
+pub fn Antenna.steering_phases(self, direction: Direction) -> List<F64> {
+  turns_per_element = @spacing * direction.to_radians().sin()
+  List.filled_by(@elements, element => {
+    turns = F64(element) * turns_per_element
+    360.0 * (turns.round() - turns)
+  })
+}

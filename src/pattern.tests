@@ -1,0 +1,36 @@
+test "a long uniform array's first sidelobe is at -13.26 dB" {
+  past_first_null = Offsets { low: math.tau / 100.0, high: math.pi }
+  expect peak_level_db(List.filled(100, 1.0), past_first_null).is_near(-13.26, 0.005)
+}
+
+test "offsets that include the beam peak at 0 dB" {
+  expect peak_level_db([1.0, 0.0, 3.0], Offsets { low: 0.0, high: 1.0 }).is_near(0.0, 1e-9)
+}
+
+test "fields and moments agree with their definitions" (samples: [u8; 5]) {
+  weights = samples.map(sample => F64(sample))
+  grid = Grid.new(Offsets { low: 0.3, high: 3.0 }, 5, 2)
+  field = grid.field(weights)
+  offsets = grid.turns.real.map(cosine => cosine.acos())
+  expect offsets[0].is_near(0.3, 1e-12) and offsets[8].is_near(3.0, 1e-12)
+
+  for point, offset in offsets {
+    var real = 0.0, imaginary = 0.0
+    for n, weight in weights {
+      real += weight * (F64(n) * offset).cos()
+      imaginary += weight * (F64(n) * offset).sin()
+    }
+
+    expect field.real[point].is_near(real, 1e-9) and field.imaginary[point].is_near(imaginary, 1e-9)
+  }
+
+  for n, moment in grid.moments(field, 9) {
+    var expected = 0.0
+    for point, offset in offsets {
+      angle = F64(n) * offset
+      expected += field.real[point] * angle.cos() - field.imaginary[point] * angle.sin()
+    }
+
+    expect moment.is_near(expected, 1e-8)
+  }
+}
