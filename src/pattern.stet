@@ -5,7 +5,18 @@ import ./antenna { Offsets }
 // A complex number for each point of a grid. The parts are kept apart so that loops vectorize.
 pub data Phasors { real: List<F64>, imaginary: List<F64> }
 
+pub fn Phasors.zeros(size: Size) -> Phasors {
+  Phasors { real: List.filled(size, 0.0), imaginary: List.filled(size, 0.0) }
+}
+
+pub fn Phasors.push(edit self, real: F64, imaginary: F64) {
+  @real.push(real)
+  @imaginary.push(imaginary)
+}
+
 pub fn Phasors.size(self) -> Size { @real.size }
+
+pub fn Phasors.parts(self, point: Size) -> (F64, F64) { (@real[point], @imaginary[point]) }
 
 // The squared magnitude at one point.
 pub fn Phasors.power(self, point: Size) -> F64 {
@@ -56,7 +67,7 @@ fn Grid.turn_and_add(self, edit values: Phasors, addend: F64) {
 
 // At each point, the sum over the elements n of weights[n] * exp(i * n * offset).
 pub fn Grid.field(self, weights: [F64]) -> Phasors {
-  var field = Phasors { real: List.filled(@size(), 0.0), imaginary: List.filled(@size(), 0.0) }
+  var field = Phasors.zeros(@size())
   for weight in reverse weights { @turn_and_add(edit field, weight) }
   field
 }

@@ -1,0 +1,218 @@
+// Finds the amplitude taper with the lowest peak sidelobe, using only the live elements.
+//
+// A taper's scale is free, so this is the problem of maximizing the sum of the amplitudes, which is
+// the beam's peak, while they stay positive and the field at each sampled sidelobe stays inside the
+// unit circle. That's a second-order cone program, which a primal-dual interior-point method solves
+// with the HKM search direction. (A plain barrier method is shorter, but stalls on large arrays.)
+// Every step leaves a usable taper, and dead elements aren't variables at all.
+import math
+import ./antenna { Antenna, Direction }
+import ./cholesky
+import ./pattern { Grid, Phasors }
+
+// At this density, a sidelobe between two points is at most 0.042 dB above them.
+const design_density = 8
+
+// Sampled sidelobes that are this factor under the design level are under it between samples too.
+const design_margin = 1.01
+
+// The search ends within this share of the best peak, which is under 0.01 dB.
+const tolerance = 5e-4
+
+// Each step aims for this share of the present duality gap.
+const gap_reduction = 0.3
+
+// A step goes at most this share of the way to the nearest constraint.
+const step_caution = 0.8
+
+// Added to the Newton system's diagonal, relative to its size, so that rounding leaves it definite.
+const diagonal_load = 1e-13
+
+// This only ends a search that rounding has stalled. Hundreds of elements take under 100 steps.
+const max_steps = 1000
+
+// The variables of the problem and of its dual, or a change to them. Each element has an amplitude,
+// and a price for keeping that positive. Each grid point has a field, and a price that bounds the
+// magnitude of the force with which it pushes that field back.
+type Variables {
+  amplitudes: List<F64>,
+  field: Phasors,
+  element_prices: List<F64>,
+  point_prices: List<F64>,
+  forces: Phasors,
+}
+
+// `imbalance` is the share of the dual equations' first residual that's left.
+type Search { elements: Size, live: [Size], grid: Grid, at: Variables, imbalance: F64 = 1.0 }
+
+fn field_of(grid: Grid, elements: Size, live: [Size], amplitudes: [F64]) -> Phasors {
+  var weights = List.filled(elements, 0.0)
+  for i, element in live { weights[element] = amplitudes[i] }
+  grid.field(weights)
+}
+
+// Starts from a uniform taper. Its sum is a half, so its field is inside the circle everywhere.
+fn Search.new(elements: Size, live: [Size], take grid: Grid, ratio: F64) -> Search {
+  amplitudes = List.filled(live.size, 0.5 / F64(live.size))
+  price = ratio / F64(grid.size())
+  at = Variables {
+    field: field_of(grid, elements, live, amplitudes),
+    element_prices: amplitudes.map(amplitude => price / amplitude),
+    amplitudes,
+    point_prices: List.filled(grid.size(), price),
+    forces: Phasors.zeros(grid.size()),
+  }
+
+  Search { elements, live, grid, at }
+}
+
+fn Search.beam_peak(self) -> F64 { math.sum(@at.amplitudes) }
+
+fn Search.reaches(self, ratio: F64) -> Bool {
+  @beam_peak() >= ratio * @at.field.peak_power().sqrt()
+}
+
+// Once the dual equations hold, no taper's peak is more than this above the present one.
+fn Search.duality_gap(self) -> F64 {
+  math.dot(@at.amplitudes, @at.element_prices)
+    + math.sum(@at.point_prices)
+    - math.dot(@at.field.real, @at.forces.real)
+    - math.dot(@at.field.imaginary, @at.forces.imaginary)
+}
+
+fn Search.is_optimal(self) -> Bool {
+  @imbalance <= 1e-8 and @duality_gap() <= tolerance * @beam_peak()
+}
+
+// The amplitudes' Newton step toward a gap of `target` for each constraint. Returns none if
+// rounding has made the system singular.
+fn Search.amplitude_step(self, target: F64) -> List<F64>? {
+  // The sidelobes' share of the system at elements (m, n) is one term that depends on m - n and
+  // another that depends on m + n, so three sets of moments give it and its right side.
+  var for_right_side = Phasors.zeros(0)
+  var for_difference = Phasors.zeros(0)
+  var for_sum = Phasors.zeros(0)
+  for point, price in @at.point_prices {
+    (x, y) = @at.field.parts(point)
+    (u, v) = @at.forces.parts(point)
+    slack = 1.0 - @at.field.power(point)
+    for_right_side.push(target * x / slack, -target * y / slack)
+    for_difference.push(price / slack, 0.0)
+    for_sum.push((x * u - y * v) / slack, -(x * v + y * u) / slack)
+  }
+
+  resistance = @grid.moments(for_right_side, @elements)
+  by_difference = @grid.moments(for_difference, @elements)
+  by_sum = @grid.moments(for_sum, 2 * @elements - 1)
+
+  right_side =
+    List.filled_by(@live.size, i => 1.0 + target / @at.amplitudes[i] - resistance[@live[i]])
+  cholesky.solve(right_side, (i, j) => {
+    coupling = by_difference[@live[i] - @live[j]] + by_sum[@live[i] + @live[j]]
+    if i != j { return coupling }
+    coupling + @at.element_prices[i] / @at.amplitudes[i] + diagonal_load * by_difference[0]
+  })
+}
+
+// The whole Newton step, since the other variables' changes follow from the amplitudes'.
+fn Search.newton_step(self) -> Variables? {
+  target = gap_reduction * @duality_gap() / F64(@grid.size() + @live.size)
+  amplitudes = try @amplitude_step(target)
+  field = field_of(@grid, @elements, @live, amplitudes)
+  element_prices = List.filled_by(@live.size, i => {
+    (target - @at.element_prices[i] * amplitudes[i]) / @at.amplitudes[i] - @at.element_prices[i]
+  })
+
+  var point_prices = List<F64>(), forces = Phasors.zeros(0)
+  for point, price in @at.point_prices {
+    (x, y) = @at.field.parts(point)
+    (u, v) = @at.forces.parts(point)
+    (dx, dy) = field.parts(point)
+    slack = 1.0 - @at.field.power(point)
+    gap = price - x * u - y * v
+    along_field = x * dx + y * dy
+    push = target + u * dx + v * dy
+    point_prices.push((push + price * along_field) / slack - price)
+    forces.push(
+      (push * x + gap * dx + along_field * u) / slack - u,
+      (push * y + gap * dy + along_field * v) / slack - v,
+    )
+  }
+
+  Variables { amplitudes, field, element_prices, point_prices, forces }
+}
+
+// The largest multiple of `changes` that leaves none of `values` negative.
+fn room_above_zero(values: [F64], changes: [F64]) -> F64 {
+  var room = F64.infinity()
+  for i, change in changes {
+    if change < 0.0 { room = min(room, -values[i] / change) }
+  }
+
+  room
+}
+
+// The largest multiple of `changes` that leaves each of `values` inside its circle. `circle` gives
+// a point's radius and the change to it.
+fn room_in_circles(values: Phasors, changes: Phasors, circle: fn(Size) -> (F64, F64)) -> F64 {
+  var room = F64.infinity()
+  for point in 0..values.size() {
+    (x, y) = values.parts(point)
+    (dx, dy) = changes.parts(point)
+    (radius, growth) = circle(point)
+
+    // This finds the first positive root of a t^2 + 2 b t + c, where c is positive.
+    a = growth * growth - changes.power(point)
+    b = radius * growth - x * dx - y * dy
+    c = radius * radius - values.power(point)
+    divisor = max(b * b - a * c, 0.0).sqrt() - b
+    if divisor > 0.0 { room = min(room, c / divisor) }
+  }
+
+  room
+}
+
+fn add_share(edit values: [F64], changes: [F64], share: F64) {
+  for i, change in changes { values[i] += share * change }
+}
+
+// Takes as much of the step as the constraints allow, separately for the problem and its dual.
+fn Search.advance(edit self, step: Variables) {
+  primal_room = min(
+    room_above_zero(@at.amplitudes, step.amplitudes),
+    room_in_circles(@at.field, step.field, _ => (1.0, 0.0)),
+  )
+  primal_share = min(step_caution * primal_room, 1.0)
+  add_share(edit @at.amplitudes, step.amplitudes, primal_share)
+  add_share(edit @at.field.real, step.field.real, primal_share)
+  add_share(edit @at.field.imaginary, step.field.imaginary, primal_share)
+
+  dual_room = min(
+    room_above_zero(@at.element_prices, step.element_prices),
+    room_in_circles(@at.forces, step.forces, i => (@at.point_prices[i], step.point_prices[i])),
+  )
+  dual_share = min(step_caution * dual_room, 1.0)
+  add_share(edit @at.element_prices, step.element_prices, dual_share)
+  add_share(edit @at.point_prices, step.point_prices, dual_share)
+  add_share(edit @at.forces.real, step.forces.real, dual_share)
+  add_share(edit @at.forces.imaginary, step.forces.imaginary, dual_share)
+  @imbalance *= 1.0 - dual_share
+}
+
+// Returns a positive amplitude for each of the live elements, at no particular scale. It stops at
+// the design level, since lower sidelobes would cost gain that nobody asked to spend.
+pub fn solve(antenna: Antenna, direction: Direction, live: [Size]) -> List<F64> {
+  require live.size > 0, live.is_sorted()
+
+  offsets = antenna.sidelobe_offsets(direction) else return List.filled(live.size, 1.0)
+  ratio = design_margin * antenna.design_ratio()
+  grid = Grid.new(offsets, antenna.elements, design_density)
+  var search = Search.new(antenna.elements, live, grid, ratio)
+  for _ in 0..max_steps {
+    if search.reaches(ratio) or search.is_optimal() { break }
+    step = search.newton_step() else break
+    search.advance(step)
+  }
+
+  search.at.amplitudes
+}
