@@ -1,0 +1,67 @@
+// A solved beam. Only `solve` can make one, and nothing can change it afterward.
+import ./antenna { Antenna, Direction }
+import ./pattern
+import ./scaling
+import ./taper
+
+// `failed` is the set of failures that it was solved against. `peak_sidelobe_db` is none if the
+// main lobe fills the view.
+pub type Beam {
+  pub readonly direction: Direction,
+  pub readonly failed: Set<Int>,
+  pub readonly weights: List<F64>,
+  pub readonly phases: List<F64>,
+  pub readonly peak_sidelobe_db: F64?,
+}
+  // Every failed element has a weight of exactly zero.
+  claim every element in 0..@weights.size {
+    if @failed.has(element) { @weights[element] == 0.0 }
+  }
+
+  // The squares of the weights add up to one.
+  claim (scaling.sum_of_squares(@weights) - 1.0).abs() <= 1e-9
+
+pub fn has_live_element(antenna: Antenna, failed: Set<Int>) -> Bool {
+  claim result == any element in 0..antenna.elements { not failed.has(element) }
+
+  for element in 0..antenna.elements {
+    if not failed.has(element) { return true }
+  }
+
+  false
+}
+
+pub fn solve(antenna: Antenna, direction: Direction, failed: Set<Int>) -> Beam {
+  require has_live_element(antenna, failed)
+
+  claim identical(result.direction, direction) and result.failed == failed
+  claim result.weights.size == antenna.elements
+
+  var live = List<Size>()
+  for element in 0..antenna.elements {
+    invariant every index in live { not failed.has(index) }
+
+    if not failed.has(element) { live.push(element) }
+  }
+
+  solved = taper.solve(antenna, direction, live)
+  var amplitudes = List.filled(antenna.elements, 0.0)
+  for i, element in live {
+    invariant amplitudes.size == antenna.elements
+    invariant every index in 0..amplitudes.size {
+      if failed.has(index) { amplitudes[index] == 0.0 }
+    }
+
+    amplitudes[element] = solved[i]
+  }
+
+  weights = scaling.to_unit_power(amplitudes)
+  Beam {
+    direction,
+    failed,
+    phases: antenna.steering_phases(direction),
+    peak_sidelobe_db: antenna.offsets_outside_main_lobe(direction)
+      .map(offsets => { pattern.peak_level_db(weights, offsets) }),
+    weights,
+  }
+}

@@ -1,0 +1,91 @@
+import math
+
+// The level toward one angle, worked out from the elements' positions and the served phases alone.
+fn level_toward(array: Antenna, beam: Beam, sine: F64) -> F64 {
+  var real = 0.0, imaginary = 0.0
+  for element, weight in beam.weights {
+    phase = math.tau * array.spacing * F64(element) * sine + beam.phases[element].to_radians()
+    real += weight * phase.cos()
+    imaginary += weight * phase.sin()
+  }
+
+  20.0 * real.hypot(imaginary).log10()
+}
+
+// Sweeps the sky from each edge of the main lobe to the horizon.
+fn swept_peak_sidelobe(array: Antenna, beam: Beam) -> F64? {
+  center = beam.direction.to_radians().sin()
+  half_width = array.main_lobe_edge() / (math.tau * array.spacing)
+  var levels = List<F64>()
+  for side in [-1.0, 1.0] {
+    edge = center + side * half_width
+    if edge.abs() >= 1.0 { continue }
+    for step in 0..=1500 {
+      levels.push(level_toward(array, beam, edge + (side - edge) * F64(step) / 1500.0))
+    }
+  }
+
+  (try levels.max()) - level_toward(array, beam, center)
+}
+
+type Element = Int where 0 <= it < 10
+type Degrees = Int where -90 <= it <= 90
+type Tenths = Int where 1 <= it <= 12
+
+test "a beam keeps its rules, and a sweep of the sky finds the predicted sidelobe" (
+  dead: List<Element>,
+  degrees: Degrees,
+  spacing: Tenths,
+) {
+  array = Antenna { elements: 10, spacing: F64(spacing) / 10.0, sidelobe_db: -25.0 }
+  failed = Set<Int>.of(dead)
+  expect has_live_element(array, failed) == (failed.size < 10)
+  if failed.size == 10 { return }
+
+  beam = solve(array, F64(degrees), failed)
+  for element, weight in beam.weights {
+    expect if dead.has(element) { weight.bits() == 0 } else { weight > 0.0 }
+  }
+
+  expect math.exact_dot(beam.weights, beam.weights).is_near(1.0, 1e-14)
+  match swept_peak_sidelobe(array, beam) {
+    some(swept) =>
+      expect beam.peak_sidelobe_db is some(predicted) and predicted.is_near(swept, 0.005)
+    none => expect beam.peak_sidelobe_db is none
+  }
+}
+
+test "a lone survivor gets all of the power, and has no directivity" {
+  beam = solve(Antenna { elements: 3, spacing: 0.5, sidelobe_db: -20.0 }, 10.0, Set.of([0, 2]))
+  expect beam.weights == [0.0, 1.0, 0.0]
+  expect beam.peak_sidelobe_db is some(level) and level.is_near(0.0, 1e-9)
+}
+
+test "a grating lobe shows in the prediction, and doesn't spoil the taper" {
+  array = Antenna { elements: 12, spacing: 0.7, sidelobe_db: -30.0 }
+  steered = solve(array, 60.0, Set())
+  expect steered.peak_sidelobe_db is some(level) and level.is_near(0.0, 1e-9)
+  expect steered.weights == solve(array, 0.0, Set()).weights
+}
+
+test "the ends of every range give a beam" {
+  array = Antenna {
+    elements: each(2, 9),
+    spacing: each(1e-300, 1e-3, 0.5, 1e6),
+    sidelobe_db: each(-80.0, -1e-3, -1e-300),
+  }
+
+  beam = solve(array, each(-90.0, 0.0), each(Set<Int>(), Set.of([1])))
+  expect beam.weights.all(weight => 0.0 <= weight <= 1.0)
+  expect beam.phases.all(phase => phase.abs() <= 180.0)
+  if beam.peak_sidelobe_db is some(level) { expect level.is_finite() and level < 1e-9 }
+}
+
+test "a sliver of sidelobe at the horizon gives a beam" {
+  healthy = Antenna { elements: each(2, 3, 16), spacing: 0.5, sidelobe_db: each(-13.0, -80.0) }
+  edge = healthy.main_lobe_edge()
+  spacing = (edge + (math.pi - edge) * each(1e-11, 1e-9, 1e-3)) / math.tau
+  beam = solve(Antenna { ..healthy, spacing }, 0.0, Set())
+  expect beam.peak_sidelobe_db is some(level) and level.is_finite()
+  expect beam.peak_sidelobe_db is some(level) and level <= healthy.sidelobe_db + 0.01
+}
