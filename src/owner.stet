@@ -1,0 +1,123 @@
+// One task owns the state, and publishes every reply. No report can come between its check of a
+// beam and that beam's publication, so each beam matches the last acknowledgment before it.
+//
+// Beams are solved in their callers' tasks, so that reports needn't wait for them.
+import cores
+import server/mailbox
+import ./antenna { Antenna, Direction }
+import ./beam { Beam }
+import ./protocol { Problem, Reply }
+import ./state { Report, State }
+
+// Once reports have overtaken this many solves of a beam, the owner solves it and reports wait.
+// Otherwise a flapping amplifier could keep every beam from being served.
+const max_overtaken_solves = 2
+
+pub type Question =
+  | report(Report)
+  | refuse(Problem)
+  | look_up(Direction)
+  | offer(Frozen<Beam>)
+  | insist(Direction)
+
+pub type Answer = replied(Reply) | unsolved(Set<Int>)
+
+// Each question comes with the number of the line that it's for.
+pub shared port Owner = mailbox.Mailbox<(Int, Question), Answer>
+
+pub data Canceled {}
+
+// Solves on a helper thread, while the other tasks keep running.
+pub fn solve_aside(antenna: Antenna, direction: Direction, failed: Set<Int>) -> Frozen<Beam> {
+  cores.compute(() => Frozen.of(beam.solve(antenna, direction, failed))) else fail Canceled {}
+}
+
+fn look_up(edit known: State, direction: Direction) -> Answer {
+  match known.look_up(direction) {
+    :ready(found) => :replied(:served(found, true))
+    :no_live_elements => :replied(:refused(:no_live_elements))
+    :unsolved(failed) => :unsolved(failed)
+  }
+}
+
+fn offer(edit known: State, solved: Frozen<Beam>) -> Answer {
+  if known.accept(solved) {
+    :replied(:served(solved, false))
+  } else {
+    look_up(edit known, solved.direction)
+  }
+}
+
+fn answer(edit known: State, question: Question) -> Answer {
+  // A beam and an acknowledgment both carry exactly the failures that are known now.
+  claim if succeeds and result is :replied(:served(served, _)) { served.failed == known.failed }
+  claim if succeeds and result is :replied(:acknowledged(failed)) { failed == known.failed }
+
+  // Every report is acknowledged, and nothing else changes the failures.
+  claim if question is :report(_) {
+    succeeds and result is :replied(:acknowledged(_))
+  } else {
+    known.failed == (old known).failed
+  }
+
+  // No beam gives power to an element that's known to be dead.
+  claim if succeeds and result is :replied(:served(served, _)) {
+    every element in 0..served.weights.size {
+      if known.failed.has(element) { served.weights[element] == 0.0 }
+    }
+  }
+
+  match question {
+    :report(report) => {
+      known.apply(report)
+      :replied(:acknowledged(known.failed))
+    }
+    :refuse(problem) => :replied(:refused(problem))
+    :look_up(direction) => look_up(edit known, direction)
+    :offer(solved) => offer(edit known, solved)
+    :insist(direction) => match look_up(edit known, direction) {
+      :unsolved(failed) => offer(edit known, solve_aside(known.antenna, direction, failed))
+      :replied(reply) => :replied(reply)
+    }
+  }
+}
+
+// Runs the owner until its mailbox is closed or `publish` fails.
+pub fn serve<E>(antenna: Antenna, publish: fn(Int, Reply) fails E | Canceled) {
+  var known = State.new(antenna)
+  while mailbox.receive(Owner) is some((ticket, (line, question))) {
+    outcome = answer(edit known, question)
+    if outcome is :replied(reply) { publish(line, reply) }
+    Owner.reply(ticket, outcome)
+  }
+}
+
+// A call only fails if this task is canceled, or the owner has stopped.
+fn ask(line: Int, take question: Question) -> Answer {
+  mailbox.call(Owner, (line, question)) catch _ { fail Canceled {} }
+}
+
+fn ask_for_reply(line: Int, take question: Question) -> Reply {
+  :replied(reply) = ask(line, question) else panic("only a look-up or an offer is left unsolved")
+  reply
+}
+
+// This and the next two return their reply once it has been published.
+pub fn send_report(line: Int, take report: Report) -> Reply { ask_for_reply(line, :report(report)) }
+
+pub fn refuse(line: Int, problem: Problem) -> Reply { ask_for_reply(line, :refuse(problem)) }
+
+// `solve` is given the failures to solve this direction against.
+pub fn steer(
+  line: Int,
+  direction: Direction,
+  solve: fn(Set<Int>) -> Frozen<Beam> fails Canceled,
+) -> Reply {
+  var outcome = ask(line, :look_up(direction))
+  for _ in 0..max_overtaken_solves {
+    :unsolved(failed) = outcome else break
+    outcome = ask(line, :offer(solve(failed)))
+  }
+
+  if outcome is :replied(reply) { reply } else { ask_for_reply(line, :insist(direction)) }
+}
