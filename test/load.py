@@ -1,0 +1,121 @@
+#!/usr/bin/env python3
+"""Drives the built program, $PROGRAM, with real threads and large arrays."""
+import cmath
+import json
+import math
+import os
+import random
+import subprocess
+import threading
+
+
+def start(*options):
+    pipe = subprocess.PIPE
+    return subprocess.Popen([os.environ["PROGRAM"], *options], stdin=pipe, stdout=pipe, text=True)
+
+
+def run(lines, *options):
+    process = start(*options)
+    output, _ = process.communicate("".join(line + "\n" for line in lines), timeout=300)
+    assert process.returncode == 0
+    replies = [json.loads(line) for line in output.splitlines()]
+    check_rules(lines, replies)
+    return replies
+
+
+def check_rules(lines, replies):
+    assert sorted(reply["line"] for reply in replies) == list(range(1, len(lines) + 1))
+    failed = set()
+    for reply in replies:
+        kind, *words = lines[reply["line"] - 1].split()
+        if kind == "beam":
+            weights = reply["weights"]
+            assert reply["direction_deg"] == float(words[0])
+            assert {n for n, weight in enumerate(weights) if weight == 0} == failed
+            assert abs(math.fsum(weight * weight for weight in weights) - 1) < 1e-12
+        elif kind == "fail":
+            failed |= set(map(int, words))
+        else:
+            failed -= set(map(int, words))
+        assert reply["failed"] == sorted(failed)
+
+
+def swept_peak_sidelobe(beam, design_db):
+    """Sweeps the sky for a half-wave array, outside the Dolph-Chebyshev main lobe."""
+    weights = [cmath.rect(w, math.radians(p)) for w, p in zip(beam["weights"], beam["phases_deg"])]
+    stretch = math.cosh(math.acosh(10 ** (-design_db / 20)) / (len(weights) - 1))
+    half_width = 2 * math.acos(1 / stretch) / math.pi
+    center = math.sin(math.radians(beam["direction_deg"]))
+
+    def field(sine):
+        turn, total = cmath.exp(1j * math.pi * sine), 0
+        for weight in reversed(weights):
+            total = total * turn + weight
+        return abs(total)
+
+    sines = [step / 10000 for step in range(-10000, 10001)]
+    sines = [sine for sine in sines if abs(sine - center) > half_width]
+    sines += [center - half_width, center + half_width]
+    return 20 * math.log10(max(map(field, sines)) / field(center))
+
+
+def test_mixed_traffic():
+    rng = random.Random(1)
+    lines = [
+        f"beam {rng.randrange(-60, 61, 10)}"
+        if rng.random() < 0.7
+        else f"{rng.choice(['fail', 'repair', 'repair'])} {rng.randrange(32)} {rng.randrange(32)}"
+        for _ in range(5000)
+    ]
+    run(lines, "-n", "32", "-j", "4")
+
+
+def test_beams_are_served_while_reports_never_stop():
+    process = start("-n", "128", "-j", "4")
+    lines = [f"beam {degrees}" for degrees in range(8)]
+    all_served = threading.Event()
+
+    def report_without_pause():
+        rng = random.Random(2)
+        process.stdin.write("".join(line + "\n" for line in lines))
+        while not all_served.is_set() and len(lines) < 2_000_000:
+            lines.append(f"{rng.choice(['fail', 'repair'])} {rng.randrange(20)}")
+            process.stdin.write(lines[-1] + "\n")
+        process.stdin.close()
+
+    monitor = threading.Thread(target=report_without_pause)
+    monitor.start()
+    replies, served = [], 0
+    for line in process.stdout:
+        replies.append(json.loads(line))
+        served += replies[-1]["type"] == "beam"
+        if served == 8:
+            all_served.set()
+    monitor.join()
+    assert process.wait() == 0
+    check_rules(lines, replies)
+    assert replies[-1]["type"] == "ack", "a beam had to wait for the reports to end"
+
+
+def test_a_backlog_longer_than_the_queue():
+    replies = run(["beam 5"] * 70_000 + ["fail 1", "beam 5"], "-n", "4")
+    assert sum(reply.get("cached", False) for reply in replies) > 69_000
+
+
+def test_prediction_matches_a_sweep():
+    beam = run(["fail 7 40 41 90", "beam 25"], "-n", "128", "--sidelobe", "-35")[-1]
+    assert abs(beam["peak_sidelobe_db"] - swept_peak_sidelobe(beam, -35)) < 0.01
+
+
+def test_large_arrays_converge():
+    [healthy] = run(["beam 0"], "-n", "512", "--sidelobe", "-80")
+    assert healthy["peak_sidelobe_db"] == -80
+    damaged = run(["fail " + " ".join(map(str, range(5, 1024, 97))), "beam 40"], "-n", "1024")[-1]
+    assert damaged["peak_sidelobe_db"] < -29.9
+
+
+test_mixed_traffic()
+test_beams_are_served_while_reports_never_stop()
+test_a_backlog_longer_than_the_queue()
+test_prediction_matches_a_sweep()
+test_large_arrays_converge()
