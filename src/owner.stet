@@ -60,6 +60,11 @@ fn answer(edit known: State, question: Question) -> Answer {
     known.failed == (old known).failed
   }
 
+  // By the time a report is acknowledged, it has taken effect.
+  claim if question is :report(report) {
+    every element in report.elements { known.failed.has(element) == (report.health is :failed) }
+  }
+
   // No beam gives power to an element that's known to be dead.
   claim if succeeds and result is :replied(:served(served, _)) {
     every element in 0..served.weights.size {
