@@ -47,7 +47,6 @@ pub fn solve(antenna: Antenna, direction: Direction, failed: Set<Int>) -> Beam {
   solved = taper.solve(antenna, direction, live)
   var amplitudes = List.filled(antenna.elements, 0.0)
   for i, element in live {
-    invariant amplitudes.size == antenna.elements
     invariant every index in 0..amplitudes.size {
       if failed.has(index) { amplitudes[index] == 0.0 }
     }

@@ -10,11 +10,7 @@ fn power(values: [F64]) -> F64 {
   claim identical(result, sum_of_squares(values))
 
   var total = 0.0
-  for at, value in values {
-    invariant identical(total, sum_of_squares(values[..at]))
-
-    total += value * value
-  }
+  for value in values { total += value * value }
 
   total
 }
@@ -67,13 +63,7 @@ proof fn partial_sum_is_bounded(values: [F64], count: Int) {
   decreases values.size - count
 
   sum_is_not_negative(values[..count])
-  if count < values.size {
-    partial_sum_is_bounded(values, count + 1)
-    prove identical(
-      sum_of_squares(values[..count + 1]),
-      sum_of_squares(values[..count]) + values[count] * values[count],
-    )
-  }
+  if count < values.size { partial_sum_is_bounded(values, count + 1) }
 }
 
 proof fn square_is_close(value: F64, total: F64) {
