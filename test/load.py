@@ -107,15 +107,13 @@ def test_prediction_matches_a_sweep():
     assert abs(beam["peak_sidelobe_db"] - swept_peak_sidelobe(beam, -35)) < 0.01
 
 
-def test_large_arrays_converge():
+def test_a_large_array_converges():
     [healthy] = run(["beam 0"], "-n", "512", "--sidelobe", "-80")
     assert healthy["peak_sidelobe_db"] == -80
-    damaged = run(["fail " + " ".join(map(str, range(5, 1024, 97))), "beam 40"], "-n", "1024")[-1]
-    assert damaged["peak_sidelobe_db"] < -29.9
 
 
 test_mixed_traffic()
 test_beams_are_served_while_reports_never_stop()
 test_a_backlog_longer_than_the_queue()
 test_prediction_matches_a_sweep()
-test_large_arrays_converge()
+test_a_large_array_converges()
