@@ -17,3 +17,20 @@
 4. The squares of a beam's weights add up to one.
 5. The predicted peak sidelobe is what those weights really give.
 6. Every request gets exactly one reply, however fast the reports come.
+
+## Other rules
+- A report with one bad element is refused whole. Blank lines get no reply, but count as lines.
+- A report that changes nothing is acknowledged, and keeps the cache. Any other empties it.
+- The cache holds about 64 MB, and then drops the least recently used beam. Directions have to be
+  equal to share an entry, and requests that are in progress together may each solve the same one.
+- A report doesn't wait for a solve, and a beam that it overtakes is solved again. Once a beam has
+  been overtaken twice, other replies wait for its third solve, so that it's sure to be served.
+- Reading pauses while 65,536 beams are waiting, or while a report waits for its reply. A cached beam
+  waits its turn for a job like any other.
+- The amplitudes are the same in every direction once the spacing is half a wavelength or more,
+  since every ordinary sidelobe is then in view. The phases and the prediction still differ.
+- If the main lobe fills the view, the live elements get equal weights.
+- The peak sidelobe is rounded to 0.01 dB, and phases to a millionth of a degree. Weights aren't
+  rounded. A dead element still has its steering phase.
+- An array has 2 to 65,535 elements, at most a million wavelengths apart, and there are at most 256
+  jobs. Like the -80 dB floor, these are where memory, precision or threads run out.
