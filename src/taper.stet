@@ -28,7 +28,7 @@ const step_caution = 0.8
 // Added to the Newton system's diagonal, relative to its size, so that rounding leaves it definite.
 const diagonal_load = 1e-13
 
-// This only ends a search that rounding has stalled. Hundreds of elements take under 100 steps.
+// This only ends a search that rounding has stalled. Hundreds of elements can take 300 steps.
 const max_steps = 1000
 
 // The variables of the problem and of its dual, or a change to them. Each element has an amplitude,
@@ -199,12 +199,10 @@ fn Search.advance(edit self, step: Variables) {
   @imbalance *= 1.0 - dual_share
 }
 
-// Returns a positive amplitude for each of the live elements, at no particular scale. It stops at
-// the design level, since lower sidelobes would cost gain that nobody asked to spend.
-pub fn solve(antenna: Antenna, direction: Direction, live: [Size]) -> List<F64> {
-  require live.size > 0, live.is_sorted()
-
-  offsets = antenna.sidelobe_offsets(direction) else return List.filled(live.size, 1.0)
+// Runs a search to its end, or returns none if no sidelobe is in view. It stops at the design
+// level, since lower sidelobes would cost gain that nobody asked to spend.
+fn finished_search(antenna: Antenna, direction: Direction, live: [Size]) -> Search? {
+  offsets = try antenna.sidelobe_offsets(direction)
   ratio = design_margin * antenna.design_ratio()
   grid = Grid.new(offsets, antenna.elements, design_density)
   var search = Search.new(antenna.elements, live, grid, ratio)
@@ -214,5 +212,13 @@ pub fn solve(antenna: Antenna, direction: Direction, live: [Size]) -> List<F64> 
     search.advance(step)
   }
 
+  search
+}
+
+// Returns a positive amplitude for each of the live elements, at no particular scale.
+pub fn solve(antenna: Antenna, direction: Direction, live: [Size]) -> List<F64> {
+  require live.size > 0, live.is_sorted()
+
+  search = finished_search(antenna, direction, live) else return List.filled(live.size, 1.0)
   search.at.amplitudes
 }

@@ -1,3 +1,6 @@
+import ./antenna { Offsets }
+import ./beam
+
 fn half_wave(elements: antenna.ElementCount, sidelobe_db: antenna.SidelobeLevel) -> Antenna {
   Antenna { elements, spacing: 0.5, sidelobe_db }
 }
@@ -6,12 +9,17 @@ fn level(array: Antenna, weights: [F64]) -> F64 {
   pattern.peak_level_db(weights, array.sidelobe_offsets(0.0) else panic("sidelobes are in view"))
 }
 
-fn solved_weights(array: Antenna, dead: [Int]) -> List<F64> {
+fn live_elements(array: Antenna, dead: [Int]) -> List<Size> {
   var live = List<Size>()
   for element in 0..array.elements {
     if not dead.has(element) { live.push(element) }
   }
 
+  live
+}
+
+fn solved_weights(array: Antenna, dead: [Int]) -> List<F64> {
+  live = live_elements(array, dead)
   var weights = List.filled(array.elements, 0.0)
   for i, amplitude in solve(array, 0.0, live) { weights[live[i]] = amplitude }
   weights
@@ -64,4 +72,94 @@ test "one more failure never lowers the sidelobes" (dead: List<Element>, another
 test "with little in view, it stops once it's under the design level" {
   array = Antenna { elements: 24, spacing: 0.15, sidelobe_db: -30.0 }
   expect -40.0 < solved_level(array, []) <= -30.0
+}
+
+// The ordinary sidelobes in view, worked out without the code that it checks. The main lobe ends
+// where the Chebyshev polynomial's argument has fallen to 1.
+fn sidelobes_in_view(array: Antenna, direction: Direction) -> Offsets? {
+  ratio = F64(10).pow(-array.sidelobe_db / 20.0)
+  root = (ratio + (ratio * ratio - 1.0).sqrt()).pow(1.0 / F64(array.elements - 1))
+  edge = 2.0 * (2.0 / (root + 1.0 / root)).acos()
+  sine = (direction * math.pi / 180.0).sin()
+  farthest = math.tau * array.spacing * max(1.0 - sine, 1.0 + sine)
+  if farthest > edge { Offsets { low: edge, high: min(farthest, math.pi) } } else { none }
+}
+
+// A level in dB that no taper of the live elements can get under, unless an amplitude is negative.
+//
+// Take any forces at offsets that are in view, and add up the dot product of each with a taper's
+// field there. That's at most the peak sidelobe times the forces' total size. It's also the sum of
+// each amplitude times the forces' pull on its element, so it's at least the beam's peak times the
+// weakest pull. The solver's forces are only a hint: wrong ones give a floor that's too low to
+// pass.
+fn level_floor(view: Offsets, live: [Size], hint: Search) -> F64 {
+  turns = hint.grid.field([0.0, 1.0])
+  var pulls = List.filled(live.size, 0.0), total_size = 0.0
+  for point in 0..turns.size() {
+    offset = turns.imaginary[point].atan2(turns.real[point]).clamp(view.low, view.high)
+    (u, v) = hint.at.forces.parts(point)
+    total_size += u.hypot(v)
+    for i, element in live {
+      angle = F64(element) * offset
+      pulls[i] += u * angle.cos() + v * angle.sin()
+    }
+  }
+
+  // A search that stopped early, at the design level, may give no floor at all.
+  weakest = pulls.min() else panic("an element is live")
+  if weakest > 0.0 { 20.0 * (weakest / total_size).log10() } else { -F64.infinity() }
+}
+
+// The beam has to be under the design level, or within 0.06 dB of the best. That's what the design
+// grid and the search's tolerance may cost together.
+fn expect_best_taper(array: Antenna, direction: Direction, dead: [Int]) {
+  weights = beam.solve(array, direction, Set.of(dead)).weights
+  live = live_elements(array, dead)
+  view = sidelobes_in_view(array, direction) else {
+    expect live.all(element => weights[element].is_near(1.0 / F64(live.size).sqrt(), 1e-12))
+    return
+  }
+
+  hint = finished_search(array, direction, live) else panic("sidelobes are in view")
+  floor = level_floor(view, live, hint)
+  served = pattern.peak_level_db(weights, view)
+  expect served >= floor - 0.001
+  expect served <= array.sidelobe_db or served <= floor + 0.06
+}
+
+type Count = Int where 2 <= it <= 24
+type Hundredths = Int where 1 <= it <= 70
+type Decibels = Int where -80 <= it <= -1
+type Degrees = Int where -90 <= it <= 90
+
+test "any small array gets the best taper for its direction" (
+  elements: Count,
+  spacing: Hundredths,
+  sidelobe: Decibels,
+  degrees: Degrees,
+  failures: List<u8>,
+) {
+  array = Antenna { elements, spacing: F64(spacing) / 100.0, sidelobe_db: F64(sidelobe) }
+  dead = failures.first_items(elements - 1).map(failure => Int(failure) % elements)
+  expect_best_taper(array, F64(degrees), dead)
+}
+
+test "under half a wavelength, each direction gets its own best taper" {
+  array = Antenna { elements: 16, spacing: each(0.05, 0.2, 0.3, 0.45), sidelobe_db: -30.0 }
+  expect_best_taper(array, each(-90.0, -35.0, 0.0, 10.0, 60.0), [2, 9])
+}
+
+test "a damaged array of an everyday size gets the best taper" {
+  array = Antenna { elements: each(32, 64, 128), spacing: 0.35, sidelobe_db: each(-30.0, -80.0) }
+  size = array.elements
+  one_amplifier: List<Int> = [size / 3]
+  one_module = List.filled_by(8, i => size / 2 + i)
+  scattered = List.filled_by(size / 6, i => (i * i * 7 + 3) % size)
+  expect_best_taper(array, 20.0, each(one_amplifier, one_module, scattered))
+}
+
+test "from half a wavelength up, the amplitudes are the same in every direction" {
+  array = Antenna { elements: 12, spacing: each(0.5, 0.8, 3.0), sidelobe_db: -30.0 }
+  live = live_elements(array, [4])
+  expect solve(array, each(-90.0, 25.0), live) == solve(array, 0.0, live)
 }
