@@ -5,6 +5,10 @@
   isotropic elements with no coupling. A planar array would need another pattern and solver.
 - **May the beam widen to keep sidelobes down?** Taken as no. The main lobe keeps the width that it
   has on the healthy array, and failures show as a higher peak sidelobe.
+- **Should the taper give way to lower the edge of a grating lobe?** Taken as no. While one is in
+  view, even equal weights can have a lower peak sidelobe. README.md has an example.
+- **May an amplitude be negative, which reverses its element's phase?** Taken as no, since it costs
+  gain. It could lower some damaged arrays' sidelobes by 20 dB.
 - **Should failures outlast a restart?** Taken as no. A new run knows of none, so the monitors have
   to report them again before the first beam is requested.
 - **What if two monitors disagree?** The report that was read last wins.

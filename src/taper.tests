@@ -163,3 +163,23 @@ test "from half a wavelength up, the amplitudes are the same in every direction"
   live = live_elements(array, [4])
   expect solve(array, each(-90.0, 25.0), live) == solve(array, 0.0, live)
 }
+
+// These two are README.md's examples of where the taper isn't the best.
+test "equal weights can do better while the edge of a grating lobe is in view" {
+  array = half_wave(16, -30.0)
+  outside = array.offsets_outside_main_lobe(60.0) else panic("sidelobes are in view")
+  equal = List.filled_by(16, element => if element == 1 { 0.0 } else { 1.0 })
+  expect pattern.peak_level_db(equal, outside).is_near(-14.75, 0.005)
+  expect beam.solve(array, 60.0, Set.of([1])).peak_sidelobe_db is some(served)
+    and served.is_near(-12.09, 0.005)
+
+  // The edge comes into view at 55.7 degrees.
+  expect array.offsets_outside_main_lobe(55.6) == array.sidelobe_offsets(55.6)
+  expect array.offsets_outside_main_lobe(55.8) != array.sidelobe_offsets(55.8)
+}
+
+test "negative amplitudes can do better" {
+  array = Antenna { elements: 8, spacing: 0.25, sidelobe_db: -30.0 }
+  expect solved_level(array, [3, 4]).is_near(-10.2, 0.005)
+  expect level(array, [0.5, -0.47, 1.0, 0.0, 0.0, 1.0, -0.47, 0.5]) < -30.0
+}
