@@ -1,6 +1,8 @@
 // These tests run the real main on a simulated machine.
 import json
 import server/scenarios { CommandResult, becomes_true, run_command, start_command }
+import ./beam
+import ./protocol
 
 fn with_tool(scene: fn()) { scenarios.run(main, autostart: false, scene) }
 
@@ -100,10 +102,62 @@ test "each request gets one reply, and each beam matches the last acknowledgment
   })
 }
 
+// The line that a new run should write for this beam, on a healthy array.
+fn first_reply(array: Antenna, direction: antenna.Direction) -> Text {
+  protocol.encode(1, :served(Frozen.of(beam.solve(array, direction, Set())), false))
+}
+
+test "the options describe the array" with scenarios {
+  with_tool(() => {
+    for (arguments, array) in [
+      ("-n 8", Antenna { elements: 8, spacing: 0.5, sidelobe_db: -30.0 }),
+      ("-n 8 --spacing 0.25", Antenna { elements: 8, spacing: 0.25, sidelobe_db: -30.0 }),
+      ("--elements 9 --sidelobe -42.5", Antenna { elements: 9, spacing: 0.5, sidelobe_db: -42.5 }),
+    ] {
+      expect run_command(arguments, input: "beam 20\n")
+        == CommandResult { stdout: first_reply(array, 20.0) }
+    }
+  })
+}
+
+test "README.md's example is what it prints" with scenarios {
+  with_tool(() => {
+    expect run_command("--elements 5 --sidelobe -20", input: "fail 0\nbeam 20\n") == CommandResult {
+      stdout: """
+        \{"type":"ack","line":1,"failed":[0]}
+        \{"type":"beam","line":2,"direction_deg":20,"failed":[0],"cached":false,"peak_sidelobe_db":-13.57,"weights":[0,0.45136459039254323,0.5443069047327725,0.5443069047327725,0.45136459039254323],"phases_deg":[0,-61.563626,-123.127252,175.309123,113.745497]}
+
+        """,
+    }
+  })
+}
+
+test "the ends of each option's range are accepted" with scenarios {
+  with_tool(() => {
+    for arguments in [
+      "-n 2 --spacing 1e6 --sidelobe -80 -j 1",
+      "-n 65535 --sidelobe -0.001 -j 256",
+    ] {
+      expect run_command(arguments, input: "fail 1\n")
+        == CommandResult { stdout: `{"type":"ack","line":1,"failed":[1]}` + "\n" }
+    }
+  })
+}
+
 test "a wrong option is refused" with scenarios {
   with_tool(() => {
     for arguments in [
-      "", "-n 1", "-n 8 --spacing 0", "-n 8 --spacing nan", "-n 8 --sidelobe 30", "-n 8 -j 0",
+      "",
+      "-n 1",
+      "-n 8 --spacing 0",
+      "-n 8 --spacing nan",
+      "-n 8 --sidelobe 30",
+      "-n 8 -j 0",
+      "-n 65536",
+      "-n 8 --spacing 1000001",
+      "-n 8 --sidelobe 0",
+      "-n 8 --sidelobe -80.1",
+      "-n 8 -j 257",
     ] {
       ended = run_command(arguments, input: "beam 0\n")
       expect ended.exit_code == 2 and ended.stdout == ""
