@@ -1,0 +1,89 @@
+#!/usr/bin/env python3
+"""Tests what waits for a solve in the built program, $PROGRAM. A simulated solve takes no time."""
+import json
+import os
+import select
+import subprocess
+import time
+
+# One solve of this many elements takes minutes, so it outlasts any test.
+HUGE = "4096"
+
+# One solve of this many takes about a second, which is far longer than a reply from the cache.
+LARGE = "512"
+
+
+class Worker:
+    """A run of the program, which is killed when its test ends."""
+
+    def __init__(self, *options, cores=2):
+        self.process = subprocess.Popen(
+            [os.environ["PROGRAM"], *options],
+            stdin=subprocess.PIPE,
+            stdout=subprocess.PIPE,
+            bufsize=0,
+            env={**os.environ, "STET_CORES": str(cores)},
+        )
+        os.set_blocking(self.process.stdin.fileno(), False)
+
+    def __enter__(self):
+        return self
+
+    def __exit__(self, *_):
+        self.process.kill()
+        self.process.wait()
+
+    def send(self, *lines):
+        unsent = "".join(line + "\n" for line in lines).encode()
+        while unsent:
+            assert select.select([], [self.process.stdin], [], 20)[1], "it stopped reading"
+            unsent = unsent[self.process.stdin.write(unsent) or 0 :]
+
+    def has_reply(self, seconds):
+        return bool(select.select([self.process.stdout], [], [], seconds)[0])
+
+    def reply(self, seconds=20):
+        assert self.has_reply(seconds), "no reply came"
+        return json.loads(self.process.stdout.readline())
+
+
+def test_a_report_does_not_wait_for_a_solve(cores):
+    with Worker("-n", HUGE, "-j", "2", cores=cores) as worker:
+        worker.send("beam 0", "beam 10")
+        for element in range(3):
+            time.sleep(0.1)  # The solves have to begin before the report is read.
+            worker.send(f"fail {element}")
+            expected = {"type": "ack", "line": 3 + element, "failed": list(range(element + 1))}
+            assert worker.reply() == expected
+
+
+def test_the_number_of_jobs(jobs, *options, cores):
+    """A cached beam overtakes the solves before it, unless they've taken every job."""
+    with Worker("-n", LARGE, *options, cores=cores) as worker:
+        worker.send("beam 0")
+        assert not worker.reply(120)["cached"]
+
+        worker.send(*[f"beam {job}" for job in range(1, jobs)], "beam 0")
+        assert worker.reply(120)["cached"], f"there are fewer than {jobs} jobs"
+
+        # The other solves are still running, and this one takes the last job.
+        worker.send("beam 45", "beam 0")
+        assert not worker.reply(120)["cached"], f"there are more than {jobs} jobs"
+
+
+def test_reading_pauses_once_the_queue_is_full():
+    with Worker("-n", HUGE, "-j", "1") as worker:
+        # One beam is being solved, and 65,535 are waiting.
+        worker.send(*["beam 0"] * 65_536, "fail 0")
+        assert worker.reply()["type"] == "ack"
+
+        worker.send("beam 0", "beam 0", "fail 1")
+        assert not worker.has_reply(1)
+
+
+test_a_report_does_not_wait_for_a_solve(cores=1)
+test_a_report_does_not_wait_for_a_solve(cores=4)
+test_the_number_of_jobs(1, "--jobs", "1", cores=2)
+test_the_number_of_jobs(3, "--jobs", "3", cores=2)
+test_the_number_of_jobs(2, cores=2)
+test_reading_pauses_once_the_queue_is_full()
