@@ -41,3 +41,44 @@ test "there's no beam while every element is dead" {
   state.apply(Report { health: :repaired, elements: [0] })
   expect state.look_up(0.0) is :unsolved(failed) and failed == Set.of([1, 2])
 }
+
+// An array this short has no sidelobes in view, so even a beam of many elements is quick to solve.
+fn short_array(elements: antenna.ElementCount) -> Antenna {
+  Antenna { elements, spacing: 1e-9, sidelobe_db: -30.0 }
+}
+
+fn nth_direction(n: Int) -> Direction { F64(n) / 10_000.0 }
+
+fn State.add_beams(edit self, from: Int, to: Int) {
+  for n in from..to {
+    expect @accept(Frozen.of(beam.solve(@antenna, nth_direction(n), @failed)))
+  }
+}
+
+fn State.has_beam(edit self, n: Int) -> Bool { @look_up(nth_direction(n)) is :ready(_) }
+
+test "past 64 MB, the cache drops the least recently used beam" {
+  // The weights and phases of each beam take 1 MB.
+  var state = State.new(short_array(65_535))
+  state.add_beams(0, 60)
+  expect state.has_beam(0)
+
+  state.add_beams(60, 70)
+  expect 60 <= state.cache.size() <= 64
+  expect state.has_beam(0) and not state.has_beam(1) and state.has_beam(69)
+}
+
+test "a beam's set of failures counts toward the cache's limit" {
+  // A set needs at least 16 bytes for each element, so these beams take over 2 MB each.
+  var state = State.new(short_array(65_535))
+  state.apply(Report { health: :failed, elements: List.filled_by(65_534, element => element) })
+  state.add_beams(0, 33)
+  expect 16 <= state.cache.size() <= 32
+}
+
+test "tiny beams count for more than their weights and phases" {
+  // Each really takes about 300 bytes, of which those are 32.
+  var state = State.new(short_array(2))
+  state.add_beams(0, 300_001)
+  expect 150_000 <= state.cache.size() <= 300_000
+}
