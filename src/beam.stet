@@ -7,12 +7,16 @@ import ./taper
 // `failed` is the set of failures that it was solved against. `peak_sidelobe_db` is none if the
 // main lobe fills the view.
 pub type Beam {
+  pub readonly antenna: Antenna,
   pub readonly direction: Direction,
   pub readonly failed: Set<Int>,
   pub readonly weights: List<F64>,
   pub readonly phases: List<F64>,
   pub readonly peak_sidelobe_db: F64?,
 }
+  // Every element has a weight and a phase.
+  claim @weights.size == @antenna.elements and @phases.size == @antenna.elements
+
   // Every failed element has a weight of exactly zero.
   claim every element in 0..@weights.size {
     if @failed.has(element) { @weights[element] == 0.0 }
@@ -31,15 +35,32 @@ pub fn has_live_element(antenna: Antenna, failed: Set<Int>) -> Bool {
   false
 }
 
+fn peak_sidelobe_db(antenna: Antenna, direction: Direction, weights: [F64]) -> F64? {
+  pattern.peak_level_db(weights, try antenna.offsets_outside_main_lobe(direction))
+}
+
 pub fn solve(antenna: Antenna, direction: Direction, failed: Set<Int>) -> Beam {
   require has_live_element(antenna, failed)
 
-  claim identical(result.direction, direction) and result.failed == failed
-  claim result.weights.size == antenna.elements
+  claim identical(result.antenna, antenna) and identical(result.direction, direction)
+  claim result.failed == failed
+
+  // The taper is solved once, for this array and direction, and with just the live elements.
+  claim if succeeds { taper.solve.calls.size == 1 }
+  claim before taper.solve(solved_antenna, solved_direction, elements) {
+    identical(solved_antenna, antenna)
+      and identical(solved_direction, direction)
+      and every element in 0..antenna.elements { elements.has(element) == not failed.has(element) }
+  }
+
+  // The prediction and the phases are those of the beam that's returned.
+  claim identical(result.phases, antenna.steering_phases(direction))
+  claim identical(result.peak_sidelobe_db, peak_sidelobe_db(antenna, direction, result.weights))
 
   var live = List<Size>()
   for element in 0..antenna.elements {
     invariant every index in live { not failed.has(index) }
+    invariant every index in 0..element { failed.has(index) or live.has(index) }
 
     if not failed.has(element) { live.push(element) }
   }
@@ -56,11 +77,11 @@ pub fn solve(antenna: Antenna, direction: Direction, failed: Set<Int>) -> Beam {
 
   weights = scaling.to_unit_power(amplitudes)
   Beam {
+    antenna,
     direction,
     failed,
     phases: antenna.steering_phases(direction),
-    peak_sidelobe_db: antenna.offsets_outside_main_lobe(direction)
-      .map(offsets => { pattern.peak_level_db(weights, offsets) }),
+    peak_sidelobe_db: peak_sidelobe_db(antenna, direction, weights),
     weights,
   }
 }
