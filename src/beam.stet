@@ -17,6 +17,9 @@ pub type Beam {
   // Every element has a weight and a phase.
   claim @weights.size == @antenna.elements and @phases.size == @antenna.elements
 
+  // There's no beam without a live element.
+  claim has_live_element(@antenna, @failed)
+
   // Every failed element has a weight of exactly zero.
   claim every element in 0..@weights.size {
     if @failed.has(element) { @weights[element] == 0.0 }

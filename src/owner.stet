@@ -48,10 +48,23 @@ fn offer(edit known: State, solved: Frozen<Beam>) -> Answer {
   }
 }
 
+// The direction that a question wants a beam for, or none if it doesn't want one.
+spec fn direction_asked(question: Question) -> Direction? {
+  match question {
+    :look_up(direction) | :insist(direction) => direction
+    :offer(solved) => solved.direction
+    :report(_) | :refuse(_) => none
+  }
+}
+
 fn answer(edit known: State, question: Question) -> Answer {
+  claim known.antenna == (old known).antenna
+
   // A beam and an acknowledgment both carry exactly the failures that are known now.
   claim if succeeds and result is :replied(:served(served, _)) { served.failed == known.failed }
   claim if succeeds and result is :replied(:acknowledged(failed)) { failed == known.failed }
+
+  claim if succeeds and result is :unsolved(failed) { failed == known.failed }
 
   // Every report is acknowledged, and nothing else changes the failures.
   claim if question is :report(_) {
@@ -65,12 +78,43 @@ fn answer(edit known: State, question: Question) -> Answer {
     every element in report.elements { known.failed.has(element) == (report.health is :failed) }
   }
 
-  // No beam gives power to an element that's known to be dead.
+  // A report changes only the elements that it names.
+  claim if question is :report(report) {
+    every element: Int {
+      report.elements.has(element) or known.failed.has(element) == (old known).failed.has(element)
+    }
+  }
+
+  // A beam is for this array, and for the direction that was asked for.
   claim if succeeds and result is :replied(:served(served, _)) {
-    every element in 0..served.weights.size {
+    served.antenna == known.antenna and direction_asked(question) == served.direction
+  }
+
+  // A beam has a weight for every element, and gives no power to one that's known to be dead.
+  claim if succeeds and result is :replied(:served(served, _)) {
+    served.weights.size == known.antenna.elements and every element in 0..known.antenna.elements {
       if known.failed.has(element) { served.weights[element] == 0.0 }
     }
   }
+
+  // A question about a beam is never acknowledged, and is refused just when every element is dead.
+  claim if succeeds and direction_asked(question) is not none {
+    result is :unsolved(_) | :replied(:served(_, _)) | :replied(:refused(:no_live_elements))
+      and (result is :replied(:refused(_)))
+        == every element in 0..known.antenna.elements { known.failed.has(element) }
+  }
+
+  // Only a look-up, or an offer that a report overtook, is left without a reply.
+  claim if succeeds and result is :unsolved(_) {
+    question is :look_up(_) or (question is :offer(solved) and solved.failed != known.failed)
+  }
+
+  claim if question is :refuse(problem) {
+    succeeds and result is :replied(:refused(given)) and given == problem
+  }
+
+  // Reports only wait for a solve when a beam insists.
+  claim if question is not :insist(_) { succeeds and beam.solve never called }
 
   match question {
     :report(report) => {

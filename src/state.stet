@@ -24,11 +24,13 @@ pub type State {
 
   // The cache is never stale.
   claim every entry in @cache.entries {
-    entry.value.failed == @failed and entry.value.direction.bits() == entry.key
+    entry.value.antenna == @antenna
+      and entry.value.failed == @failed
+      and entry.value.direction.bits() == entry.key
   }
 
 pub fn State.new(antenna: Antenna) -> State {
-  claim result.failed.is_empty()
+  claim result.antenna == antenna and result.failed.is_empty()
 
   State { antenna, failed: Set(), cache: lru.Lru.new(Int.max_value(), cache_bytes) }
 }
@@ -60,7 +62,9 @@ pub fn State.apply(edit self, report: Report) {
 pub fn State.look_up(edit self, direction: Direction) -> Lookup {
   claim @failed == old @failed
   claim if result is :ready(found) {
-    found.failed == @failed and found.direction.bits() == direction.bits()
+    found.antenna == @antenna
+      and found.failed == @failed
+      and found.direction.bits() == direction.bits()
   }
 
   claim if result is :unsolved(failed) { failed == @failed }
@@ -73,6 +77,8 @@ pub fn State.look_up(edit self, direction: Direction) -> Lookup {
 
 // Caches a beam and returns true, unless the failures have changed since it was looked up.
 pub fn State.accept(edit self, solved: Frozen<Beam>) -> Bool {
+  require solved.antenna == @antenna
+
   claim @failed == old @failed
   claim result == (solved.failed == @failed)
 
