@@ -2,7 +2,15 @@ import cli
 import cores
 import io
 import ./antenna { Antenna, ElementCount, SidelobeLevel, Spacing }
+import ./beam
+import ./owner
 import ./worker
+
+// Every solve goes through the one function that hands it to a helper thread.
+claim never uses beam.solve except [owner.solve_aside]
+
+// Only the owner's task writes replies.
+claim never uses io.write_stdout except [worker.write_replies]
 
 type Jobs = Int where 1 <= it <= 256  // The runtime uses no more cores than this.
 

@@ -162,6 +162,15 @@ pub fn steer(
   direction: Direction,
   solve: fn(Set<Int>) -> Frozen<Beam> fails Canceled,
 ) -> Reply {
+  // It goes on asking until the owner has replied, and never asks after that.
+  claim before ask(asked_line, _) { asked_line == line and not ask returned :replied(_) } except [
+    solve,
+  ]
+  claim if succeeds { last ask returned :replied(_) } except [solve]
+
+  // No number of reports can keep it asking.
+  claim ask.calls.size <= 4 except [solve]
+
   var outcome = ask(line, :look_up(direction))
   for _ in 0..max_overtaken_solves {
     :unsolved(failed) = outcome else break

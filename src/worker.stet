@@ -78,6 +78,20 @@ fn handle_requests(antenna: Antenna, jobs: Size) -> io.Error? {
 
 // Returns whether any request was refused.
 fn write_replies(antenna: Antenna) -> Bool {
+  // What's written is the owner's latest answer, so no report can come between the two.
+  claim before protocol.encode(_, reply) {
+    last owner.answer returned :replied(decided) and identical(decided, reply)
+  }
+
+  claim before io.write_stdout(written) {
+    last protocol.encode returned encoded and encoded.bytes == written
+  }
+
+  // No reply is skipped.
+  claim if succeeds {
+    after owner.answer returned :replied(_) { io.write_stdout called }
+  }
+
   var has_refused = false
   owner.serve(antenna, (line, reply) => {
     if reply is :refused(_) { has_refused = true }
