@@ -74,10 +74,25 @@ fn rounded(value: F64, places: Int) -> F64 {
   value.round_to(places) + 0.0
 }
 
-// Returns the reply to the request on this line of the input, with its line ending. The weights are
-// written in full, since rounding them would spoil their sum of squares.
-pub fn encode(line: Int, reply: Reply) -> Text {
-  output: Output = match reply {
+spec fn lists_exactly(elements: [Int], failed: Set<Int>) -> Bool {
+  every element: Int { elements.has(element) == failed.has(element) }
+}
+
+fn output_for(line: Int, reply: Reply) -> Output {
+  // The weights are written in full, since rounding them would spoil their sum of squares.
+  claim if reply is :served(served, _) {
+    result is :beam(output)
+      and output.line == line
+      and identical(output.direction_deg, served.direction)
+      and identical(output.weights, served.weights)
+      and lists_exactly(output.failed, served.failed)
+  }
+
+  claim if reply is :acknowledged(failed) {
+    result is :ack(output) and output.line == line and lists_exactly(output.failed, failed)
+  }
+
+  match reply {
     :acknowledged(failed) => :ack(AckOutput { line, failed: failed.keys().sorted() })
     :refused(problem) => :error(ErrorOutput { line, code: problem, message: problem.message })
     :served(served, is_cached) => :beam(BeamOutput {
@@ -90,6 +105,7 @@ pub fn encode(line: Int, reply: Reply) -> Text {
       phases_deg: served.phases.map(phase => rounded(phase, 6)),
     })
   }
-
-  json.encode(output) + "\n"
 }
+
+// Returns the reply to the request on this line of the input, with its line ending.
+pub fn encode(line: Int, reply: Reply) -> Text { json.encode(output_for(line, reply)) + "\n" }
