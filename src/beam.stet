@@ -5,7 +5,7 @@ import ./scaling
 import ./taper
 
 // `failed` is the set of failures that it was solved against. `peak_sidelobe_db` is none if the
-// main lobe fills the view.
+// main lobe fills the view. `has_stalled` means that its taper may not be the best.
 pub type Beam {
   pub readonly antenna: Antenna,
   pub readonly direction: Direction,
@@ -13,6 +13,7 @@ pub type Beam {
   pub readonly weights: List<F64>,
   pub readonly phases: List<F64>,
   pub readonly peak_sidelobe_db: F64?,
+  pub readonly has_stalled: Bool,
 }
   // Every element has a weight and a phase.
   claim @weights.size == @antenna.elements and @phases.size == @antenna.elements
@@ -75,7 +76,7 @@ pub fn solve(antenna: Antenna, direction: Direction, failed: Set<Int>) -> Beam {
       if failed.has(index) { amplitudes[index] == 0.0 }
     }
 
-    amplitudes[element] = solved[i]
+    amplitudes[element] = solved.amplitudes[i]
   }
 
   weights = scaling.to_unit_power(amplitudes)
@@ -85,6 +86,7 @@ pub fn solve(antenna: Antenna, direction: Direction, failed: Set<Int>) -> Beam {
     failed,
     phases: antenna.steering_phases(direction),
     peak_sidelobe_db: peak_sidelobe_db(antenna, direction, weights),
+    has_stalled: solved.has_stalled,
     weights,
   }
 }

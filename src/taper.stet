@@ -28,7 +28,8 @@ const step_caution = 0.8
 // Added to the Newton system's diagonal, relative to its size, so that rounding leaves it definite.
 const diagonal_load = 1e-13
 
-// This only ends a search that rounding has stalled. Hundreds of elements can take 300 steps.
+// A search that needs more steps than this has stalled. Most take under 100, but one that gets too
+// close to its constraints can only take short ones. NOTES.md has an open question about that.
 const max_steps = 1000
 
 // The variables of the problem and of its dual, or a change to them. Each element has an amplitude,
@@ -42,8 +43,20 @@ type Variables {
   forces: Phasors,
 }
 
-// `imbalance` is the share of the dual equations' first residual that's left.
-type Search { elements: Size, live: [Size], grid: Grid, at: Variables, imbalance: F64 = 1.0 }
+// `ratio` is the beam's peak over the highest sidelobe at which it may stop. `imbalance` is the
+// share of the dual equations' first residual that's left.
+type Search {
+  elements: Size,
+  live: [Size],
+  grid: Grid,
+  ratio: F64,
+  at: Variables,
+  imbalance: F64 = 1.0,
+}
+
+// There's a positive amplitude for each of the live elements, at no particular scale. If the search
+// has stalled, they're usable but may not be the best.
+pub data Taper { amplitudes: List<F64>, has_stalled: Bool }
 
 fn field_of(grid: Grid, elements: Size, live: [Size], amplitudes: [F64]) -> Phasors {
   var weights = List.filled(elements, 0.0)
@@ -63,14 +76,12 @@ fn Search.new(elements: Size, live: [Size], take grid: Grid, ratio: F64) -> Sear
     forces: Phasors.zeros(grid.size()),
   }
 
-  Search { elements, live, grid, at }
+  Search { elements, live, grid, ratio, at }
 }
 
 fn Search.beam_peak(self) -> F64 { math.sum(@at.amplitudes) }
 
-fn Search.reaches(self, ratio: F64) -> Bool {
-  @beam_peak() >= ratio * @at.field.peak_power().sqrt()
-}
+fn Search.reaches_ratio(self) -> Bool { @beam_peak() >= @ratio * @at.field.peak_power().sqrt() }
 
 // Once the dual equations hold, no taper's peak is more than this above the present one.
 fn Search.duality_gap(self) -> F64 {
@@ -83,6 +94,8 @@ fn Search.duality_gap(self) -> F64 {
 fn Search.is_optimal(self) -> Bool {
   @imbalance <= 1e-8 and @duality_gap() <= tolerance * @beam_peak()
 }
+
+fn Search.has_converged(self) -> Bool { @reaches_ratio() or @is_optimal() }
 
 // The amplitudes' Newton step toward a gap of `target` for each constraint. Returns none if
 // rounding has made the system singular.
@@ -207,7 +220,7 @@ fn finished_search(antenna: Antenna, direction: Direction, live: [Size]) -> Sear
   grid = Grid.new(offsets, antenna.elements, design_density)
   var search = Search.new(antenna.elements, live, grid, ratio)
   for _ in 0..max_steps {
-    if search.reaches(ratio) or search.is_optimal() { break }
+    if search.has_converged() { break }
     step = search.newton_step() else break
     search.advance(step)
   }
@@ -215,10 +228,11 @@ fn finished_search(antenna: Antenna, direction: Direction, live: [Size]) -> Sear
   search
 }
 
-// Returns a positive amplitude for each of the live elements, at no particular scale.
-pub fn solve(antenna: Antenna, direction: Direction, live: [Size]) -> List<F64> {
+pub fn solve(antenna: Antenna, direction: Direction, live: [Size]) -> Taper {
   require live.size > 0, live.is_sorted()
 
-  search = finished_search(antenna, direction, live) else return List.filled(live.size, 1.0)
-  search.at.amplitudes
+  search = finished_search(antenna, direction, live)
+    else return Taper { amplitudes: List.filled(live.size, 1.0), has_stalled: false }
+
+  Taper { amplitudes: search.at.amplitudes, has_stalled: not search.has_converged() }
 }

@@ -21,7 +21,7 @@ fn live_elements(array: Antenna, dead: [Int]) -> List<Size> {
 fn solved_weights(array: Antenna, dead: [Int]) -> List<F64> {
   live = live_elements(array, dead)
   var weights = List.filled(array.elements, 0.0)
-  for i, amplitude in solve(array, 0.0, live) { weights[live[i]] = amplitude }
+  for i, amplitude in solve(array, 0.0, live).amplitudes { weights[live[i]] = amplitude }
   weights
 }
 
@@ -113,7 +113,10 @@ fn level_floor(view: Offsets, live: [Size], hint: Search) -> F64 {
 // The beam has to be under the design level, or within 0.06 dB of the best. That's what the design
 // grid and the search's tolerance may cost together.
 fn expect_best_taper(array: Antenna, direction: Direction, dead: [Int]) {
-  weights = beam.solve(array, direction, Set.of(dead)).weights
+  solved = beam.solve(array, direction, Set.of(dead))
+  expect not solved.has_stalled
+
+  weights = solved.weights
   live = live_elements(array, dead)
   view = sidelobes_in_view(array, direction) else {
     expect live.all(element => weights[element].is_near(1.0 / F64(live.size).sqrt(), 1e-12))
@@ -156,6 +159,10 @@ test "a damaged array of an everyday size gets the best taper" {
   one_module = List.filled_by(8, i => size / 2 + i)
   scattered = List.filled_by(size / 6, i => (i * i * 7 + 3) % size)
   expect_best_taper(array, 20.0, each(one_amplifier, one_module, scattered))
+}
+
+test "a search that needs 400 steps still gets the best taper" {
+  expect_best_taper(half_wave(128, -40.0), 0.0, [32])
 }
 
 test "from half a wavelength up, the amplitudes are the same in every direction" {

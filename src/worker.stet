@@ -95,6 +95,10 @@ fn write_replies(antenna: Antenna) -> Bool {
   var has_refused = false
   owner.serve(antenna, (line, reply) => {
     if reply is :refused(_) { has_refused = true }
+    if reply is :served(served, false) and served.has_stalled {
+      Log.line("reweight: line {line}: the search stalled, so this taper may not be the best")
+    }
+
     io.write_stdout(protocol.encode(line, reply))
   })
 

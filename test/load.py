@@ -11,13 +11,14 @@ import threading
 
 def start(*options):
     pipe = subprocess.PIPE
-    return subprocess.Popen([os.environ["PROGRAM"], *options], stdin=pipe, stdout=pipe, text=True)
+    command = [os.environ["PROGRAM"], *options]
+    return subprocess.Popen(command, stdin=pipe, stdout=pipe, stderr=pipe, text=True)
 
 
 def run(lines, *options):
     process = start(*options)
-    output, _ = process.communicate("".join(line + "\n" for line in lines), timeout=300)
-    assert process.returncode == 0
+    output, warnings = process.communicate("".join(line + "\n" for line in lines), timeout=300)
+    assert process.returncode == 0 and warnings == "", warnings
     replies = [json.loads(line) for line in output.splitlines()]
     check_rules(lines, replies)
     return replies
@@ -112,8 +113,23 @@ def test_a_large_array_converges():
     assert healthy["peak_sidelobe_db"] == -80
 
 
+def test_a_stalled_search_is_reported():
+    """This is README.md's example. The best taper would give -44.54 dB."""
+    command = [os.environ["PROGRAM"], "-n", "256", "--sidelobe", "-45", "-j", "1"]
+    lines = ["fail 187", "beam 0", "beam 0"]
+    ended = subprocess.run(command, input="\n".join(lines), capture_output=True, text=True)
+    assert ended.returncode == 0
+    assert ended.stderr == "reweight: line 2: the search stalled, so this taper may not be the best\n"
+
+    replies = [json.loads(line) for line in ended.stdout.splitlines()]
+    check_rules(lines, replies)
+    assert replies[1]["peak_sidelobe_db"] == -43.67
+    assert abs(swept_peak_sidelobe(replies[1], -45) + 43.67) < 0.01
+
+
 test_mixed_traffic()
 test_beams_are_served_while_reports_never_stop()
 test_a_backlog_longer_than_the_queue()
 test_prediction_matches_a_sweep()
 test_a_large_array_converges()
+test_a_stalled_search_is_reported()
