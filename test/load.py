@@ -5,6 +5,7 @@ import json
 import math
 import os
 import random
+import socket
 import subprocess
 import threading
 
@@ -127,9 +128,23 @@ def test_a_stalled_search_is_reported():
     assert abs(swept_peak_sidelobe(replies[1], -45) + 43.67) < 0.01
 
 
+def test_requests_before_a_failed_read_get_their_replies():
+    lines = ["fail 3", "beam 0", "beam 10", "beam 20"]
+    ours, theirs = socket.socketpair()
+    ours.sendall("".join(line + "\n" for line in lines).encode())
+    theirs.sendall(b"unread")  # Closing our end with this unread resets the connection.
+    ours.close()
+
+    command = [os.environ["PROGRAM"], "-n", "64", "-j", "1"]
+    ended = subprocess.run(command, stdin=theirs, capture_output=True, text=True)
+    assert ended.returncode == 2
+    check_rules(lines, [json.loads(line) for line in ended.stdout.splitlines()])
+
+
 test_mixed_traffic()
 test_beams_are_served_while_reports_never_stop()
 test_a_backlog_longer_than_the_queue()
 test_prediction_matches_a_sweep()
 test_a_large_array_converges()
 test_a_stalled_search_is_reported()
+test_requests_before_a_failed_read_get_their_replies()
