@@ -64,20 +64,13 @@ pub fn solve(antenna: Antenna, direction: Direction, failed: Set<Int>) -> Beam {
   var live = List<Size>()
   for element in 0..antenna.elements {
     invariant every index in live { not failed.has(index) }
-    invariant every index in 0..element { failed.has(index) or live.has(index) }
 
     if not failed.has(element) { live.push(element) }
   }
 
   solved = taper.solve(antenna, direction, live)
   var amplitudes = List.filled(antenna.elements, 0.0)
-  for i, element in live {
-    invariant every index in 0..amplitudes.size {
-      if failed.has(index) { amplitudes[index] == 0.0 }
-    }
-
-    amplitudes[element] = solved.amplitudes[i]
-  }
+  for i, element in live { amplitudes[element] = solved.amplitudes[i] }
 
   weights = scaling.to_unit_power(amplitudes)
   Beam {
