@@ -1,5 +1,6 @@
 #!/usr/bin/env python3
 """Tests what waits for a solve in the built program, $PROGRAM. A simulated solve takes no time."""
+import itertools
 import json
 import os
 import select
@@ -81,9 +82,33 @@ def test_reading_pauses_once_the_queue_is_full():
         assert not worker.has_reply(1)
 
 
+def expect_a_failure_to_overtake_the_backlog(jobs, next_lines):
+    """Reports a failure during a long backlog of beams, once `next_lines` has stirred things up."""
+    with Worker("-n", "128", "-j", str(jobs)) as worker:
+        worker.send(*[f"beam {hundredths / 100}" for hundredths in range(2000)])
+        served = 0
+        while served < 2 * jobs:
+            worker.send(*next_lines())
+            while worker.has_reply(0.003):
+                served += worker.reply()["type"] == "beam"
+
+        worker.send("fail 100")
+        served = 0
+        while 100 not in (reply := worker.reply())["failed"]:
+            served += reply["type"] == "beam"
+            # That allows for a few beams from each job, and for those that were in the pipe.
+            assert served <= 4 * jobs + 16, f"with {jobs} jobs, the failure waits for the backlog"
+
+
+def test_a_failure_is_not_held_up_by_flapping_amplifiers():
+    flaps = itertools.cycle(["fail 3", "fail 10", "repair 3", "repair 10"])
+    expect_a_failure_to_overtake_the_backlog(16, lambda: [next(flaps)])
+
+
 test_a_report_does_not_wait_for_a_solve(cores=1)
 test_a_report_does_not_wait_for_a_solve(cores=4)
 test_the_number_of_jobs(1, "--jobs", "1", cores=2)
 test_the_number_of_jobs(3, "--jobs", "3", cores=2)
 test_the_number_of_jobs(2, cores=2)
 test_reading_pauses_once_the_queue_is_full()
+test_a_failure_is_not_held_up_by_flapping_amplifiers()
