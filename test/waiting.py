@@ -3,6 +3,7 @@
 import itertools
 import json
 import os
+import random
 import select
 import subprocess
 import time
@@ -105,6 +106,20 @@ def test_a_failure_is_not_held_up_by_flapping_amplifiers():
     expect_a_failure_to_overtake_the_backlog(16, lambda: [next(flaps)])
 
 
+def test_a_failure_is_not_held_up_by_any_traffic(seed):
+    rng = random.Random(seed)
+    jobs, beam_share = rng.randint(1, 32), rng.choice([0, 0.2, 0.5])
+    flapping = rng.sample(range(100), rng.randint(1, 4))
+    flaps = itertools.cycle([f"{verb} {n}" for verb in ["fail", "repair"] for n in flapping])
+
+    def random_line():
+        return f"beam {rng.uniform(-90, 90)}" if rng.random() < beam_share else next(flaps)
+
+    expect_a_failure_to_overtake_the_backlog(
+        jobs, lambda: [random_line() for _ in range(rng.randint(1, 4))]
+    )
+
+
 test_a_report_does_not_wait_for_a_solve(cores=1)
 test_a_report_does_not_wait_for_a_solve(cores=4)
 test_the_number_of_jobs(1, "--jobs", "1", cores=2)
@@ -112,3 +127,5 @@ test_the_number_of_jobs(3, "--jobs", "3", cores=2)
 test_the_number_of_jobs(2, cores=2)
 test_reading_pauses_once_the_queue_is_full()
 test_a_failure_is_not_held_up_by_flapping_amplifiers()
+for seed in range(6):
+    test_a_failure_is_not_held_up_by_any_traffic(seed)
