@@ -26,6 +26,7 @@
 4. The squares of a beam's weights add up to one.
 5. The predicted peak sidelobe is what those weights really give.
 6. Every request gets exactly one reply, however fast the reports come.
+7. A report doesn't wait behind the backlog of beams, while there's room in the queue.
 
 ## Other rules
 - A report with one bad element is refused whole. Blank lines get no reply, but count as lines.
@@ -33,7 +34,8 @@
 - The cache holds about 64 MB, and then drops the least recently used beam. Directions have to be
   equal to share an entry, and requests that are in progress together may each solve the same one.
 - A report doesn't wait for a solve, and a beam that it overtakes is solved again. Once a beam has
-  been overtaken twice, other replies wait for its third solve, so that it's sure to be served.
+  been overtaken twice, reports wait for its third solve, so that it's sure to be served. Such solves
+  run side by side, and take turns with the reports, whose turn covers all that have been read.
 - Reading pauses while 65,536 beams are waiting, or while a report waits for its reply. A cached beam
   waits its turn for a job like any other.
 - The amplitudes are the same in every direction once the spacing is half a wavelength or more,

@@ -21,6 +21,14 @@ test "a beam reflects the reports above it" with scenarios {
   })
 }
 
+test "a byte-order mark is skipped at the start of the input, and nowhere else" with scenarios {
+  with_tool(() => {
+    replies = run_command("-n 3", input: "\u{FEFF}fail 1\n\u{FEFF}fail 2\n").stdout.lines()
+    expect replies[0] == `{"type":"ack","line":1,"failed":[1]}`
+    expect replies[1].starts_with(`{"type":"error","line":2,"code":"unknown_request"`)
+  })
+}
+
 test "a bad line is refused and changes nothing, and the rest are served" with scenarios {
   with_tool(() => {
     ended = run_command("-n 4", input: "fail 1 4\nbeam 100\nhello\nbeam 0\n")

@@ -8,17 +8,13 @@ import ./antenna { Antenna, Direction }
 import ./beam { Beam }
 import ./protocol { Problem, Reply }
 import ./state { Report, State }
+import ./turns { Turn }
 
-// Once reports have overtaken this many solves of a beam, the owner solves it and reports wait.
+// Once reports have overtaken this many solves of a beam, reports wait for its next one.
 // Otherwise a flapping amplifier could keep every beam from being served.
 const max_overtaken_solves = 2
 
-pub type Question =
-  | report(Report)
-  | refuse(Problem)
-  | look_up(Direction)
-  | offer(Frozen<Beam>)
-  | insist(Direction)
+pub type Question = report(Report) | refuse(Problem) | look_up(Direction) | offer(Frozen<Beam>)
 
 pub type Answer = replied(Reply) | unsolved(Set<Int>)
 
@@ -51,7 +47,7 @@ fn offer(edit known: State, solved: Frozen<Beam>) -> Answer {
 // The direction that a question wants a beam for, or none if it doesn't want one.
 spec fn direction_asked(question: Question) -> Direction? {
   match question {
-    :look_up(direction) | :insist(direction) => direction
+    :look_up(direction) => direction
     :offer(solved) => solved.direction
     :report(_) | :refuse(_) => none
   }
@@ -61,14 +57,14 @@ fn answer(edit known: State, question: Question) -> Answer {
   claim known.antenna == (old known).antenna
 
   // A beam and an acknowledgment both carry exactly the failures that are known now.
-  claim if succeeds and result is :replied(:served(served, _)) { served.failed == known.failed }
-  claim if succeeds and result is :replied(:acknowledged(failed)) { failed == known.failed }
+  claim if result is :replied(:served(served, _)) { served.failed == known.failed }
+  claim if result is :replied(:acknowledged(failed)) { failed == known.failed }
 
-  claim if succeeds and result is :unsolved(failed) { failed == known.failed }
+  claim if result is :unsolved(failed) { failed == known.failed }
 
   // Every report is acknowledged, and nothing else changes the failures.
   claim if question is :report(_) {
-    succeeds and result is :replied(:acknowledged(_))
+    result is :replied(:acknowledged(_))
   } else {
     known.failed == (old known).failed
   }
@@ -86,35 +82,33 @@ fn answer(edit known: State, question: Question) -> Answer {
   }
 
   // A beam is for this array, and for the direction that was asked for.
-  claim if succeeds and result is :replied(:served(served, _)) {
+  claim if result is :replied(:served(served, _)) {
     served.antenna == known.antenna and direction_asked(question) == served.direction
   }
 
   // A beam has a weight for every element, and gives no power to one that's known to be dead.
-  claim if succeeds and result is :replied(:served(served, _)) {
+  claim if result is :replied(:served(served, _)) {
     served.weights.size == known.antenna.elements and every element in 0..known.antenna.elements {
       if known.failed.has(element) { served.weights[element] == 0.0 }
     }
   }
 
   // A question about a beam is never acknowledged, and is refused just when every element is dead.
-  claim if succeeds and direction_asked(question) is not none {
+  claim if direction_asked(question) is not none {
     result is :unsolved(_) | :replied(:served(_, _)) | :replied(:refused(:no_live_elements))
       and (result is :replied(:refused(_)))
         == every element in 0..known.antenna.elements { known.failed.has(element) }
   }
 
   // Only a look-up, or an offer that a report overtook, is left without a reply.
-  claim if succeeds and result is :unsolved(_) {
+  claim if result is :unsolved(_) {
     question is :look_up(_) or (question is :offer(solved) and solved.failed != known.failed)
   }
 
-  claim if question is :refuse(problem) {
-    succeeds and result is :replied(:refused(given)) and given == problem
-  }
+  claim if question is :refuse(problem) { result is :replied(:refused(given)) and given == problem }
 
-  // Reports only wait for a solve when a beam insists.
-  claim if question is not :insist(_) { succeeds and beam.solve never called }
+  // The owner never waits for a solve.
+  claim beam.solve never called
 
   match question {
     :report(report) => {
@@ -124,15 +118,11 @@ fn answer(edit known: State, question: Question) -> Answer {
     :refuse(problem) => :replied(:refused(problem))
     :look_up(direction) => look_up(edit known, direction)
     :offer(solved) => offer(edit known, solved)
-    :insist(direction) => match look_up(edit known, direction) {
-      :unsolved(failed) => offer(edit known, solve_aside(known.antenna, direction, failed))
-      :replied(reply) => :replied(reply)
-    }
   }
 }
 
 // Runs the owner until its mailbox is closed or `publish` fails.
-pub fn serve<E>(antenna: Antenna, publish: fn(Int, Reply) fails E | Canceled) {
+pub fn serve<E>(antenna: Antenna, publish: fn(Int, Reply) fails E) {
   var known = State.new(antenna)
   while mailbox.receive(Owner) is some((ticket, (line, question))) {
     outcome = answer(edit known, question)
@@ -147,12 +137,16 @@ fn ask(line: Int, take question: Question) -> Answer {
 }
 
 fn ask_for_reply(line: Int, take question: Question) -> Reply {
-  :replied(reply) = ask(line, question) else panic("only a look-up or an offer is left unsolved")
+  :replied(reply) = ask(line, question) else panic("only a look-up or an overtaken offer has none")
   reply
 }
 
 // This and the next two return their reply once it has been published.
-pub fn send_report(line: Int, take report: Report) -> Reply { ask_for_reply(line, :report(report)) }
+pub fn send_report(turn: Turn, line: Int, take report: Report) -> Reply {
+  require turn.side is :reports
+
+  ask_for_reply(line, :report(report))
+}
 
 pub fn refuse(line: Int, problem: Problem) -> Reply { ask_for_reply(line, :refuse(problem)) }
 
@@ -169,7 +163,7 @@ pub fn steer(
   claim if succeeds { last ask returned :replied(_) } except [solve]
 
   // No number of reports can keep it asking.
-  claim ask.calls.size <= 4 except [solve]
+  claim ask.calls.size <= 5 except [solve]
 
   var outcome = ask(line, :look_up(direction))
   for _ in 0..max_overtaken_solves {
@@ -177,5 +171,12 @@ pub fn steer(
     outcome = ask(line, :offer(solve(failed)))
   }
 
-  if outcome is :replied(reply) { reply } else { ask_for_reply(line, :insist(direction)) }
+  if outcome is :replied(reply) { return reply }
+
+  // No report can be sent during this turn, so nothing overtakes this solve.
+  _turn = turns.wait_for(:solves) else fail Canceled {}
+  match ask(line, :look_up(direction)) {
+    :replied(reply) => reply
+    :unsolved(failed) => ask_for_reply(line, :offer(solve(failed)))
+  }
 }

@@ -1,6 +1,7 @@
 import concurrency_check { Call, Timing }
 import sim
 import tasks
+import ./turns { Turns }
 
 const array = Antenna { elements: 3, spacing: 0.5, sidelobe_db: -20.0 }
 
@@ -30,10 +31,11 @@ fn steer_slowly(line: Int, direction: Direction) -> Reply {
 }
 
 fn send(health: state.Health, elements: [Int]) -> Reply {
-  send_report(0, Report { health, elements })
+  turn = turns.wait_for(:reports) else fail Canceled {}
+  send_report(turn, 0, Report { health, elements })
 }
 
-with Owner = mailbox.new()
+with Owner = mailbox.new(), Turns = turns.Line.new()
 
 test "a report doesn't wait for a solve, and the beam that it overtakes is solved again" {
   (_, published) = with_owner(
@@ -65,9 +67,11 @@ test "a beam is refused if the last element dies while it's solved" {
   expect published is [(0, :acknowledged(_)), (1, :refused(:no_live_elements))]
 }
 
-test "a beam is served even if a report overtakes every solve" {
+test "a beam is served even if a report tries to overtake every solve" {
   (reply, published) = with_owner(() => steer(1, 10.0, failed => {
-    _ = send(if failed.has(0) { :repaired } else { :failed }, [0])
+    // The third report is still waiting for its turn when its time is up.
+    health: state.Health = if failed.has(0) { :repaired } else { :failed }
+    _ = tasks.limit_waits(1s, () => send(health, [0])) catch _ {}
     solve_aside(array, 10.0, failed)
   }))
 

@@ -1,15 +1,20 @@
 // Connects standard input and output to the owner, and runs the tasks that solve beams.
 import io
 import queue
+import streams
+import system
 import tasks
 import server/mailbox
 import ./antenna { Antenna, Direction }
 import ./owner { Canceled, Owner }
 import ./protocol
+import ./turns { Turn, Turns }
 
 // Reading pauses while this many beams are waiting. It's generous because a report that comes after
 // them has to wait too.
 const max_waiting_beams = 65_536
+
+const byte_order_mark: [u8] = [0xEF, 0xBB, 0xBF]
 
 data BeamRequest { line: Int, direction: Direction }
 
@@ -23,16 +28,25 @@ pub type Ending = all_served | some_refused | input_failed(io.Error) | output_fa
 
 // A report is acknowledged before the next line is read, so reports take effect in their order, and
 // a beam reflects at least the reports above it.
-fn dispatch(antenna: Antenna, line: Int, text: [u8]) {
+//
+// The reports keep their `turn` for as long as there's a line to dispatch. If each took its own, a
+// solve could come between every two, and they'd fall ever further behind.
+fn dispatch(antenna: Antenna, line: Int, text: [u8], edit turn: Turn?) {
   request = protocol.parse(text, antenna.elements) catch problem {
     _ = owner.refuse(line, problem)
     return
   }
 
   match request {
-    some(:report(report)) => _ = owner.send_report(line, report)
-    some(:beam(direction)) => if not queue.put(waiting, BeamRequest { line, direction }) {
-      fail Canceled {}
+    some(:report(report)) => {
+      if turn is none { turn = turns.wait_for(:reports) }
+      _ = owner.send_report(turn else fail Canceled {}, line, report)
+    }
+    some(:beam(direction)) => {
+      wanted = BeamRequest { line, direction }
+      if queue.try_put(waiting, wanted) { return }
+      turn = none  // The jobs may need a turn to make room.
+      if not queue.put(waiting, wanted) { fail Canceled {} }
     }
     none => {}
   }
@@ -40,15 +54,23 @@ fn dispatch(antenna: Antenna, line: Int, text: [u8]) {
 
 // A failure to read is returned, so that the requests before it still get their replies.
 fn read_requests(antenna: Antenna) -> io.Error? {
-  var line = 0
-  io.each_stdin_line(text => {
-    line += 1
-    dispatch(antenna, line, text)
-  }) catch io.Error(reason) {
-    return reason
-  }
+  var lines = streams.LineReader.new(system.no_limit), turn: Turn? = none
+  loop {
+    has_line = lines.next(() => {
+      turn = none  // The input may be quiet for a long time.
+      io.read_stdin_chunk()
+    }) catch e {
+      match e {
+        io.Error(reason) => return reason
+        streams.LineTooLong(_) => panic("there's no limit on a line")
+      }
+    }
 
-  none
+    if not has_line { return none }
+    var text = lines.line()
+    if lines.number == 1 { text = text.strip_prefix(byte_order_mark) else text }
+    dispatch(antenna, lines.number, text, edit turn)
+  }
 }
 
 fn serve_beams(antenna: Antenna) {
@@ -107,7 +129,9 @@ fn write_replies(antenna: Antenna) -> Bool {
 
 // Works on up to `jobs` beams at once.
 pub fn run(antenna: Antenna, jobs: Size) -> Ending {
-  with Owner = mailbox.new(), Waiting = queue.Queue<BeamRequest>.new(max_waiting_beams) {
+  with Owner = mailbox.new(),
+      Turns = turns.Line.new(),
+      Waiting = queue.Queue<BeamRequest>.new(max_waiting_beams) {
     (has_refused, read_failure) = tasks.all(
       () => write_replies(antenna),
       () => handle_requests(antenna, jobs),

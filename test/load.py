@@ -104,6 +104,15 @@ def test_a_backlog_longer_than_the_queue():
     assert sum(reply.get("cached", False) for reply in replies) > 69_000
 
 
+def test_a_full_queue_drains_while_reports_overtake_the_solves():
+    """The reader waits for the jobs to make room, so they mustn't be waiting for the reader."""
+    rng = random.Random(3)
+    lines = []
+    for _ in range(3000):
+        lines += ["beam 5"] * 24 + [f"{rng.choice(['fail', 'repair'])} {rng.randrange(15)}"]
+    run(lines, "-n", "16", "-j", "2")
+
+
 def test_prediction_matches_a_sweep():
     beam = run(["fail 7 40 41 90", "beam 25"], "-n", "128", "--sidelobe", "-35")[-1]
     assert abs(beam["peak_sidelobe_db"] - swept_peak_sidelobe(beam, -35)) < 0.01
@@ -144,6 +153,7 @@ def test_requests_before_a_failed_read_get_their_replies():
 test_mixed_traffic()
 test_beams_are_served_while_reports_never_stop()
 test_a_backlog_longer_than_the_queue()
+test_a_full_queue_drains_while_reports_overtake_the_solves()
 test_prediction_matches_a_sweep()
 test_a_large_array_converges()
 test_a_stalled_search_is_reported()
