@@ -123,18 +123,12 @@ def test_a_large_array_converges():
     assert healthy["peak_sidelobe_db"] == -80
 
 
-def test_a_stalled_search_is_reported():
-    """This is README.md's example. The best taper would give -44.54 dB."""
-    command = [os.environ["PROGRAM"], "-n", "256", "--sidelobe", "-45", "-j", "1"]
-    lines = ["fail 187", "beam 0", "beam 0"]
-    ended = subprocess.run(command, input="\n".join(lines), capture_output=True, text=True)
-    assert ended.returncode == 0
-    assert ended.stderr == "reweight: line 2: the search stalled, so this taper may not be the best\n"
-
-    replies = [json.loads(line) for line in ended.stdout.splitlines()]
-    check_rules(lines, replies)
-    assert replies[1]["peak_sidelobe_db"] == -43.67
-    assert abs(swept_peak_sidelobe(replies[1], -45) + 43.67) < 0.01
+def test_one_dead_element_gets_the_best_taper():
+    """`run` also fails if the program warns that the search has stalled."""
+    for elements, dead, best_db in [("256", 187, -44.54), ("230", 165, -44.13)]:
+        beam = run([f"fail {dead}", "beam 0"], "-n", elements, "--sidelobe", "-45")[-1]
+        assert abs(beam["peak_sidelobe_db"] - best_db) <= 0.02
+        assert abs(beam["peak_sidelobe_db"] - swept_peak_sidelobe(beam, -45)) < 0.01
 
 
 def test_requests_before_a_failed_read_get_their_replies():
@@ -156,5 +150,5 @@ test_a_backlog_longer_than_the_queue()
 test_a_full_queue_drains_while_reports_overtake_the_solves()
 test_prediction_matches_a_sweep()
 test_a_large_array_converges()
-test_a_stalled_search_is_reported()
+test_one_dead_element_gets_the_best_taper()
 test_requests_before_a_failed_read_get_their_replies()
