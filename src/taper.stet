@@ -214,12 +214,12 @@ fn Search.advance(edit self, step: Variables) {
 
 // Runs a search to its end, or returns none if no sidelobe is in view. It stops at the design
 // level, since lower sidelobes would cost gain that nobody asked to spend.
-fn finished_search(antenna: Antenna, direction: Direction, live: [Size]) -> Search? {
+fn finished_search(antenna: Antenna, direction: Direction, live: [Size], steps: Size) -> Search? {
   offsets = try antenna.sidelobe_offsets(direction)
   ratio = design_margin * antenna.design_ratio()
   grid = Grid.new(offsets, antenna.elements, design_density)
   var search = Search.new(antenna.elements, live, grid, ratio)
-  for _ in 0..max_steps {
+  for _ in 0..steps {
     if search.has_converged() { break }
     step = search.newton_step() else break
     search.advance(step)
@@ -228,10 +228,15 @@ fn finished_search(antenna: Antenna, direction: Direction, live: [Size]) -> Sear
   search
 }
 
-pub fn solve(antenna: Antenna, direction: Direction, live: [Size]) -> Taper {
+pub fn solve(
+  antenna: Antenna,
+  direction: Direction,
+  live: [Size],
+  steps: Size = max_steps,
+) -> Taper {
   require live.size > 0, live.is_sorted()
 
-  search = finished_search(antenna, direction, live)
+  search = finished_search(antenna, direction, live, steps)
     else return Taper { amplitudes: List.filled(live.size, 1.0), has_stalled: false }
 
   Taper { amplitudes: search.at.amplitudes, has_stalled: not search.has_converged() }

@@ -123,7 +123,7 @@ fn expect_best_taper(array: Antenna, direction: Direction, dead: [Int]) {
     return
   }
 
-  hint = finished_search(array, direction, live) else panic("sidelobes are in view")
+  hint = finished_search(array, direction, live, max_steps) else panic("sidelobes are in view")
   floor = level_floor(view, live, hint)
   served = pattern.peak_level_db(weights, view)
   expect served >= floor - 0.001
@@ -159,6 +159,30 @@ test "a damaged array of an everyday size gets the best taper" {
   one_module = List.filled_by(8, i => size / 2 + i)
   scattered = List.filled_by(size / 6, i => (i * i * 7 + 3) % size)
   expect_best_taper(array, 20.0, each(one_amplifier, one_module, scattered))
+}
+
+type EverydayCount = Int where 64 <= it <= 96
+type EverydayDecibels = Int where -55 <= it <= -30
+
+// A search that creeps still ends on an array of this size, but would stall on a larger one.
+test "a lightly damaged array's search ends within 60 steps" (
+  elements: EverydayCount,
+  sidelobe: EverydayDecibels,
+  failures: [u8; 2],
+) {
+  array = half_wave(elements, F64(sidelobe))
+
+  // Drawn numbers are often small, and a dead element at the array's edge is the easy case.
+  dead = failures.map(failure => (elements / 4 + Int(failure)) % elements)
+  for count in 1..=2 {
+    expect not solve(array, 0.0, live_elements(array, dead[..count]), steps: 60).has_stalled
+  }
+}
+
+test "a search that runs out of steps says so, and leaves a usable taper" {
+  array = half_wave(16, -30.0)
+  cut_short = solve(array, 0.0, live_elements(array, [4]), steps: each(0, 3))
+  expect cut_short.has_stalled and cut_short.amplitudes.all(amplitude => amplitude > 0.0)
 }
 
 test "a search that needs 400 steps still gets the best taper" {
