@@ -1,11 +1,6 @@
 # Notes
 
 ## Open questions about the spec
-- **May the weights change, so that the search stops stalling?** Taken as no, since the ticket that
-  found it said to leave the answers alone. A stalled beam is served with a warning (README.md). In
-  a trial, every stalled array that was found converged once `gap_reduction` in src/taper.stet was
-  raised to (1 - s)^2 where that's more, s being the last step's smaller share. That moves other
-  beams' weights slightly too.
 - **What shape is the array?** The spec doesn't say. It's taken to be one line of evenly spaced,
   isotropic elements with no coupling. A planar array would need another pattern and solver.
 - **May the beam widen to keep sidelobes down?** Taken as no. The main lobe keeps the width that it

@@ -57,6 +57,10 @@ pub fn solve(antenna: Antenna, direction: Direction, failed: Set<Int>) -> Beam {
       and every element in 0..antenna.elements { elements.has(element) == not failed.has(element) }
   }
 
+  claim if succeeds {
+    last taper.solve returned found and result.has_stalled == found.has_stalled
+  }
+
   // The prediction and the phases are those of the beam that's returned.
   claim identical(result.phases, antenna.steering_phases(direction))
   claim identical(result.peak_sidelobe_db, peak_sidelobe_db(antenna, direction, result.weights))

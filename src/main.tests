@@ -133,7 +133,7 @@ test "README.md's example is what it prints" with scenarios {
     expect run_command("--elements 5 --sidelobe -20", input: "fail 0\nbeam 20\n") == CommandResult {
       stdout: """
         \{"type":"ack","line":1,"failed":[0]}
-        \{"type":"beam","line":2,"direction_deg":20,"failed":[0],"cached":false,"peak_sidelobe_db":-13.57,"weights":[0,0.45136459039254323,0.5443069047327725,0.5443069047327725,0.45136459039254323],"phases_deg":[0,-61.563626,-123.127252,175.309123,113.745497]}
+        \{"type":"beam","line":2,"direction_deg":20,"failed":[0],"cached":false,"peak_sidelobe_db":-13.57,"weights":[0,0.4513645807731116,0.5443069127096525,0.5443069127096526,0.45136458077311153],"phases_deg":[0,-61.563626,-123.127252,175.309123,113.745497]}
 
         """,
     }

@@ -19,7 +19,7 @@ const design_margin = 1.01
 // The search ends within this share of the best peak, which is under 0.01 dB.
 const tolerance = 5e-4
 
-// Each step aims for this share of the present duality gap.
+// A step aims for this share of the present gap, or for more if the last step was cut short.
 const gap_reduction = 0.3
 
 // A step goes at most this share of the way to the nearest constraint.
@@ -28,8 +28,8 @@ const step_caution = 0.8
 // Added to the Newton system's diagonal, relative to its size, so that rounding leaves it definite.
 const diagonal_load = 1e-13
 
-// A search that needs more steps than this has stalled. Most take under 100, but one that gets too
-// close to its constraints can only take short ones. NOTES.md has an open question about that.
+// A search that needs more steps than this has stalled. In trials of up to 1,024 elements, none
+// needed 100.
 const max_steps = 1000
 
 // The variables of the problem and of its dual, or a change to them. Each element has an amplitude,
@@ -44,7 +44,8 @@ type Variables {
 }
 
 // `ratio` is the beam's peak over the highest sidelobe at which it may stop. `imbalance` is the
-// share of the dual equations' first residual that's left.
+// share of the dual equations' first residual that's left. `last_share` is how much of its last
+// step both the problem and its dual could take.
 type Search {
   elements: Size,
   live: [Size],
@@ -52,6 +53,7 @@ type Search {
   ratio: F64,
   at: Variables,
   imbalance: F64 = 1.0,
+  last_share: F64 = 1.0,
 }
 
 // There's a positive amplitude for each of the live elements, at no particular scale. If the search
@@ -89,6 +91,21 @@ fn Search.duality_gap(self) -> F64 {
     + math.sum(@at.point_prices)
     - math.dot(@at.field.real, @at.forces.real)
     - math.dot(@at.field.imaginary, @at.forces.imaginary)
+}
+
+// How much the dual equations' residual may add to the duality gap. At the start, it's one more
+// than an element's price for each unit of amplitude.
+fn Search.hidden_gap(self) -> F64 {
+  first_residual = 1.0 + 2.0 * F64(@live.size) * @ratio / F64(@grid.size())
+  @imbalance * first_residual * @beam_peak()
+}
+
+// The gap that the next step aims for at each constraint. A search that closes the gap faster than
+// the residual is pinned against its constraints far from the best taper, and can only creep. So
+// the residual counts too, with room for the peak to double.
+fn Search.target(self) -> F64 {
+  share = max(gap_reduction, 1.0 - @last_share)
+  share * (@duality_gap() + 2.0 * @hidden_gap()) / F64(@grid.size() + @live.size)
 }
 
 fn Search.is_optimal(self) -> Bool {
@@ -129,7 +146,7 @@ fn Search.amplitude_step(self, target: F64) -> List<F64>? {
 
 // The whole Newton step, since the other variables' changes follow from the amplitudes'.
 fn Search.newton_step(self) -> Variables? {
-  target = gap_reduction * @duality_gap() / F64(@grid.size() + @live.size)
+  target = @target()
   amplitudes = try @amplitude_step(target)
   field = field_of(@grid, @elements, @live, amplitudes)
   element_prices = List.filled_by(@live.size, i => {
@@ -210,6 +227,7 @@ fn Search.advance(edit self, step: Variables) {
   add_share(edit @at.forces.real, step.forces.real, dual_share)
   add_share(edit @at.forces.imaginary, step.forces.imaginary, dual_share)
   @imbalance *= 1.0 - dual_share
+  @last_share = min(primal_share, dual_share)
 }
 
 // Runs a search to its end, or returns none if no sidelobe is in view. It stops at the design

@@ -185,7 +185,7 @@ test "a search that runs out of steps says so, and leaves a usable taper" {
   expect cut_short.has_stalled and cut_short.amplitudes.all(amplitude => amplitude > 0.0)
 }
 
-test "a search that needs 400 steps still gets the best taper" {
+test "an array on which a search can easily creep gets the best taper" {
   expect_best_taper(half_wave(128, -40.0), 0.0, [32])
 }
 

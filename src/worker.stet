@@ -98,6 +98,10 @@ fn handle_requests(antenna: Antenna, jobs: Size) -> io.Error? {
   read_failure
 }
 
+fn warn_of_stall(line: Int) {
+  Log.line("reweight: line {line}: the search stalled, so this taper may not be the best")
+}
+
 // Returns whether any request was refused.
 fn write_replies(antenna: Antenna) -> Bool {
   // What's written is the owner's latest answer, so no report can come between the two.
@@ -114,13 +118,17 @@ fn write_replies(antenna: Antenna) -> Bool {
     after owner.answer returned :replied(_) { io.write_stdout called }
   }
 
+  // A new beam whose search stalled comes with a warning.
+  claim if succeeds {
+    after owner.answer returned :replied(:served(served, false)) {
+      not served.has_stalled or warn_of_stall called
+    }
+  }
+
   var has_refused = false
   owner.serve(antenna, (line, reply) => {
     if reply is :refused(_) { has_refused = true }
-    if reply is :served(served, false) and served.has_stalled {
-      Log.line("reweight: line {line}: the search stalled, so this taper may not be the best")
-    }
-
+    if reply is :served(served, false) and served.has_stalled { warn_of_stall(line) }
     io.write_stdout(protocol.encode(line, reply))
   })
 
