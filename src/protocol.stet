@@ -80,9 +80,10 @@ spec fn lists_exactly(elements: [Int], failed: Set<Int>) -> Bool {
 
 fn output_for(line: Int, reply: Reply) -> Output {
   // The weights are written in full, since rounding them would spoil their sum of squares.
-  claim if reply is :served(served, _) {
+  claim if reply is :served(served, is_cached) {
     result is :beam(output)
       and output.line == line
+      and output.cached == is_cached
       and identical(output.direction_deg, served.direction)
       and identical(output.weights, served.weights)
       and lists_exactly(output.failed, served.failed)
@@ -90,6 +91,10 @@ fn output_for(line: Int, reply: Reply) -> Output {
 
   claim if reply is :acknowledged(failed) {
     result is :ack(output) and output.line == line and lists_exactly(output.failed, failed)
+  }
+
+  claim if reply is :refused(problem) {
+    result is :error(output) and output.line == line and output.code == problem
   }
 
   match reply {

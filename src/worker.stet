@@ -113,7 +113,11 @@ fn write_replies(antenna: Antenna) -> Bool {
     last protocol.encode returned encoded and encoded.bytes == written
   }
 
-  // No reply is skipped.
+  // No reply is skipped, or put off until after the next answer.
+  claim before owner.answer(_, _) {
+    after owner.answer returned :replied(_) { io.write_stdout called }
+  }
+
   claim if succeeds {
     after owner.answer returned :replied(_) { io.write_stdout called }
   }
