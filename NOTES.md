@@ -1,6 +1,15 @@
 # Notes
 
 ## Open questions about the spec
+- **Should a last line with no newline count?** Taken as yes, as files often end that way. But if a
+  monitor dies partway through `repair 12`, then `repair 1` takes effect. Refusing such a line would
+  prevent that.
+- **Should gain count, as well as sidelobes?** Taken as no. Where many tapers reach the design level,
+  the first that's found is served. It can have several dB less gain than another, mostly on large
+  arrays with a close spacing or a mild `--sidelobe`.
+- **May directions share a solve?** Taken as no, since the spec says to solve each direction. From
+  half a wavelength up they all get the same amplitudes, so one solve for each set of failures would
+  do, and a scan would recover from a report many times sooner.
 - **What shape is the array?** The spec doesn't say. It's taken to be one line of evenly spaced,
   isotropic elements with no coupling. A planar array would need another pattern and solver.
 - **May the beam widen to keep sidelobes down?** Taken as no. The main lobe keeps the width that it
