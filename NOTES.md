@@ -1,26 +1,7 @@
 # Notes
 
 ## Open questions about the spec
-- **Should a last line with no newline count?** Taken as yes, as files often end that way. But if a
-  monitor dies partway through `repair 12`, then `repair 1` takes effect. Refusing such a line would
-  prevent that.
-- **Should gain count, as well as sidelobes?** Taken as no. Where many tapers reach the design level,
-  the first that's found is served. It can have several dB less gain than another, mostly on large
-  arrays with a close spacing or a mild `--sidelobe`.
-- **May directions share a solve?** Taken as no, since the spec says to solve each direction. From
-  half a wavelength up they all get the same amplitudes, so one solve for each set of failures would
-  do, and a scan would recover from a report many times sooner.
-- **What shape is the array?** The spec doesn't say. It's taken to be one line of evenly spaced,
-  isotropic elements with no coupling. A planar array would need another pattern and solver.
-- **May the beam widen to keep sidelobes down?** Taken as no. The main lobe keeps the width that it
-  has on the healthy array, and failures show as a higher peak sidelobe.
-- **Should the taper give way to lower the edge of a grating lobe?** Taken as no. While one is in
-  view, even equal weights can have a lower peak sidelobe. README.md has an example.
-- **May an amplitude be negative, which reverses its element's phase?** Taken as no, since it costs
-  gain. It could lower some damaged arrays' sidelobes by 20 dB.
-- **Should failures outlast a restart?** Taken as no. A new run knows of none, so the monitors have
-  to report them again before the first beam is requested.
-- **What if two monitors disagree?** The report that was read last wins.
+None.
 
 ## Rules that must always hold
 1. A beam is solved against one set of known failures, never a mix of two.
@@ -31,19 +12,35 @@
 5. The predicted peak sidelobe is what those weights really give.
 6. Every request gets exactly one reply, however fast the reports come.
 7. A report doesn't wait behind the backlog of beams, while there's room in the queue.
+8. A beam's weights and prediction depend only on the options, its direction and the failures in its
+   reply, whatever was asked before it.
 
 ## Other rules
+- The array is one line of evenly spaced, isotropic elements with no coupling.
+- The beam doesn't widen, so failures show as a higher peak sidelobe. No amplitude is negative.
+- A taper's gain is 10 log10((sum of the weights)² / elements) dB.
+- Where any taper can hold the sidelobes at or under the design level, the served one is at most
+  0.06 dB over that level, and no taper at or under it has over 0.1 dB more gain. Equal weights are
+  served if they're under it. Elsewhere the lowest sidelobe wins.
+- While part of a grating lobe is in view but its peak isn't, the taper makes `peak_sidelobe_db`
+  itself lowest, to within 0.06 dB. But if that taper has over 1 dB less gain than the one that
+  ignores the grating lobe, the latter is served. Within 0.2 dB of that limit, either will do.
+- Directions that pose the same problem, for the same failures, cost about one solve between them, or
+  one for each job if they arrive together. Each has its own phases and prediction.
+- `cached` is true only if this same direction was served since the failures last changed.
+- A last line with no newline counts.
+- A restart forgets the failures. If two monitors disagree, the report that was read last wins.
 - A report with one bad element is refused whole. Blank lines get no reply, but count as lines.
 - A report that changes nothing is acknowledged, and keeps the cache. Any other empties it.
-- The cache holds about 64 MB, and then drops the least recently used beam. Directions have to be
-  equal to share an entry, and requests that are in progress together may each solve the same one.
+- The cache holds about 64 MB of beams and shared tapers together, and then drops the least recently
+  used.
 - A report doesn't wait for a solve, and a beam that it overtakes is solved again. Once a beam has
   been overtaken twice, reports wait for its third solve, so that it's sure to be served. Such solves
   run side by side, and take turns with the reports, whose turn covers all that have been read.
 - Reading pauses while 65,536 beams are waiting, or while a report waits for its reply. A cached beam
   waits its turn for a job like any other.
-- The amplitudes are the same in every direction once the spacing is half a wavelength or more,
-  since every ordinary sidelobe is then in view. The phases and the prediction still differ.
+- From half a wavelength up, every ordinary sidelobe is in view. So the amplitudes are the same in
+  every direction, except where they give way to a grating lobe's edge.
 - If the main lobe fills the view, the live elements get equal weights.
 - The peak sidelobe is rounded to 0.01 dB, and phases to a millionth of a degree. Weights aren't
   rounded. A dead element still has its steering phase.
