@@ -43,7 +43,13 @@ fn peak_sidelobe_db(antenna: Antenna, direction: Direction, weights: [F64]) -> F
   pattern.peak_level_db(weights, try antenna.offsets_outside_main_lobe(direction))
 }
 
-pub fn solve(antenna: Antenna, direction: Direction, failed: Set<Int>) -> Beam {
+// `steps` is how long a search may go on before it counts as stalled.
+pub fn solve(
+  antenna: Antenna,
+  direction: Direction,
+  failed: Set<Int>,
+  steps: Size = taper.max_steps,
+) -> Beam {
   require has_live_element(antenna, failed)
 
   claim identical(result.antenna, antenna) and identical(result.direction, direction)
@@ -72,7 +78,7 @@ pub fn solve(antenna: Antenna, direction: Direction, failed: Set<Int>) -> Beam {
     if not failed.has(element) { live.push(element) }
   }
 
-  solved = taper.solve(antenna, direction, live)
+  solved = taper.solve(antenna, direction, live, steps)
   var amplitudes = List.filled(antenna.elements, 0.0)
   for i, element in live { amplitudes[element] = solved.amplitudes[i] }
 

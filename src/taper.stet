@@ -30,7 +30,7 @@ const diagonal_load = 1e-13
 
 // A search that needs more steps than this has stalled. In trials of up to 1,024 elements, none
 // needed 100.
-const max_steps = 1000
+pub const max_steps = 1000
 
 // The variables of the problem and of its dual, or a change to them. Each element has an amplitude,
 // and a price for keeping that positive. Each grid point has a field, and a price that bounds the

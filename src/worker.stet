@@ -99,6 +99,8 @@ fn handle_requests(antenna: Antenna, jobs: Size) -> io.Error? {
 }
 
 fn warn_of_stall(line: Int) {
+  claim Log.line called
+
   Log.line("reweight: line {line}: the search stalled, so this taper may not be the best")
 }
 
