@@ -10,7 +10,7 @@ import ./worker
 claim never uses beam.solve except [owner.solve_aside]
 
 // Only jobs wait for solves. If the owner did, every report would queue behind them.
-claim never uses owner.solve_aside except [worker.serve_beams]
+claim never uses owner.solve_aside except [worker.serve_beam]
 
 // Only the owner's task writes replies.
 claim never uses io.write_stdout except [worker.write_replies]

@@ -136,8 +136,8 @@ fn ask(line: Int, take question: Question) -> Answer {
   mailbox.call(Owner, (line, question)) catch _ { fail Canceled {} }
 }
 
-fn ask_for_reply(line: Int, take question: Question) -> Reply {
-  :replied(reply) = ask(line, question) else panic("only a look-up or an overtaken offer has none")
+fn reply_in(outcome: Answer) -> Reply {
+  :replied(reply) = outcome else panic("only a look-up or an overtaken offer has none")
   reply
 }
 
@@ -145,10 +145,18 @@ fn ask_for_reply(line: Int, take question: Question) -> Reply {
 pub fn send_report(turn: Turn, line: Int, take report: Report) -> Reply {
   require turn.side is :reports
 
-  ask_for_reply(line, :report(report))
+  reply_in(ask(line, :report(report)))
 }
 
-pub fn refuse(line: Int, problem: Problem) -> Reply { ask_for_reply(line, :refuse(problem)) }
+pub fn refuse(line: Int, problem: Problem) -> Reply { reply_in(ask(line, :refuse(problem))) }
+
+fn solve_and_offer(
+  line: Int,
+  failed: Set<Int>,
+  solve: fn(Set<Int>) -> Frozen<Beam> fails Canceled,
+) -> Answer {
+  ask(line, :offer(solve(failed)))
+}
 
 // `solve` is given the failures to solve this direction against.
 pub fn steer(
@@ -165,18 +173,27 @@ pub fn steer(
   // No number of reports can keep it asking.
   claim ask.calls.size <= 5 except [solve]
 
+  // A beam is solved at most three times: twice while reports may overtake it, and once in a turn
+  // that they wait for.
+  claim solve_and_offer.calls.size <= 3 except [solve]
+  claim before turns.wait_for(side) { side is :solves and solve_and_offer.calls.size == 2 } except [
+    solve,
+  ]
+  claim before solve_and_offer(_, _, _) {
+    solve_and_offer.calls.size < 2 or turns.wait_for returned some(_)
+  } except [solve]
+
   var outcome = ask(line, :look_up(direction))
   for _ in 0..max_overtaken_solves {
     :unsolved(failed) = outcome else break
-    outcome = ask(line, :offer(solve(failed)))
+    outcome = solve_and_offer(line, failed, solve)
   }
 
   if outcome is :replied(reply) { return reply }
 
   // No report can be sent during this turn, so nothing overtakes this solve.
   _turn = turns.wait_for(:solves) else fail Canceled {}
-  match ask(line, :look_up(direction)) {
-    :replied(reply) => reply
-    :unsolved(failed) => ask_for_reply(line, :offer(solve(failed)))
-  }
+  outcome = ask(line, :look_up(direction))
+  if outcome is :unsolved(failed) { outcome = solve_and_offer(line, failed, solve) }
+  reply_in(outcome)
 }

@@ -73,14 +73,19 @@ fn read_requests(antenna: Antenna) -> io.Error? {
   }
 }
 
+fn serve_beam(antenna: Antenna, request: BeamRequest) {
+  // The claims on `steer` can't see into the closure, so this one counts the solves themselves.
+  claim owner.solve_aside.calls.size <= 3
+
+  _ = owner.steer(
+    request.line,
+    request.direction,
+    failed => owner.solve_aside(antenna, request.direction, failed),
+  )
+}
+
 fn serve_beams(antenna: Antenna) {
-  while queue.pop(waiting) is :ok(request) {
-    _ = owner.steer(
-      request.line,
-      request.direction,
-      failed => owner.solve_aside(antenna, request.direction, failed),
-    )
-  }
+  while queue.pop(waiting) is :ok(request) { serve_beam(antenna, request) }
 }
 
 // Returns once the input has ended and every request has its reply.
