@@ -1,8 +1,12 @@
 // Solves symmetric, positive definite systems of linear equations.
 import math
 
-// Row i of the lower triangular factor has i + 1 entries.
-fn factor(size: Size, entry: fn(Size, Size) -> F64) -> List<List<F64>>? {
+// A matrix A, held as its lower triangular factor. Row i has i + 1 entries.
+pub type Factor { rows: List<List<F64>> }
+
+// `entry(i, j)` gives A's entries for j <= i. Returns none if A isn't positive definite, or is so
+// nearly singular that rounding hides it.
+pub fn factor(size: Size, entry: fn(Size, Size) -> F64) -> Factor? {
   var rows = List<List<F64>>()
   for i in 0..size {
     var row = List.filled(i + 1, 0.0)
@@ -16,17 +20,17 @@ fn factor(size: Size, entry: fn(Size, Size) -> F64) -> List<List<F64>>? {
     rows.push(row)
   }
 
-  rows
+  Factor { rows }
 }
 
-// Returns the x for which A x = `right_side`, where `entry(i, j)` gives A's entries for j <= i.
-// Returns none if A isn't positive definite, or is so nearly singular that rounding hides it.
-pub fn solve(right_side: [F64], entry: fn(Size, Size) -> F64) -> List<F64>? {
-  rows = try factor(right_side.size, entry)
-  var x = copy right_side
-  for i, row in rows { x[i] = (x[i] - math.dot(row[..i], x[..i])) / row[i] }
+// Returns the x for which A x = `right_side`.
+pub fn Factor.solve(self, right_side: [F64]) -> List<F64> {
+  require right_side.size == @rows.size
 
-  for i, row in reverse rows {
+  var x = copy right_side
+  for i, row in @rows { x[i] = (x[i] - math.dot(row[..i], x[..i])) / row[i] }
+
+  for i, row in reverse @rows {
     x[i] /= row[i]
     solved = x[i]
     for j in 0..i { x[j] -= row[j] * solved }
@@ -43,8 +47,9 @@ test "it recovers x from A x" (entries: [[i8; 4]; 4], wanted: [i8; 4]) {
   }))
 
   x = wanted.map(value => F64(value))
-  found = solve(a.map(row => math.dot(row, x)), (i, j) => a[i][j]) else panic("A is definite")
+  factored = factor(4, (i, j) => a[i][j]) else panic("A is definite")
+  found = factored.solve(a.map(row => math.dot(row, x)))
   for i in 0..4 { expect found[i].is_near(x[i], 1e-6) }
 }
 
-expect solve([1.0, 1.0], (_, _) => 1.0) is none
+expect factor(2, (_, _) => 1.0) is none

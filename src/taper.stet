@@ -1,10 +1,14 @@
-// Finds the amplitude taper with the lowest peak sidelobe, using only the live elements.
+// Finds the amplitude taper with the lowest peak sidelobe, using only the live elements. If that
+// reaches the design level, it finds the one with the most gain at that level instead.
 //
 // A taper's scale is free, so this is the problem of maximizing the sum of the amplitudes, which is
 // the beam's peak, while they stay positive and the field at each sampled sidelobe stays inside the
 // unit circle. That's a second-order cone program, which a primal-dual interior-point method solves
 // with the HKM search direction. (A plain barrier method is shorter, but stalls on large arrays.)
 // Every step leaves a usable taper, and dead elements aren't variables at all.
+//
+// The search for gain has the same constraints. It holds the sum at the design level's ratio, and
+// minimizes half the sum of the squares.
 import math
 import ./antenna { Antenna, Direction }
 import ./cholesky
@@ -13,10 +17,10 @@ import ./pattern { Grid, Phasors }
 // At this density, a sidelobe between two points is at most 0.042 dB above them.
 const design_density = 8
 
-// Sampled sidelobes that are this factor under the design level are under it between samples too.
+// Sidelobes that are this factor under the design level leave the search for gain room to start.
 const design_margin = 1.01
 
-// The search ends within this share of the best peak, which is under 0.01 dB.
+// A search ends within this share of the best peak or gain, which is under 0.005 dB.
 const tolerance = 5e-4
 
 // A step aims for this share of the present gap, or for more if the last step was cut short.
@@ -43,10 +47,13 @@ type Variables {
   forces: Phasors,
 }
 
-// `ratio` is the beam's peak over the highest sidelobe at which it may stop. `imbalance` is the
+type Goal = lowest_sidelobes | most_gain
+
+// `ratio` is the beam's peak over the highest sidelobe that's good enough. `imbalance` is the
 // share of the dual equations' first residual that's left. `last_share` is how much of its last
 // step both the problem and its dual could take.
 type Search {
+  goal: Goal,
   elements: Size,
   live: [Size],
   grid: Grid,
@@ -78,14 +85,33 @@ fn Search.new(elements: Size, live: [Size], take grid: Grid, ratio: F64) -> Sear
     forces: Phasors.zeros(grid.size()),
   }
 
-  Search { elements, live, grid, ratio, at }
+  Search { goal: :lowest_sidelobes, elements, live, grid, ratio, at }
+}
+
+// Starts from this search's taper, whose sidelobes have to be lower than `ratio` asks. With no
+// forces, and each element's price a fixed amount over its amplitude, the dual equations hold.
+fn Search.for_gain(take self, ratio: F64) -> Search {
+  scale = ratio / @beam_peak()
+  amplitudes = @at.amplitudes.map(amplitude => scale * amplitude)
+  mean = ratio / F64(@live.size)
+  at = Variables {
+    field: field_of(@grid, @elements, @live, amplitudes),
+    element_prices: amplitudes.map(amplitude => amplitude + mean),
+    amplitudes,
+    point_prices: List.filled(@grid.size(), 2.0 * mean * mean),
+    forces: Phasors.zeros(@grid.size()),
+  }
+
+  Search { ..self, goal: :most_gain, ratio, at, imbalance: 0.0, last_share: 1.0 }
 }
 
 fn Search.beam_peak(self) -> F64 { math.sum(@at.amplitudes) }
 
-fn Search.reaches_ratio(self) -> Bool { @beam_peak() >= @ratio * @at.field.peak_power().sqrt() }
+fn Search.reaches(self, ratio: F64) -> Bool {
+  @beam_peak() >= ratio * @at.field.peak_power().sqrt()
+}
 
-// Once the dual equations hold, no taper's peak is more than this above the present one.
+// Once the dual equations hold, no taper beats the present one by more than this.
 fn Search.duality_gap(self) -> F64 {
   math.dot(@at.amplitudes, @at.element_prices)
     + math.sum(@at.point_prices)
@@ -108,11 +134,13 @@ fn Search.target(self) -> F64 {
   share * (@duality_gap() + 2.0 * @hidden_gap()) / F64(@grid.size() + @live.size)
 }
 
-fn Search.is_optimal(self) -> Bool {
-  @imbalance <= 1e-8 and @duality_gap() <= tolerance * @beam_peak()
+fn Search.has_converged(self) -> Bool {
+  match @goal {
+    :lowest_sidelobes =>
+      @reaches(@ratio) or (@imbalance <= 1e-8 and @duality_gap() <= tolerance * @beam_peak())
+    :most_gain => @duality_gap() <= tolerance * math.dot(@at.amplitudes, @at.amplitudes)
+  }
 }
-
-fn Search.has_converged(self) -> Bool { @reaches_ratio() or @is_optimal() }
 
 // The amplitudes' Newton step toward a gap of `target` for each constraint. Returns none if
 // rounding has made the system singular.
@@ -135,13 +163,28 @@ fn Search.amplitude_step(self, target: F64) -> List<F64>? {
   by_difference = @grid.moments(for_difference, @elements)
   by_sum = @grid.moments(for_sum, 2 * @elements - 1)
 
-  right_side =
-    List.filled_by(@live.size, i => 1.0 + target / @at.amplitudes[i] - resistance[@live[i]])
-  cholesky.solve(right_side, (i, j) => {
+  curvature = if @goal is :most_gain { 1.0 } else { 0.0 }
+  system = try cholesky.factor(@live.size, (i, j) => {
     coupling = by_difference[@live[i] - @live[j]] + by_sum[@live[i] + @live[j]]
     if i != j { return coupling }
-    coupling + @at.element_prices[i] / @at.amplitudes[i] + diagonal_load * by_difference[0]
+    coupling
+      + @at.element_prices[i] / @at.amplitudes[i]
+      + diagonal_load * by_difference[0]
+      + curvature
   })
+
+  var step = system.solve(List.filled_by(@live.size, i => {
+    slope = if @goal is :most_gain { -@at.amplitudes[i] } else { 1.0 }
+    slope + target / @at.amplitudes[i] - resistance[@live[i]]
+  }))
+
+  if @goal is :most_gain {
+    // An equal push on every element holds the sum.
+    pushed = system.solve(List.filled(@live.size, 1.0))
+    add_share(edit step, pushed, -math.sum(step) / math.sum(pushed))
+  }
+
+  step
 }
 
 // The whole Newton step, since the other variables' changes follow from the amplitudes'.
@@ -206,37 +249,35 @@ fn add_share(edit values: [F64], changes: [F64], share: F64) {
   for i, change in changes { values[i] += share * change }
 }
 
-// Takes as much of the step as the constraints allow, separately for the problem and its dual.
+// Takes as much of the step as the constraints allow, separately for the problem and its dual. In a
+// search for gain they move together, since its dual equations have the amplitudes in them.
 fn Search.advance(edit self, step: Variables) {
   primal_room = min(
     room_above_zero(@at.amplitudes, step.amplitudes),
     room_in_circles(@at.field, step.field, _ => (1.0, 0.0)),
   )
-  primal_share = min(step_caution * primal_room, 1.0)
-  add_share(edit @at.amplitudes, step.amplitudes, primal_share)
-  add_share(edit @at.field.real, step.field.real, primal_share)
-  add_share(edit @at.field.imaginary, step.field.imaginary, primal_share)
-
   dual_room = min(
     room_above_zero(@at.element_prices, step.element_prices),
     room_in_circles(@at.forces, step.forces, i => (@at.point_prices[i], step.point_prices[i])),
   )
-  dual_share = min(step_caution * dual_room, 1.0)
+  @last_share = min(step_caution * min(primal_room, dual_room), 1.0)
+  (primal_share, dual_share) = match @goal {
+    :lowest_sidelobes => (min(step_caution * primal_room, 1.0), min(step_caution * dual_room, 1.0))
+    :most_gain => (@last_share, @last_share)
+  }
+
+  add_share(edit @at.amplitudes, step.amplitudes, primal_share)
+  add_share(edit @at.field.real, step.field.real, primal_share)
+  add_share(edit @at.field.imaginary, step.field.imaginary, primal_share)
   add_share(edit @at.element_prices, step.element_prices, dual_share)
   add_share(edit @at.point_prices, step.point_prices, dual_share)
   add_share(edit @at.forces.real, step.forces.real, dual_share)
   add_share(edit @at.forces.imaginary, step.forces.imaginary, dual_share)
   @imbalance *= 1.0 - dual_share
-  @last_share = min(primal_share, dual_share)
 }
 
-// Runs a search to its end, or returns none if no sidelobe is in view. It stops at the design
-// level, since lower sidelobes would cost gain that nobody asked to spend.
-fn finished_search(antenna: Antenna, direction: Direction, live: [Size], steps: Size) -> Search? {
-  offsets = try antenna.sidelobe_offsets(direction)
-  ratio = design_margin * antenna.design_ratio()
-  grid = Grid.new(offsets, antenna.elements, design_density)
-  var search = Search.new(antenna.elements, live, grid, ratio)
+fn Search.finish(take self, steps: Size) -> Search {
+  var search = self
   for _ in 0..steps {
     if search.has_converged() { break }
     step = search.newton_step() else break
@@ -244,6 +285,26 @@ fn finished_search(antenna: Antenna, direction: Direction, live: [Size], steps: 
   }
 
   search
+}
+
+// Returns the last search that's needed, once it has ended, or none if no sidelobe is in view.
+fn finished_search(antenna: Antenna, direction: Direction, live: [Size], steps: Size) -> Search? {
+  offsets = try antenna.sidelobe_offsets(direction)
+  ratio = antenna.design_ratio()
+  grid = Grid.new(offsets, antenna.elements, design_density)
+  search = Search.new(antenna.elements, live, grid, design_margin * ratio)
+
+  // With every sidelobe in view, only Dolph-Chebyshev's taper reaches the design level.
+  if offsets.high == math.pi { return search.finish(steps) }
+
+  // The search starts from equal weights, and no taper has more gain than those.
+  if search.reaches(ratio) { return Search { ..search, ratio } }
+
+  lowest = search.finish(steps)
+  if not lowest.reaches(ratio / (1.0 + tolerance)) { return lowest }
+
+  // Giving up a little more of the level leaves room inside the constraints.
+  lowest.for_gain(ratio / (1.0 + 2.0 * tolerance)).finish(steps)
 }
 
 pub fn solve(

@@ -9,6 +9,11 @@ fn level(array: Antenna, weights: [F64]) -> F64 {
   pattern.peak_level_db(weights, array.sidelobe_offsets(0.0) else panic("sidelobes are in view"))
 }
 
+// In dB, for weights at any scale.
+fn gain(weights: [F64]) -> F64 {
+  10.0 * (math.sum(weights).powi(2) / math.dot(weights, weights) / F64(weights.size)).log10()
+}
+
 fn live_elements(array: Antenna, dead: [Int]) -> List<Size> {
   var live = List<Size>()
   for element in 0..array.elements {
@@ -69,9 +74,42 @@ test "one more failure never lowers the sidelobes" (dead: List<Element>, another
   expect solved_level(array, dead) <= solved_level(array, dead + [another]) + 0.06
 }
 
-test "with little in view, it stops once it's under the design level" {
-  array = Antenna { elements: 24, spacing: 0.15, sidelobe_db: -30.0 }
-  expect -40.0 < solved_level(array, []) <= -30.0
+test "equal weights are served where they're under the design level" {
+  for (elements, sidelobe_db, dead) in [
+    (4, -15.0, List<Int>()),
+    (6, -32.0, [0, 5]),
+    (4, -21.55, []),
+  ] {
+    array = Antenna { elements, spacing: 0.25, sidelobe_db }
+    weights = beam.solve(array, 0.0, Set.of(dead)).weights
+    expect live_elements(array, dead).all(element => weights[element] == 0.5)
+  }
+}
+
+test "sidelobes that needn't be so low are traded for gain" {
+  (array, dead, least_gain) = each(
+    (Antenna { elements: 32, spacing: 0.25, sidelobe_db: -20.0 }, Set.of([5]), -0.65),
+    (Antenna { elements: 48, spacing: 0.4, sidelobe_db: -30.0 }, Set.of([9]), -0.95),
+    (Antenna { elements: 32, spacing: 0.45, sidelobe_db: -25.0 }, Set<Int>(), -0.5),
+  )
+
+  solved = beam.solve(array, 0.0, dead)
+  expect solved.peak_sidelobe_db is some(served) and served <= array.sidelobe_db + 0.06
+  expect gain(solved.weights) >= least_gain
+}
+
+test "with every sidelobe in view, a healthy array has the gain of Dolph-Chebyshev's taper" {
+  array = half_wave(each(3, 8, 33, 100), each(-1.0, -13.0, -30.0, -80.0))
+  order = F64(array.elements - 1)
+  stretch = (F64(10).pow(-array.sidelobe_db / 20.0).acosh() / order).cosh()
+
+  // By Parseval's theorem, the squares of the weights add up to the mean of these powers.
+  powers = List.filled_by(array.elements, k => {
+    x = (stretch * (math.pi * F64(k) / F64(array.elements)).cos()).abs()
+    (if x > 1.0 { (order * x.acosh()).cosh() } else { (order * x.acos()).cos() }).powi(2)
+  })
+
+  expect gain(solved_weights(array, [])) >= 10.0 * (powers[0] / math.sum(powers)).log10() - 0.1
 }
 
 // The ordinary sidelobes in view, worked out without the code that it checks. The main lobe ends
@@ -85,14 +123,13 @@ fn sidelobes_in_view(array: Antenna, direction: Direction) -> Offsets? {
   if farthest > edge { Offsets { low: edge, high: min(farthest, math.pi) } } else { none }
 }
 
-// A level in dB that no taper of the live elements can get under, unless an amplitude is negative.
+// Returns the pull of a search's forces on each live element, and the forces' total size.
 //
 // Take any forces at offsets that are in view, and add up the dot product of each with a taper's
 // field there. That's at most the peak sidelobe times the forces' total size. It's also the sum of
-// each amplitude times the forces' pull on its element, so it's at least the beam's peak times the
-// weakest pull. The solver's forces are only a hint: wrong ones give a floor that's too low to
-// pass.
-fn level_floor(view: Offsets, live: [Size], hint: Search) -> F64 {
+// each amplitude times the forces' pull on its element. The next two bounds follow from that. The
+// solver's forces are only a hint: wrong ones give a bound that's too loose to pass.
+fn pulls_and_size(view: Offsets, live: [Size], hint: Search) -> (List<F64>, F64) {
   turns = hint.grid.field([0.0, 1.0])
   var pulls = List.filled(live.size, 0.0), total_size = 0.0
   for point in 0..turns.size() {
@@ -105,29 +142,65 @@ fn level_floor(view: Offsets, live: [Size], hint: Search) -> F64 {
     }
   }
 
-  // A search that stopped early, at the design level, may give no floor at all.
+  (pulls, total_size)
+}
+
+// A level in dB that no taper of the live elements can get under, unless an amplitude is negative.
+// The sum of each amplitude times its pull is at least the beam's peak times the weakest pull.
+fn level_floor(view: Offsets, live: [Size], hint: Search) -> F64 {
+  (pulls, total_size) = pulls_and_size(view, live, hint)
   weakest = pulls.min() else panic("an element is live")
   if weakest > 0.0 { 20.0 * (weakest / total_size).log10() } else { -F64.infinity() }
 }
 
-// The beam has to be under the design level, or within 0.06 dB of the best. That's what the design
-// grid and the search's tolerance may cost together.
+// A gain in dB that no taper at or under the design level can pass, unless an amplitude is
+// negative.
+//
+// Scale such a taper so that its sum is the design ratio, and its sidelobes are at most 1. For any
+// reward r, each amplitude w has w^2 >= 2 w (r - pull) - max(r - pull, 0)^2, and those add up.
+fn gain_ceiling(array: Antenna, view: Offsets, live: [Size], hint: Search) -> F64 {
+  (pulls, total_size) = pulls_and_size(view, live, hint)
+  ratio = F64(10).pow(-array.sidelobe_db / 20.0)
+  reward = (ratio + math.sum(pulls) - math.sum(hint.at.element_prices)) / F64(live.size)
+  least_power = 2.0 * (reward * ratio - total_size)
+    - math.sum_of(pulls, pull => max(reward - pull, 0.0).powi(2))
+  expect least_power > 0.0
+  10.0 * (ratio * ratio / least_power / F64(array.elements)).log10()
+}
+
+// The beam has to be at the design level with nearly the most gain, or within 0.06 dB of the lowest
+// level. That's what the design grid and the search's tolerance may cost together.
 fn expect_best_taper(array: Antenna, direction: Direction, dead: [Int]) {
   solved = beam.solve(array, direction, Set.of(dead))
   expect not solved.has_stalled
 
   weights = solved.weights
   live = live_elements(array, dead)
+  is_equal = live.all(element => weights[element].is_near(1.0 / F64(live.size).sqrt(), 1e-12))
   view = sidelobes_in_view(array, direction) else {
-    expect live.all(element => weights[element].is_near(1.0 / F64(live.size).sqrt(), 1e-12))
+    expect is_equal
     return
   }
 
-  hint = finished_search(array, direction, live, max_steps) else panic("sidelobes are in view")
-  floor = level_floor(view, live, hint)
+  equal = List.filled_by(array.elements, element => if dead.has(element) { 0.0 } else { 1.0 })
+  if pattern.peak_level_db(equal, view) < array.sidelobe_db - 0.001 { expect is_equal }
+
+  // No taper has more gain than equal weights.
   served = pattern.peak_level_db(weights, view)
-  expect served >= floor - 0.001
-  expect served <= array.sidelobe_db or served <= floor + 0.06
+  if is_equal and served <= array.sidelobe_db + 0.06 { return }
+
+  hint = finished_search(array, direction, live, max_steps) else panic("sidelobes are in view")
+  if hint.goal is :most_gain {
+    expect served <= array.sidelobe_db + 0.06
+    expect gain(weights) >= gain_ceiling(array, view, live, hint) - 0.1
+    return
+  }
+
+  floor = level_floor(view, live, hint)
+  expect floor - 0.001 <= served <= floor + 0.06
+
+  // No taper reaches the design level, apart from Dolph-Chebyshev's, which has its own test.
+  expect floor > array.sidelobe_db or view.high == math.pi
 }
 
 type Count = Int where 2 <= it <= 24
@@ -177,6 +250,21 @@ test "a lightly damaged array's search ends within 60 steps" (
   for count in 1..=2 {
     expect not solve(array, 0.0, live_elements(array, dead[..count]), steps: 60).has_stalled
   }
+}
+
+test "a search for gain is steady at the deepest level, where its numbers are largest" {
+  (elements, spacing, dead) = each(
+    (28, 0.11422341018385185, List<Int>.filled(1, 0)),
+    (56, 0.36980856994335076, [3, 9, 15, 25, 42, 53, 55]),
+  )
+  expect_best_taper(Antenna { elements, spacing, sidelobe_db: -80.0 }, 0.0, dead)
+}
+
+test "a search for gain that runs out of steps says so, and stays at the design level" {
+  array = Antenna { elements: 32, spacing: 0.25, sidelobe_db: -20.0 }
+  cut_short = beam.solve(array, 0.0, Set.of([5]), steps: 9)
+  expect cut_short.has_stalled
+  expect cut_short.peak_sidelobe_db is some(served) and served <= -19.94
 }
 
 test "a search that runs out of steps says so, and leaves a usable taper" {
