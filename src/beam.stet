@@ -1,8 +1,8 @@
 // A solved beam. Only `solve` can make one, and nothing can change it afterward.
 import ./antenna { Antenna, Direction }
-import ./pattern
 import ./scaling
 import ./taper
+import ./weighting
 
 // `failed` is the set of failures that it was solved against. `peak_sidelobe_db` is none if the
 // main lobe fills the view. `has_stalled` means that its taper may not be the best.
@@ -39,10 +39,6 @@ pub fn has_live_element(antenna: Antenna, failed: Set<Int>) -> Bool {
   false
 }
 
-fn peak_sidelobe_db(antenna: Antenna, direction: Direction, weights: [F64]) -> F64? {
-  pattern.peak_level_db(weights, try antenna.offsets_outside_main_lobe(direction))
-}
-
 // `steps` is how long a search may go on before it counts as stalled.
 pub fn solve(
   antenna: Antenna,
@@ -55,41 +51,35 @@ pub fn solve(
   claim identical(result.antenna, antenna) and identical(result.direction, direction)
   claim result.failed == failed
 
-  // The taper is solved once, for this array and direction, and with just the live elements.
-  claim if succeeds { taper.solve.calls.size == 1 }
-  claim before taper.solve(solved_antenna, solved_direction, elements) {
-    identical(solved_antenna, antenna)
-      and identical(solved_direction, direction)
-      and every element in 0..antenna.elements { elements.has(element) == not failed.has(element) }
+  // The taper is solved for this direction's ordinary sidelobes, and a stall is passed on.
+  claim before weighting.solve(_, view, _, _) {
+    identical(view, antenna.sidelobe_offsets(direction))
   }
 
   claim if succeeds {
-    last taper.solve returned found and result.has_stalled == found.has_stalled
+    last weighting.solve returned found and result.has_stalled == found.has_stalled
   }
 
   // The prediction and the phases are those of the beam that's returned.
   claim identical(result.phases, antenna.steering_phases(direction))
-  claim identical(result.peak_sidelobe_db, peak_sidelobe_db(antenna, direction, result.weights))
+  claim identical(
+    result.peak_sidelobe_db,
+    weighting.peak_sidelobe_db(result.weights, antenna.offsets_outside_main_lobe(direction)),
+  )
 
-  var live = List<Size>()
-  for element in 0..antenna.elements {
-    invariant every index in live { not failed.has(index) }
-
-    if not failed.has(element) { live.push(element) }
+  plain = weighting.solve(antenna, antenna.sidelobe_offsets(direction), failed, steps)
+  solved = match antenna.offsets_outside_main_lobe(direction) {
+    some(view) if view != plain.view => plain.with_grating_lobe(view)
+    else => plain
   }
 
-  solved = taper.solve(antenna, direction, live, steps)
-  var amplitudes = List.filled(antenna.elements, 0.0)
-  for i, element in live { amplitudes[element] = solved.amplitudes[i] }
-
-  weights = scaling.to_unit_power(amplitudes)
   Beam {
     antenna,
     direction,
     failed,
+    weights: solved.weights,
     phases: antenna.steering_phases(direction),
-    peak_sidelobe_db: peak_sidelobe_db(antenna, direction, weights),
+    peak_sidelobe_db: solved.peak_sidelobe_db,
     has_stalled: solved.has_stalled,
-    weights,
   }
 }

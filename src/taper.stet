@@ -10,7 +10,7 @@
 // The search for gain has the same constraints. It holds the sum at the design level's ratio, and
 // minimizes half the sum of the squares.
 import math
-import ./antenna { Antenna, Direction }
+import ./antenna { Antenna, Offsets }
 import ./cholesky
 import ./pattern { Grid, Phasors }
 
@@ -287,9 +287,8 @@ fn Search.finish(take self, steps: Size) -> Search {
   search
 }
 
-// Returns the last search that's needed, once it has ended, or none if no sidelobe is in view.
-fn finished_search(antenna: Antenna, direction: Direction, live: [Size], steps: Size) -> Search? {
-  offsets = try antenna.sidelobe_offsets(direction)
+// Returns the last search that's needed, once it has ended.
+fn finished_search(antenna: Antenna, offsets: Offsets, live: [Size], steps: Size) -> Search {
   ratio = antenna.design_ratio()
   grid = Grid.new(offsets, antenna.elements, design_density)
   search = Search.new(antenna.elements, live, grid, design_margin * ratio)
@@ -307,16 +306,11 @@ fn finished_search(antenna: Antenna, direction: Direction, live: [Size], steps: 
   lowest.for_gain(ratio / (1.0 + 2.0 * tolerance)).finish(steps)
 }
 
-pub fn solve(
-  antenna: Antenna,
-  direction: Direction,
-  live: [Size],
-  steps: Size = max_steps,
-) -> Taper {
+// `view` is the offsets to suppress, or none if there aren't any.
+pub fn solve(antenna: Antenna, view: Offsets?, live: [Size], steps: Size = max_steps) -> Taper {
   require live.size > 0, live.is_sorted()
 
-  search = finished_search(antenna, direction, live, steps)
-    else return Taper { amplitudes: List.filled(live.size, 1.0), has_stalled: false }
-
+  offsets = view else return Taper { amplitudes: List.filled(live.size, 1.0), has_stalled: false }
+  search = finished_search(antenna, offsets, live, steps)
   Taper { amplitudes: search.at.amplitudes, has_stalled: not search.has_converged() }
 }

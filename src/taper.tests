@@ -1,4 +1,4 @@
-import ./antenna { Offsets }
+import ./antenna { Direction }
 import ./beam
 
 fn half_wave(elements: antenna.ElementCount, sidelobe_db: antenna.SidelobeLevel) -> Antenna {
@@ -26,7 +26,10 @@ fn live_elements(array: Antenna, dead: [Int]) -> List<Size> {
 fn solved_weights(array: Antenna, dead: [Int]) -> List<F64> {
   live = live_elements(array, dead)
   var weights = List.filled(array.elements, 0.0)
-  for i, amplitude in solve(array, 0.0, live).amplitudes { weights[live[i]] = amplitude }
+  for i, amplitude in solve(array, array.sidelobe_offsets(0.0), live).amplitudes {
+    weights[live[i]] = amplitude
+  }
+
   weights
 }
 
@@ -189,7 +192,7 @@ fn expect_best_taper(array: Antenna, direction: Direction, dead: [Int]) {
   served = pattern.peak_level_db(weights, view)
   if is_equal and served <= array.sidelobe_db + 0.06 { return }
 
-  hint = finished_search(array, direction, live, max_steps) else panic("sidelobes are in view")
+  hint = finished_search(array, view, live, max_steps)
   if hint.goal is :most_gain {
     expect served <= array.sidelobe_db + 0.06
     expect gain(weights) >= gain_ceiling(array, view, live, hint) - 0.1
@@ -248,7 +251,12 @@ test "a lightly damaged array's search ends within 60 steps" (
   // Drawn numbers are often small, and a dead element at the array's edge is the easy case.
   dead = failures.map(failure => (elements / 4 + Int(failure)) % elements)
   for count in 1..=2 {
-    expect not solve(array, 0.0, live_elements(array, dead[..count]), steps: 60).has_stalled
+    expect not solve(
+      array,
+      array.sidelobe_offsets(0.0),
+      live_elements(array, dead[..count]),
+      steps: 60,
+    ).has_stalled
   }
 }
 
@@ -269,7 +277,8 @@ test "a search for gain that runs out of steps says so, and stays at the design 
 
 test "a search that runs out of steps says so, and leaves a usable taper" {
   array = half_wave(16, -30.0)
-  cut_short = solve(array, 0.0, live_elements(array, [4]), steps: each(0, 3))
+  cut_short =
+    solve(array, array.sidelobe_offsets(0.0), live_elements(array, [4]), steps: each(0, 3))
   expect cut_short.has_stalled and cut_short.amplitudes.all(amplitude => amplitude > 0.0)
 }
 
@@ -279,8 +288,9 @@ test "an array on which a search can easily creep gets the best taper" {
 
 test "from half a wavelength up, the amplitudes are the same in every direction" {
   array = Antenna { elements: 12, spacing: each(0.5, 0.8, 3.0), sidelobe_db: -30.0 }
-  live = live_elements(array, [4])
-  expect solve(array, each(-90.0, 25.0), live) == solve(array, 0.0, live)
+  failed = Set<Int>.of([4])
+  expect beam.solve(array, each(-90.0, 25.0), failed).weights
+    == beam.solve(array, 0.0, failed).weights
 }
 
 // These two are README.md's examples of where the taper isn't the best.

@@ -1,0 +1,81 @@
+// The part of a beam that depends only on what's in view, and not on which way the beam points.
+import ./antenna { Antenna, Offsets }
+import ./pattern
+import ./scaling
+import ./taper
+
+// `failed` is the set of failures that it was solved against. `view` is the offsets outside the
+// main lobe, or none if that fills the view. `has_stalled` means that its taper may not be the
+// best.
+pub type Weighting {
+  pub readonly antenna: Antenna,
+  pub readonly view: Offsets?,
+  pub readonly failed: Set<Int>,
+  pub readonly weights: List<F64>,
+  pub readonly peak_sidelobe_db: F64?,
+  pub readonly has_stalled: Bool,
+}
+  claim @weights.size == @antenna.elements
+
+  // Every failed element has a weight of exactly zero.
+  claim every element in 0..@weights.size {
+    if @failed.has(element) { @weights[element] == 0.0 }
+  }
+
+  // The squares of the weights add up to one.
+  claim (scaling.sum_of_squares(@weights) - 1.0).abs() <= 1e-9
+
+  // The prediction is for these weights and this view.
+  claim identical(@peak_sidelobe_db, peak_sidelobe_db(@weights, @view))
+
+pub fn peak_sidelobe_db(weights: [F64], view: Offsets?) -> F64? {
+  pattern.peak_level_db(weights, try view)
+}
+
+// Solves the taper that's best for all of these offsets.
+pub fn solve(antenna: Antenna, view: Offsets?, failed: Set<Int>, steps: Size) -> Weighting {
+  claim identical(result.antenna, antenna) and identical(result.view, view)
+  claim result.failed == failed
+
+  // The taper is solved once, for this array and view, and with just the live elements.
+  claim if succeeds { taper.solve.calls.size == 1 }
+  claim before taper.solve(solved_antenna, solved_view, elements) {
+    identical(solved_antenna, antenna)
+      and identical(solved_view, view)
+      and every element in 0..antenna.elements { elements.has(element) == not failed.has(element) }
+  }
+
+  claim if succeeds {
+    last taper.solve returned found and result.has_stalled == found.has_stalled
+  }
+
+  var live = List<Size>()
+  for element in 0..antenna.elements {
+    invariant every index in live { not failed.has(index) }
+
+    if not failed.has(element) { live.push(element) }
+  }
+
+  solved = taper.solve(antenna, view, live, steps)
+  var amplitudes = List.filled(antenna.elements, 0.0)
+  for i, element in live { amplitudes[element] = solved.amplitudes[i] }
+
+  weights = scaling.to_unit_power(amplitudes)
+  Weighting {
+    antenna,
+    view,
+    failed,
+    peak_sidelobe_db: peak_sidelobe_db(weights, view),
+    has_stalled: solved.has_stalled,
+    weights,
+  }
+}
+
+// Takes a weighting for the ordinary sidelobes to a view that has some of a grating lobe too.
+pub fn Weighting.with_grating_lobe(self, view: Offsets) -> Weighting {
+  claim identical(result.antenna, @antenna) and identical(result.view, some(view))
+  claim result.failed == @failed
+  claim result.has_stalled == @has_stalled
+
+  Weighting { ..self, view, peak_sidelobe_db: peak_sidelobe_db(@weights, view) }
+}
