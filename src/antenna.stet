@@ -36,7 +36,7 @@ fn Antenna.horizon(self, direction: Direction) -> F64 {
   tau * @spacing * (1.0 + direction.to_radians().sin().abs())
 }
 
-// The visible offsets that a taper should suppress, or none if the main lobe fills the view. They
+// The visible offsets of the ordinary sidelobes, or none if the main lobe fills the view. They
 // leave out grating lobes, which are copies of the main lobe that no taper can remove.
 pub fn Antenna.sidelobe_offsets(self, direction: Direction) -> Offsets? {
   low = @main_lobe_edge()

@@ -69,7 +69,7 @@ pub fn solve(
 
   plain = weighting.solve(antenna, antenna.sidelobe_offsets(direction), failed, steps)
   solved = match antenna.offsets_outside_main_lobe(direction) {
-    some(view) if view != plain.view => plain.with_grating_lobe(view)
+    some(view) if view != plain.view => plain.with_grating_lobe(view, steps)
     else => plain
   }
 

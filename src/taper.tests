@@ -1,5 +1,6 @@
 import ./antenna { Direction }
 import ./beam
+import ./weighting
 
 fn half_wave(elements: antenna.ElementCount, sidelobe_db: antenna.SidelobeLevel) -> Antenna {
   Antenna { elements, spacing: 0.5, sidelobe_db }
@@ -115,15 +116,27 @@ test "with every sidelobe in view, a healthy array has the gain of Dolph-Chebysh
   expect gain(solved_weights(array, [])) >= 10.0 * (powers[0] / math.sum(powers)).log10() - 0.1
 }
 
-// The ordinary sidelobes in view, worked out without the code that it checks. The main lobe ends
-// where the Chebyshev polynomial's argument has fallen to 1.
-fn sidelobes_in_view(array: Antenna, direction: Direction) -> Offsets? {
+// The offsets of the main lobe's edge and the farther horizon, worked out without the code that
+// they check. The main lobe ends where the Chebyshev polynomial's argument has fallen to 1.
+fn edge_and_horizon(array: Antenna, direction: Direction) -> (F64, F64) {
   ratio = F64(10).pow(-array.sidelobe_db / 20.0)
   root = (ratio + (ratio * ratio - 1.0).sqrt()).pow(1.0 / F64(array.elements - 1))
   edge = 2.0 * (2.0 / (root + 1.0 / root)).acos()
   sine = (direction * math.pi / 180.0).sin()
-  farthest = math.tau * array.spacing * max(1.0 - sine, 1.0 + sine)
+  (edge, math.tau * array.spacing * max(1.0 - sine, 1.0 + sine))
+}
+
+// The ordinary sidelobes in view.
+fn sidelobes_in_view(array: Antenna, direction: Direction) -> Offsets? {
+  (edge, farthest) = edge_and_horizon(array, direction)
   if farthest > edge { Offsets { low: edge, high: min(farthest, math.pi) } } else { none }
+}
+
+// All that's outside the main lobe, if that has part of a grating lobe but not its peak.
+fn view_with_grating_edge(array: Antenna, direction: Direction) -> Offsets? {
+  (edge, farthest) = edge_and_horizon(array, direction)
+  to_peak = math.tau - farthest
+  if 0.0 < to_peak < edge { Offsets { low: to_peak, high: math.pi } } else { none }
 }
 
 // Returns the pull of a search's forces on each live element, and the forces' total size.
@@ -171,13 +184,9 @@ fn gain_ceiling(array: Antenna, view: Offsets, live: [Size], hint: Search) -> F6
   10.0 * (ratio * ratio / least_power / F64(array.elements)).log10()
 }
 
-// The beam has to be at the design level with nearly the most gain, or within 0.06 dB of the lowest
-// level. That's what the design grid and the search's tolerance may cost together.
-fn expect_best_taper(array: Antenna, direction: Direction, dead: [Int]) {
-  solved = beam.solve(array, direction, Set.of(dead))
-  expect not solved.has_stalled
-
-  weights = solved.weights
+// Ignoring grating lobes, the taper has to be at the design level with nearly the most gain, or
+// within 0.06 dB of the lowest level. That's what the grid and the tolerance may cost together.
+fn expect_best_for_sidelobes(array: Antenna, direction: Direction, dead: [Int], weights: [F64]) {
   live = live_elements(array, dead)
   is_equal = live.all(element => weights[element].is_near(1.0 / F64(live.size).sqrt(), 1e-12))
   view = sidelobes_in_view(array, direction) else {
@@ -206,6 +215,37 @@ fn expect_best_taper(array: Antenna, direction: Direction, dead: [Int]) {
   expect floor > array.sidelobe_db or view.high == math.pi
 }
 
+// The beam has to have the lowest peak, unless that costs over 1 dB of the `plain` taper's gain.
+fn expect_best_for_edge(array: Antenna, view: Offsets, dead: [Int], plain: [F64], weights: [F64]) {
+  live = live_elements(array, dead)
+  hint = finished_search(array, view, live, max_steps)
+  var lowest = List.filled(array.elements, 0.0)
+  for i, element in live { lowest[element] = hint.at.amplitudes[i] }
+
+  floor = level_floor(view, live, hint)
+  expect floor - 0.001 <= pattern.peak_level_db(lowest, view) <= floor + 0.06
+
+  served = pattern.peak_level_db(weights, view)
+  loss = gain(plain) - gain(lowest)
+  if loss > 1.2 { expect weights == plain }
+  if loss < 0.8 or weights != plain { expect served <= floor + 0.06 }
+
+  // Whichever it is, giving way does no harm.
+  expect served <= pattern.peak_level_db(plain, view) and gain(weights) >= gain(plain) - 1.2
+}
+
+fn expect_best_taper(array: Antenna, direction: Direction, dead: [Int]) {
+  solved = beam.solve(array, direction, Set.of(dead))
+  expect not solved.has_stalled
+
+  plain = weighting.solve(array, array.sidelobe_offsets(direction), Set.of(dead), max_steps).weights
+  expect_best_for_sidelobes(array, direction, dead, plain)
+  match view_with_grating_edge(array, direction) {
+    some(view) => expect_best_for_edge(array, view, dead, plain, solved.weights)
+    none => expect solved.weights == plain
+  }
+}
+
 type Count = Int where 2 <= it <= 24
 type Hundredths = Int where 1 <= it <= 70
 type Decibels = Int where -80 <= it <= -1
@@ -221,6 +261,27 @@ test "any small array gets the best taper for its direction" (
   array = Antenna { elements, spacing: F64(spacing) / 100.0, sidelobe_db: F64(sidelobe) }
   dead = failures.first_items(elements - 1).map(failure => Int(failure) % elements)
   expect_best_taper(array, F64(degrees), dead)
+}
+
+type Percent = Int where 1 <= it <= 99
+
+test "any small array gets the best taper while a grating lobe's edge is in view" (
+  elements: Count,
+  sidelobe: Decibels,
+  in_view: Percent,
+  failures: List<u8>,
+) {
+  healthy = half_wave(elements, F64(sidelobe))
+  spacing = 1.0 - healthy.main_lobe_edge() * F64(100 - in_view) / 100.0 / math.tau
+  array = Antenna { ..healthy, spacing }
+  expect view_with_grating_edge(array, 0.0) is not none
+
+  dead = failures.first_items(elements - 1).map(failure => Int(failure) % elements)
+  expect_best_taper(array, 0.0, dead)
+}
+
+test "a scan into a grating lobe gets the best taper all the way" {
+  expect_best_taper(half_wave(16, -30.0), F64(each(54..=90)), [1])
 }
 
 test "under half a wavelength, each direction gets its own best taper" {
@@ -286,27 +347,47 @@ test "an array on which a search can easily creep gets the best taper" {
   expect_best_taper(half_wave(128, -40.0), 0.0, [32])
 }
 
-test "from half a wavelength up, the amplitudes are the same in every direction" {
+test "from half a wavelength up, the amplitudes are the same unless just a grating lobe's edge shows" {
   array = Antenna { elements: 12, spacing: each(0.5, 0.8, 3.0), sidelobe_db: -30.0 }
   failed = Set<Int>.of([4])
   expect beam.solve(array, each(-90.0, 25.0), failed).weights
     == beam.solve(array, 0.0, failed).weights
 }
 
-// These two are README.md's examples of where the taper isn't the best.
-test "equal weights can do better while the edge of a grating lobe is in view" {
+test "the taper gives way to a grating lobe's edge" {
+  (elements, direction, peak, expected_gain) = each(
+    (16, 60.0, -20.6, -0.4),
+    (16, -60.0, -20.6, -0.4),
+    (16, 65.0, -13.2, -0.85),
+    (32, 70.0, -19.48, -0.5),
+  )
+
+  solved = beam.solve(half_wave(elements, -30.0), direction, Set.of([1]))
+  expect solved.peak_sidelobe_db is some(served) and served.is_near(peak, 0.06)
+  expect gain(solved.weights).is_near(expected_gain, 0.05)
+}
+
+test "the taper stays before the edge is in view, and where giving way would cost too much gain" {
   array = half_wave(16, -30.0)
-  outside = array.offsets_outside_main_lobe(60.0) else panic("sidelobes are in view")
-  equal = List.filled_by(16, element => if element == 1 { 0.0 } else { 1.0 })
-  expect pattern.peak_level_db(equal, outside).is_near(-14.75, 0.005)
-  expect beam.solve(array, 60.0, Set.of([1])).peak_sidelobe_db is some(served)
-    and served.is_near(-12.09, 0.005)
+  (direction, peak) = each((55.0, -26.7), (70.0, -2.1), (89.99, 0.0))
+  solved = beam.solve(array, direction, Set.of([1]))
+  expect solved.peak_sidelobe_db is some(served) and served.is_near(peak, 0.06)
+  expect solved.weights == beam.solve(array, 0.0, Set.of([1])).weights
 
   // The edge comes into view at 55.7 degrees.
   expect array.offsets_outside_main_lobe(55.6) == array.sidelobe_offsets(55.6)
   expect array.offsets_outside_main_lobe(55.8) != array.sidelobe_offsets(55.8)
 }
 
+test "a stall in either search for a grating lobe's edge is passed on" {
+  array = half_wave(16, -30.0)
+  (first_steps, second_steps) = each((2, max_steps), (max_steps, 2))
+  plain = weighting.solve(array, array.sidelobe_offsets(60.0), Set.of([1]), first_steps)
+  view = array.offsets_outside_main_lobe(each(60.0, 70.0)) else panic("sidelobes are in view")
+  expect plain.with_grating_lobe(view, second_steps).has_stalled
+}
+
+// This is README.md's example of where the taper isn't the best.
 test "negative amplitudes can do better" {
   array = Antenna { elements: 8, spacing: 0.25, sidelobe_db: -30.0 }
   expect solved_level(array, [3, 4]).is_near(-10.2, 0.005)

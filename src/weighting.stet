@@ -1,8 +1,15 @@
 // The part of a beam that depends only on what's in view, and not on which way the beam points.
+import math
 import ./antenna { Antenna, Offsets }
 import ./pattern
 import ./scaling
 import ./taper
+
+// The most gain that a taper gives up to lower the edge of a grating lobe, in dB.
+const max_gain_loss = 1.0
+
+// Peaks that are within this many dB of each other are a tie, which leaves the taper as it is.
+const min_improvement = 0.005
 
 // `failed` is the set of failures that it was solved against. `view` is the offsets outside the
 // main lobe, or none if that fills the view. `has_stalled` means that its taper may not be the
@@ -71,11 +78,31 @@ pub fn solve(antenna: Antenna, view: Offsets?, failed: Set<Int>, steps: Size) ->
   }
 }
 
+// The squares of the weights add up to one, so this needn't divide by them.
+fn Weighting.gain_db(self) -> F64 {
+  10.0 * (math.sum(@weights).powi(2) / F64(@weights.size)).log10()
+}
+
+fn Weighting.gives_way_to(self, other: Weighting) -> Bool {
+  (some(peak), some(other_peak)) = (@peak_sidelobe_db, other.peak_sidelobe_db) else return false
+  other_peak < peak - min_improvement and @gain_db() - other.gain_db() <= max_gain_loss
+}
+
 // Takes a weighting for the ordinary sidelobes to a view that has some of a grating lobe too.
-pub fn Weighting.with_grating_lobe(self, view: Offsets) -> Weighting {
+pub fn Weighting.with_grating_lobe(self, view: Offsets, steps: Size) -> Weighting {
   claim identical(result.antenna, @antenna) and identical(result.view, some(view))
   claim result.failed == @failed
-  claim result.has_stalled == @has_stalled
 
-  Weighting { ..self, view, peak_sidelobe_db: peak_sidelobe_db(@weights, view) }
+  // The choice rests on both searches, so a stall in either is passed on.
+  claim if @has_stalled { result.has_stalled }
+  claim every solve returned found { result.has_stalled or not found.has_stalled }
+
+  kept = Weighting { ..self, view, peak_sidelobe_db: peak_sidelobe_db(@weights, view) }
+
+  // No taper can lower the grating lobe's peak.
+  if view.low == 0.0 { return kept }
+
+  lowered = solve(@antenna, view, @failed, steps)
+  has_stalled = @has_stalled or lowered.has_stalled
+  Weighting { ..if kept.gives_way_to(lowered) { lowered } else { kept }, has_stalled }
 }
