@@ -2,7 +2,7 @@
 import ./antenna { Antenna, Direction }
 import ./scaling
 import ./taper
-import ./weighting
+import ./weighting { Weighting }
 
 // `failed` is the set of failures that it was solved against. `peak_sidelobe_db` is none if the
 // main lobe fills the view. `has_stalled` means that its taper may not be the best.
@@ -39,47 +39,102 @@ pub fn has_live_element(antenna: Antenna, failed: Set<Int>) -> Bool {
   false
 }
 
-// `steps` is how long a search may go on before it counts as stalled.
+// A beam, and the weightings that had to be worked out for it, which other directions can share.
+pub type Solution {
+  pub readonly beam: Frozen<Beam>,
+  pub readonly weightings: List<Frozen<Weighting>>,
+}
+  claim every made in @weightings {
+    made.antenna == @beam.antenna and made.failed == @beam.failed
+  }
+
+// A beam can start from a weighting for its whole view, or from one for its ordinary sidelobes.
+pub fn can_start_from(
+  known: Weighting,
+  antenna: Antenna,
+  direction: Direction,
+  failed: Set<Int>,
+) -> Bool {
+  known.antenna == antenna
+    and known.failed == failed
+    and (known.is_for(antenna.offsets_outside_main_lobe(direction))
+      or known.is_for(antenna.sidelobe_offsets(direction)))
+}
+
+// `known` saves the work that it took, and doesn't change the beam. `steps` is how long a search
+// may go on before it counts as stalled.
 pub fn solve(
   antenna: Antenna,
   direction: Direction,
   failed: Set<Int>,
+  known: Frozen<Weighting>? = none,
   steps: Size = taper.max_steps,
-) -> Beam {
+) -> Solution {
   require has_live_element(antenna, failed)
+  require if known is some(start) { can_start_from(start, antenna, direction, failed) }
 
-  claim identical(result.antenna, antenna) and identical(result.direction, direction)
-  claim result.failed == failed
+  claim identical(result.beam.antenna, antenna) and identical(result.beam.direction, direction)
+  claim result.beam.failed == failed
 
-  // The taper is solved for this direction's ordinary sidelobes, and a stall is passed on.
-  claim before weighting.solve(_, view, _, _) {
-    identical(view, antenna.sidelobe_offsets(direction))
+  // A taper is only solved for this array, these failures and one of this direction's two views.
+  claim before weighting.solve(solved_antenna, view, solved_failed, _) {
+    solved_antenna == antenna
+      and solved_failed == failed
+      and (identical(view, antenna.sidelobe_offsets(direction))
+        or identical(view, antenna.offsets_outside_main_lobe(direction)))
   }
 
+  // It takes one solve for the ordinary sidelobes and one for a grating lobe's edge, at most, and
+  // repeats none that's known.
+  claim taper.solve.calls.size <= match known {
+    some(start) => if start.is_for(antenna.offsets_outside_main_lobe(direction)) { 0 } else { 1 }
+    none => if identical(
+      antenna.sidelobe_offsets(direction),
+      antenna.offsets_outside_main_lobe(direction),
+    ) {
+      1
+    } else {
+      2
+    }
+  }
+
+  // A stall is passed on, even from a search for another direction.
   claim if succeeds {
-    last weighting.solve returned found and result.has_stalled == found.has_stalled
+    every taper.solve returned found { result.beam.has_stalled or not found.has_stalled }
   }
+
+  claim if known is some(start) and start.has_stalled { result.beam.has_stalled }
 
   // The prediction and the phases are those of the beam that's returned.
-  claim identical(result.phases, antenna.steering_phases(direction))
+  claim identical(result.beam.phases, antenna.steering_phases(direction))
   claim identical(
-    result.peak_sidelobe_db,
-    weighting.peak_sidelobe_db(result.weights, antenna.offsets_outside_main_lobe(direction)),
+    result.beam.peak_sidelobe_db,
+    weighting.peak_sidelobe_db(result.beam.weights, antenna.offsets_outside_main_lobe(direction)),
   )
 
-  plain = weighting.solve(antenna, antenna.sidelobe_offsets(direction), failed, steps)
-  solved = match antenna.offsets_outside_main_lobe(direction) {
-    some(view) if view != plain.view => plain.with_grating_lobe(view, steps)
-    else => plain
+  var weightings = List<Frozen<Weighting>>()
+  start = known
+    else Frozen.of(weighting.solve(antenna, antenna.sidelobe_offsets(direction), failed, steps))
+  if known is none { weightings.push(start) }
+
+  own = match antenna.offsets_outside_main_lobe(direction) {
+    some(view) if not start.is_for(view) => {
+      made = Frozen.of(start.with_grating_lobe(view, steps))
+      weightings.push(made)
+      made
+    }
+    else => start
   }
 
-  Beam {
+  beam = Beam {
     antenna,
     direction,
     failed,
-    weights: solved.weights,
+    weights: own.weights,
     phases: antenna.steering_phases(direction),
-    peak_sidelobe_db: solved.peak_sidelobe_db,
-    has_stalled: solved.has_stalled,
+    peak_sidelobe_db: own.peak_sidelobe_db,
+    has_stalled: own.has_stalled,
   }
+
+  Solution { beam: Frozen.of(beam), weightings }
 }

@@ -42,7 +42,7 @@ test "a beam keeps its rules, and a sweep of the sky finds the predicted sidelob
   expect has_live_element(array, failed) == (failed.size < 10)
   if failed.size == 10 { return }
 
-  beam = solve(array, F64(degrees), failed)
+  beam = solve(array, F64(degrees), failed).beam
   for element, weight in beam.weights {
     expect if dead.has(element) { weight.bits() == 0 } else { weight > 0.0 }
   }
@@ -56,16 +56,16 @@ test "a beam keeps its rules, and a sweep of the sky finds the predicted sidelob
 }
 
 test "a lone survivor gets all of the power, and has no directivity" {
-  beam = solve(Antenna { elements: 3, spacing: 0.5, sidelobe_db: -20.0 }, 10.0, Set.of([0, 2]))
+  beam = solve(Antenna { elements: 3, spacing: 0.5, sidelobe_db: -20.0 }, 10.0, Set.of([0, 2])).beam
   expect beam.weights == [0.0, 1.0, 0.0]
   expect beam.peak_sidelobe_db is some(level) and level.is_near(0.0, 1e-9)
 }
 
 test "a grating lobe shows in the prediction, and doesn't spoil the taper" {
   array = Antenna { elements: 12, spacing: 0.7, sidelobe_db: -30.0 }
-  steered = solve(array, 60.0, Set())
+  steered = solve(array, 60.0, Set()).beam
   expect steered.peak_sidelobe_db is some(level) and level.is_near(0.0, 1e-9)
-  expect steered.weights == solve(array, 0.0, Set()).weights
+  expect steered.weights == solve(array, 0.0, Set()).beam.weights
 }
 
 test "the ends of every range give a beam" {
@@ -75,7 +75,7 @@ test "the ends of every range give a beam" {
     sidelobe_db: each(-80.0, -1e-3, -1e-300),
   }
 
-  beam = solve(array, each(-90.0, 0.0), each(Set<Int>(), Set.of([1])))
+  beam = solve(array, each(-90.0, 0.0), each(Set<Int>(), Set.of([1]))).beam
   expect beam.weights.all(weight => 0.0 <= weight <= 1.0)
   expect beam.phases.all(phase => phase.abs() <= 180.0)
   if beam.peak_sidelobe_db is some(level) { expect level.is_finite() and level < 1e-9 }
@@ -85,7 +85,7 @@ test "a sliver of sidelobe at the horizon gives a beam" {
   healthy = Antenna { elements: each(2, 3, 16), spacing: 0.5, sidelobe_db: each(-13.0, -80.0) }
   edge = healthy.main_lobe_edge()
   spacing = (edge + (math.pi - edge) * each(1e-11, 1e-9, 1e-3)) / math.tau
-  beam = solve(Antenna { ..healthy, spacing }, 0.0, Set())
+  beam = solve(Antenna { ..healthy, spacing }, 0.0, Set()).beam
   expect beam.peak_sidelobe_db is some(level) and level.is_finite()
   expect beam.peak_sidelobe_db is some(level) and level <= healthy.sidelobe_db + 0.01
 }

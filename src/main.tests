@@ -112,7 +112,7 @@ test "each request gets one reply, and each beam matches the last acknowledgment
 
 // The line that a new run should write for this beam, on a healthy array.
 fn first_reply(array: Antenna, direction: antenna.Direction) -> Text {
-  protocol.encode(1, :served(Frozen.of(beam.solve(array, direction, Set())), false))
+  protocol.encode(1, :served(beam.solve(array, direction, Set()).beam, false))
 }
 
 test "the options describe the array" with scenarios {

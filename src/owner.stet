@@ -5,18 +5,18 @@
 import cores
 import server/mailbox
 import ./antenna { Antenna, Direction }
-import ./beam { Beam }
+import ./beam { Solution }
 import ./protocol { Problem, Reply }
-import ./state { Report, State }
+import ./state { Basis, Report, State }
 import ./turns { Turn }
 
 // Once reports have overtaken this many solves of a beam, reports wait for its next one.
 // Otherwise a flapping amplifier could keep every beam from being served.
 const max_overtaken_solves = 2
 
-pub type Question = report(Report) | refuse(Problem) | look_up(Direction) | offer(Frozen<Beam>)
+pub type Question = report(Report) | refuse(Problem) | look_up(Direction) | offer(Solution)
 
-pub type Answer = replied(Reply) | unsolved(Set<Int>)
+pub type Answer = replied(Reply) | unsolved(Basis)
 
 // Each question comes with the number of the line that it's for.
 pub shared port Owner = mailbox.Mailbox<(Int, Question), Answer>
@@ -24,23 +24,24 @@ pub shared port Owner = mailbox.Mailbox<(Int, Question), Answer>
 pub data Canceled {}
 
 // Solves on a helper thread, while the other tasks keep running.
-pub fn solve_aside(antenna: Antenna, direction: Direction, failed: Set<Int>) -> Frozen<Beam> {
-  cores.compute(() => Frozen.of(beam.solve(antenna, direction, failed))) else fail Canceled {}
+pub fn solve_aside(antenna: Antenna, direction: Direction, basis: Basis) -> Solution {
+  cores.compute(() => beam.solve(antenna, direction, basis.failed, basis.known))
+    else fail Canceled {}
 }
 
 fn look_up(edit known: State, direction: Direction) -> Answer {
   match known.look_up(direction) {
     :ready(found) => :replied(:served(found, true))
     :no_live_elements => :replied(:refused(:no_live_elements))
-    :unsolved(failed) => :unsolved(failed)
+    :unsolved(basis) => :unsolved(basis)
   }
 }
 
-fn offer(edit known: State, solved: Frozen<Beam>) -> Answer {
+fn offer(edit known: State, solved: Solution) -> Answer {
   if known.accept(solved) {
-    :replied(:served(solved, false))
+    :replied(:served(solved.beam, false))
   } else {
-    look_up(edit known, solved.direction)
+    look_up(edit known, solved.beam.direction)
   }
 }
 
@@ -48,7 +49,7 @@ fn offer(edit known: State, solved: Frozen<Beam>) -> Answer {
 spec fn direction_asked(question: Question) -> Direction? {
   match question {
     :look_up(direction) => direction
-    :offer(solved) => solved.direction
+    :offer(solved) => solved.beam.direction
     :report(_) | :refuse(_) => none
   }
 }
@@ -60,7 +61,7 @@ fn answer(edit known: State, question: Question) -> Answer {
   claim if result is :replied(:served(served, _)) { served.failed == known.failed }
   claim if result is :replied(:acknowledged(failed)) { failed == known.failed }
 
-  claim if result is :unsolved(failed) { failed == known.failed }
+  claim if result is :unsolved(basis) { basis.failed == known.failed }
 
   // Every report is acknowledged, and nothing else changes the failures.
   claim if question is :report(_) {
@@ -102,7 +103,7 @@ fn answer(edit known: State, question: Question) -> Answer {
 
   // Only a look-up, or an offer that a report overtook, is left without a reply.
   claim if result is :unsolved(_) {
-    question is :look_up(_) or (question is :offer(solved) and solved.failed != known.failed)
+    question is :look_up(_) or (question is :offer(solved) and solved.beam.failed != known.failed)
   }
 
   claim if question is :refuse(problem) { result is :replied(:refused(given)) and given == problem }
@@ -150,19 +151,15 @@ pub fn send_report(turn: Turn, line: Int, take report: Report) -> Reply {
 
 pub fn refuse(line: Int, problem: Problem) -> Reply { reply_in(ask(line, :refuse(problem))) }
 
-fn solve_and_offer(
-  line: Int,
-  failed: Set<Int>,
-  solve: fn(Set<Int>) -> Frozen<Beam> fails Canceled,
-) -> Answer {
-  ask(line, :offer(solve(failed)))
+fn solve_and_offer(line: Int, basis: Basis, solve: fn(Basis) -> Solution fails Canceled) -> Answer {
+  ask(line, :offer(solve(basis)))
 }
 
-// `solve` is given the failures to solve this direction against.
+// `solve` is given what to solve this direction from.
 pub fn steer(
   line: Int,
   direction: Direction,
-  solve: fn(Set<Int>) -> Frozen<Beam> fails Canceled,
+  solve: fn(Basis) -> Solution fails Canceled,
 ) -> Reply {
   // It goes on asking until the owner has replied, and never asks after that.
   claim before ask(asked_line, _) { asked_line == line and not ask returned :replied(_) } except [
@@ -185,8 +182,8 @@ pub fn steer(
 
   var outcome = ask(line, :look_up(direction))
   for _ in 0..max_overtaken_solves {
-    :unsolved(failed) = outcome else break
-    outcome = solve_and_offer(line, failed, solve)
+    :unsolved(basis) = outcome else break
+    outcome = solve_and_offer(line, basis, solve)
   }
 
   if outcome is :replied(reply) { return reply }
@@ -194,6 +191,6 @@ pub fn steer(
   // No report can be sent during this turn, so nothing overtakes this solve.
   _turn = turns.wait_for(:solves) else fail Canceled {}
   outcome = ask(line, :look_up(direction))
-  if outcome is :unsolved(failed) { outcome = solve_and_offer(line, failed, solve) }
+  if outcome is :unsolved(basis) { outcome = solve_and_offer(line, basis, solve) }
   reply_in(outcome)
 }

@@ -24,9 +24,9 @@ fn with_owner<R: Owned>(callers: concurrent fn() -> R fails Canceled) -> (R, Lis
 }
 
 fn steer_slowly(line: Int, direction: Direction) -> Reply {
-  steer(line, direction, failed => {
+  steer(line, direction, basis => {
     _ = tasks.sleep(20ms)
-    solve_aside(array, direction, failed)
+    solve_aside(array, direction, basis)
   })
 }
 
@@ -68,11 +68,11 @@ test "a beam is refused if the last element dies while it's solved" {
 }
 
 test "a beam is served even if a report tries to overtake every solve" {
-  (reply, published) = with_owner(() => steer(1, 10.0, failed => {
+  (reply, published) = with_owner(() => steer(1, 10.0, basis => {
     // The third report is still waiting for its turn when its time is up.
-    health: state.Health = if failed.has(0) { :repaired } else { :failed }
+    health: state.Health = if basis.failed.has(0) { :repaired } else { :failed }
     _ = tasks.limit_waits(1s, () => send(health, [0])) catch _ {}
-    solve_aside(array, 10.0, failed)
+    solve_aside(array, 10.0, basis)
   }))
 
   expect reply is :served(served, false) and served.failed.is_empty()

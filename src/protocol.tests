@@ -31,7 +31,7 @@ test "it writes each kind of reply" {
       + "\n"
 
   short = Antenna { elements: 2, spacing: 0.1, sidelobe_db: -30.0 }
-  expect encode(3, :served(Frozen.of(beam.solve(short, 30.0, Set.of([0]))), true))
+  expect encode(3, :served(beam.solve(short, 30.0, Set.of([0])).beam, true))
     == `{"type":"beam","line":3,"direction_deg":30,"failed":[0],"cached":true,`
       + `"peak_sidelobe_db":null,"weights":[0,1],"phases_deg":[0,-18]}`
       + "\n"
@@ -39,7 +39,7 @@ test "it writes each kind of reply" {
 
 test "the weights are written without loss" (dead: u8) {
   array = Antenna { elements: 8, spacing: 0.5, sidelobe_db: -30.0 }
-  solved = Frozen.of(beam.solve(array, 20.0, Set.of([Int(dead) % 8])))
+  solved = beam.solve(array, 20.0, Set.of([Int(dead) % 8])).beam
   written = json.decode<Output>(encode(1, :served(solved, false)))
   expect written is :beam(output) and output.weights == solved.weights
 }

@@ -1,7 +1,8 @@
-// The known failures, and the beams that have been solved against them.
+// The known failures, and the beams and weightings that have been solved against them.
 import lru
-import ./antenna { Antenna, Direction }
-import ./beam { Beam }
+import ./antenna { Antenna, Direction, Offsets }
+import ./beam { Beam, Solution }
+import ./weighting { Weighting }
 
 // Roughly the memory that the cache may use. Past that, it drops the least recently used.
 const cache_bytes = 64 << 20
@@ -11,22 +12,32 @@ pub type Health = failed | repaired
 // It takes effect for all of its elements at once.
 pub data Report { health: Health, elements: List<Int> }
 
-// `unsolved` holds the failures that the beam should be solved against.
-pub type Lookup = ready(Frozen<Beam>) | unsolved(Set<Int>) | no_live_elements
+// The failures that a beam should be solved against, and a weighting that it can start from.
+pub data Basis { failed: Set<Int>, known: Frozen<Weighting>? }
 
-// The cache's key is the direction's bits.
+pub type Lookup = ready(Frozen<Beam>) | unsolved(Basis) | no_live_elements
+
+// Beams and weightings are in one cache, so that they share its limit.
+type CacheKey = direction(u64) | view((u64, u64)?)
+type Cached = beam(Frozen<Beam>) | weighting(Frozen<Weighting>)
+
 pub type State {
   pub readonly antenna: Antenna,
   pub readonly failed: Set<Int>,
-  cache: lru.Lru<u64, Frozen<Beam>>,
+  cache: lru.Lru<CacheKey, Cached>,
 }
   claim lru.is_well_formed(@cache)
 
   // The cache is never stale.
   claim every entry in @cache.entries {
-    entry.value.antenna == @antenna
-      and entry.value.failed == @failed
-      and entry.value.direction.bits() == entry.key
+    match entry.value {
+      :beam(found) => found.antenna == @antenna
+        and found.failed == @failed
+        and entry.key == :direction(found.direction.bits())
+      :weighting(found) => found.antenna == @antenna
+        and found.failed == @failed
+        and entry.key == :view(weighting.view_bits(found.view))
+    }
   }
 
 pub fn State.new(antenna: Antenna) -> State {
@@ -59,6 +70,16 @@ pub fn State.apply(edit self, report: Report) {
   }
 }
 
+fn State.weighting_for(edit self, view: Offsets?) -> Frozen<Weighting>? {
+  claim @failed == old @failed
+  claim if result is some(found) {
+    found.antenna == @antenna and found.failed == @failed and found.is_for(view)
+  }
+
+  some(:weighting(found)) = @cache.get(:view(weighting.view_bits(view))) else return none
+  found
+}
+
 pub fn State.look_up(edit self, direction: Direction) -> Lookup {
   claim @failed == old @failed
   claim if result is :ready(found) {
@@ -67,23 +88,40 @@ pub fn State.look_up(edit self, direction: Direction) -> Lookup {
       and found.direction.bits() == direction.bits()
   }
 
-  claim if result is :unsolved(failed) { failed == @failed }
+  claim if result is :unsolved(basis) { basis.failed == @failed }
+  claim if result is :unsolved(basis) and basis.known is some(known) {
+    beam.can_start_from(known, @antenna, direction, @failed)
+  }
+
   claim (result is :no_live_elements)
     == every element in 0..@antenna.elements { @failed.has(element) }
 
   if not beam.has_live_element(@antenna, @failed) { return :no_live_elements }
-  if @cache.get(direction.bits()) is some(found) { :ready(found) } else { :unsolved(@failed) }
+  if @cache.get(:direction(direction.bits())) is some(:beam(found)) { return :ready(found) }
+
+  known = @weighting_for(@antenna.offsets_outside_main_lobe(direction))
+    else @weighting_for(@antenna.sidelobe_offsets(direction))
+  :unsolved(Basis { failed: @failed, known })
 }
 
-// Caches a beam and returns true, unless the failures have changed since it was looked up.
-pub fn State.accept(edit self, solved: Frozen<Beam>) -> Bool {
-  require solved.antenna == @antenna
+// Estimates the memory of an entry that holds this many numbers and failures.
+fn entry_bytes(numbers: Int, failures: Size) -> Int { 256 + 8 * numbers + 32 * failures }
+
+// Caches a solution and returns true, unless the failures have changed since it was looked up.
+pub fn State.accept(edit self, solution: Solution) -> Bool {
+  require solution.beam.antenna == @antenna
 
   claim @failed == old @failed
-  claim result == (solved.failed == @failed)
+  claim result == (solution.beam.failed == @failed)
 
+  solved = solution.beam
   if solved.failed != @failed { return false }
-  bytes = 256 + 16 * solved.weights.size + 32 * solved.failed.size
-  _ = @cache.put(solved.direction.bits(), solved, weight: bytes)
+  for made in solution.weightings {
+    bytes = entry_bytes(made.weights.size, made.failed.size)
+    _ = @cache.put(:view(weighting.view_bits(made.view)), :weighting(made), weight: bytes)
+  }
+
+  bytes = entry_bytes(solved.weights.size + solved.phases.size, solved.failed.size)
+  _ = @cache.put(:direction(solved.direction.bits()), :beam(solved), weight: bytes)
   true
 }

@@ -1,7 +1,7 @@
 const array = Antenna { elements: 3, spacing: 0.5, sidelobe_db: -20.0 }
 
-fn solved(direction: Direction, failed: [Int]) -> Frozen<Beam> {
-  Frozen.of(beam.solve(array, direction, Set.of(failed)))
+fn solved(direction: Direction, failed: [Int]) -> Solution {
+  beam.solve(array, direction, Set.of(failed))
 }
 
 test "a beam is cached for its own direction, until the failures change" {
@@ -17,14 +17,14 @@ test "a beam is cached for its own direction, until the failures change" {
   expect state.look_up(10.0) is :ready(_)
 
   state.apply(Report { health: :repaired, elements: [1] })
-  expect state.look_up(10.0) is :unsolved(failed) and failed.is_empty()
+  expect state.look_up(10.0) is :unsolved(basis) and basis.failed.is_empty()
 }
 
 test "a beam that a report overtook is neither accepted nor cached" {
   var state = State.new(array)
   state.apply(Report { health: :failed, elements: [2] })
   expect not state.accept(solved(0.0, []))
-  expect state.look_up(0.0) is :unsolved(failed) and failed == Set.of([2])
+  expect state.look_up(0.0) is :unsolved(basis) and basis.failed == Set.of([2])
 }
 
 test "a beam is still good if a failure was repaired while it was solved" {
@@ -39,7 +39,66 @@ test "there's no beam while every element is dead" {
   state.apply(Report { health: :failed, elements: [2, 0, 1] })
   expect state.look_up(0.0) is :no_live_elements
   state.apply(Report { health: :repaired, elements: [0] })
-  expect state.look_up(0.0) is :unsolved(failed) and failed == Set.of([1, 2])
+  expect state.look_up(0.0) is :unsolved(basis) and basis.failed == Set.of([1, 2])
+}
+
+// Serves a beam as a lone job does, and returns it with the number of weightings that it worked
+// out.
+fn State.serve(edit self, direction: Direction) -> (Frozen<Beam>, Size) {
+  match @look_up(direction) {
+    :ready(found) => (found, 0)
+    :unsolved(basis) => {
+      solution = beam.solve(@antenna, direction, basis.failed, basis.known)
+      expect @accept(solution)
+      (solution.beam, solution.weightings.size)
+    }
+    :no_live_elements => panic("an element is live")
+  }
+}
+
+test "directions that pose the same problem share their work, until the failures change" {
+  // At half a wavelength, a grating lobe's edge is in view at 60 degrees, and its peak at 90.
+  (spacing, scan) = each(
+    (0.5, [(0.0, 1), (10.0, 0), (-55.0, 0), (60.0, 1), (-60.0, 0), (65.0, 1)]),
+    (0.5, [(60.0, 2), (65.0, 1), (0.0, 0), (90.0, 1), (-90.0, 0), (-65.0, 0)]),
+    (0.35, [(0.0, 1), (10.0, 1), (-10.0, 0), (30.0, 1), (50.0, 0), (-90.0, 0)]),
+    (2.0, [(0.0, 2), (10.0, 0), (-10.0, 0), (30.0, 0), (50.0, 0), (-90.0, 0)]),
+  )
+
+  var state = State.new(Antenna { elements: 16, spacing, sidelobe_db: -30.0 })
+  for element in [1, 7] {
+    state.apply(Report { health: :failed, elements: [element] })
+    for (direction, work) in scan {
+      expect state.look_up(direction) is :unsolved(_)
+      expect state.serve(direction).1 == work
+    }
+  }
+}
+
+type Element = Int where 0 <= it < 4
+type Fifteens = Int where -6 <= it <= 6
+type Twentieths = Int where 1 <= it <= 16
+type Step = break_down(Element) | mend(Element) | steer(Fifteens) | steer_both_ways(Fifteens)
+type Steps = List<Step> where it.size <= 24
+
+test "a beam is the same whatever was asked before it" (spacing: Twentieths, steps: Steps) {
+  six = Antenna { elements: 6, spacing: F64(spacing) / 20.0, sidelobe_db: -20.0 }
+  var state = State.new(six)
+  for step in steps {
+    match step {
+      :break_down(element) => state.apply(Report { health: :failed, elements: [element] })
+      :mend(element) => state.apply(Report { health: :repaired, elements: [element] })
+      :steer(fifteens) => state.expect_as_if_first(F64(15 * fifteens))
+      :steer_both_ways(fifteens) => for sign in [1, -1] {
+        state.expect_as_if_first(F64(15 * sign * fifteens))
+      }
+    }
+  }
+}
+
+fn State.expect_as_if_first(edit self, direction: Direction) {
+  (served, _) = @serve(direction)
+  expect served == beam.solve(@antenna, direction, Set.of(@failed.keys().sorted())).beam
 }
 
 // An array this short has no sidelobes in view, so even a beam of many elements is quick to solve.
@@ -50,9 +109,7 @@ fn short_array(elements: antenna.ElementCount) -> Antenna {
 fn nth_direction(n: Int) -> Direction { F64(n) / 10_000.0 }
 
 fn State.add_beams(edit self, from: Int, to: Int) {
-  for n in from..to {
-    expect @accept(Frozen.of(beam.solve(@antenna, nth_direction(n), @failed)))
-  }
+  for n in from..to { _ = @serve(nth_direction(n)) }
 }
 
 fn State.has_beam(edit self, n: Int) -> Bool { @look_up(nth_direction(n)) is :ready(_) }
@@ -74,6 +131,18 @@ test "a beam's set of failures counts toward the cache's limit" {
   state.apply(Report { health: :failed, elements: List.filled_by(65_534, element => element) })
   state.add_beams(0, 33)
   expect 16 <= state.cache.size() <= 32
+}
+
+test "a shared weighting counts toward the cache's limit" {
+  // The first beam's weighting takes 8 bytes for each element, and the second beam shares it.
+  var state = State.new(short_array(65_535))
+  costs = [0, 1].map(n => {
+    free = state.cache.free_weight
+    state.add_beams(n, n + 1)
+    free - state.cache.free_weight
+  })
+
+  expect costs[0] - costs[1] >= 8 * 65_535
 }
 
 test "tiny beams count for more than their weights and phases" {

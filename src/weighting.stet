@@ -39,6 +39,18 @@ pub fn peak_sidelobe_db(weights: [F64], view: Offsets?) -> F64? {
   pattern.peak_level_db(weights, try view)
 }
 
+// Directions pose the same problem if their views have the same bits.
+pub fn view_bits(view: Offsets?) -> (u64, u64)? {
+  offsets = try view
+  (offsets.low.bits(), offsets.high.bits())
+}
+
+pub fn Weighting.is_for(self, view: Offsets?) -> Bool {
+  claim result == identical(@view, view)
+
+  view_bits(@view) == view_bits(view)
+}
+
 // Solves the taper that's best for all of these offsets.
 pub fn solve(antenna: Antenna, view: Offsets?, failed: Set<Int>, steps: Size) -> Weighting {
   claim identical(result.antenna, antenna) and identical(result.view, view)

@@ -80,7 +80,7 @@ fn serve_beam(antenna: Antenna, request: BeamRequest) {
   _ = owner.steer(
     request.line,
     request.direction,
-    failed => owner.solve_aside(antenna, request.direction, failed),
+    basis => owner.solve_aside(antenna, request.direction, basis),
   )
 }
 

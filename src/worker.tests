@@ -10,8 +10,8 @@ fn serve_with_step_limits(requests: [(Int, Direction, Size)]) -> u8 {
       () => write_replies(array),
       () => {
         for (line, direction, steps) in requests {
-          _ = owner.steer(line, direction, failed => {
-            Frozen.of(beam.solve(array, direction, failed, steps: steps))
+          _ = owner.steer(line, direction, basis => {
+            beam.solve(array, direction, basis.failed, basis.known, steps)
           })
         }
 
@@ -26,12 +26,20 @@ fn serve_with_step_limits(requests: [(Int, Direction, Size)]) -> u8 {
 }
 
 test "a stalled search warns on standard error, and names its line" with scenarios {
-  // The last of these comes from the cache, and doesn't warn again.
-  requests: List<(Int, Direction, Size)> = [(3, 10.0, 1000), (7, 20.0, 2), (8, 20.0, 2)]
+  // Line 8 comes from the cache, and doesn't warn again. Line 9 shares the stalled taper.
+  requests: List<(Int, Direction, Size)> = [
+    (3, 10.0, 1000),
+    (7, 60.0, 2),
+    (8, 60.0, 2),
+    (9, -60.0, 1000),
+  ]
   scenarios.run(() => serve_with_step_limits(requests), autostart: false, () => {
     ended = run_command("")
-    expect ended.exit_code == 0 and ended.stdout.lines().size == 3
-    expect ended.stderr
-      == "reweight: line 7: the search stalled, so this taper may not be the best\n"
+    expect ended.exit_code == 0 and ended.stdout.lines().size == 4
+    expect ended.stderr == """
+      reweight: line 7: the search stalled, so this taper may not be the best
+      reweight: line 9: the search stalled, so this taper may not be the best
+
+      """
   })
 }

@@ -5,6 +5,7 @@ import json
 import math
 import os
 import random
+import resource
 import socket
 import subprocess
 import threading
@@ -131,6 +132,23 @@ def test_one_dead_element_gets_the_best_taper():
         assert abs(beam["peak_sidelobe_db"] - swept_peak_sidelobe(beam, -45)) < 0.01
 
 
+def processor_seconds(lines, *options):
+    before = resource.getrusage(resource.RUSAGE_CHILDREN).ru_utime
+    replies = run(lines, *options)
+    return resource.getrusage(resource.RUSAGE_CHILDREN).ru_utime - before, replies
+
+
+def test_a_scan_costs_about_one_solve_for_each_job(jobs):
+    options = ["-n", "384", "-j", str(jobs)]
+    one_solve, [_, alone] = processor_seconds(["fail 5", "beam 0"], *options)
+    scan = ["fail 5"] + [f"beam {degrees}" for degrees in range(-60, 61)]
+    seconds, [_, *beams] = processor_seconds(scan, *options)
+
+    # That leaves room for a busy machine. Without sharing, it would take 121 solves.
+    assert seconds < 4 * jobs * one_solve, f"{seconds} s, where one solve took {one_solve} s"
+    assert all(beam["weights"] == alone["weights"] and not beam["cached"] for beam in beams)
+
+
 def test_requests_before_a_failed_read_get_their_replies():
     lines = ["fail 3", "beam 0", "beam 10", "beam 20"]
     ours, theirs = socket.socketpair()
@@ -151,4 +169,6 @@ test_a_full_queue_drains_while_reports_overtake_the_solves()
 test_prediction_matches_a_sweep()
 test_a_large_array_converges()
 test_one_dead_element_gets_the_best_taper()
+test_a_scan_costs_about_one_solve_for_each_job(1)
+test_a_scan_costs_about_one_solve_for_each_job(4)
 test_requests_before_a_failed_read_get_their_replies()

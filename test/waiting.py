@@ -14,6 +14,9 @@ HUGE = "4096"
 # One solve of this many takes about a second, which is far longer than a reply from the cache.
 LARGE = "512"
 
+# At this spacing, each direction from 0 to 25 degrees poses its own problem, and takes its own solve.
+UNSHARED = ["--spacing", "0.35"]
+
 
 class Worker:
     """A run of the program, which is killed when its test ends."""
@@ -61,7 +64,7 @@ def test_a_report_does_not_wait_for_a_solve(cores):
 
 def test_the_number_of_jobs(jobs, *options, cores):
     """A cached beam overtakes the solves before it, unless they've taken every job."""
-    with Worker("-n", LARGE, *options, cores=cores) as worker:
+    with Worker("-n", LARGE, *UNSHARED, *options, cores=cores) as worker:
         worker.send("beam 0")
         assert not worker.reply(120)["cached"]
 
@@ -69,7 +72,7 @@ def test_the_number_of_jobs(jobs, *options, cores):
         assert worker.reply(120)["cached"], f"there are fewer than {jobs} jobs"
 
         # The other solves are still running, and this one takes the last job.
-        worker.send("beam 45", "beam 0")
+        worker.send("beam 20", "beam 0")
         assert not worker.reply(120)["cached"], f"there are more than {jobs} jobs"
 
 
@@ -85,7 +88,7 @@ def test_reading_pauses_once_the_queue_is_full():
 
 def expect_a_failure_to_overtake_the_backlog(jobs, next_lines):
     """Reports a failure during a long backlog of beams, once `next_lines` has stirred things up."""
-    with Worker("-n", "128", "-j", str(jobs)) as worker:
+    with Worker("-n", "128", *UNSHARED, "-j", str(jobs)) as worker:
         worker.send(*[f"beam {hundredths / 100}" for hundredths in range(2000)])
         served = 0
         while served < 2 * jobs:
