@@ -76,34 +76,32 @@ pub fn solve(
   claim identical(result.beam.antenna, antenna) and identical(result.beam.direction, direction)
   claim result.beam.failed == failed
 
+  spec sidelobes = antenna.sidelobe_offsets(direction)
+  spec whole_view = antenna.offsets_outside_main_lobe(direction)
+
   // A taper is only solved for this array, these failures and one of this direction's two views.
   claim before weighting.solve(solved_antenna, view, solved_failed, _) {
     solved_antenna == antenna
       and solved_failed == failed
-      and (identical(view, antenna.sidelobe_offsets(direction))
-        or identical(view, antenna.offsets_outside_main_lobe(direction)))
+      and (identical(view, sidelobes) or identical(view, whole_view))
   }
 
-  // It takes one solve for the ordinary sidelobes and one for a grating lobe's edge, at most, and
+  // A grating lobe's edge is weighed against the taper that ignores it, and against no other.
+  claim before Weighting.with_grating_lobe(plain, _, _) { identical(plain.view, sidelobes) }
+
+  // It takes at most one solve for the ordinary sidelobes and one for a grating lobe's edge, and
   // repeats none that's known.
   claim taper.solve.calls.size <= match known {
-    some(start) => if start.is_for(antenna.offsets_outside_main_lobe(direction)) { 0 } else { 1 }
-    none => if identical(
-      antenna.sidelobe_offsets(direction),
-      antenna.offsets_outside_main_lobe(direction),
-    ) {
-      1
-    } else {
-      2
-    }
+    some(start) => if start.is_for(whole_view) { 0 } else { 1 }
+    none => if identical(sidelobes, whole_view) { 1 } else { 2 }
   }
 
-  // A stall is passed on, even from a search for another direction.
+  // A beam has stalled just if one of its searches has, even one that was for another direction.
   claim if succeeds {
-    every taper.solve returned found { result.beam.has_stalled or not found.has_stalled }
+    result.beam.has_stalled
+      == ((known is some(start) and start.has_stalled)
+        or any weighting.solve returned found { found.has_stalled })
   }
-
-  claim if known is some(start) and start.has_stalled { result.beam.has_stalled }
 
   // The prediction and the phases are those of the beam that's returned.
   claim identical(result.beam.phases, antenna.steering_phases(direction))

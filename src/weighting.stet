@@ -90,14 +90,15 @@ pub fn solve(antenna: Antenna, view: Offsets?, failed: Set<Int>, steps: Size) ->
   }
 }
 
-// The squares of the weights add up to one, so this needn't divide by them.
-fn Weighting.gain_db(self) -> F64 {
-  10.0 * (math.sum(@weights).powi(2) / F64(@weights.size)).log10()
+// For weights whose squares add up to one.
+fn gain_db(weights: [F64]) -> F64 {
+  10.0 * (math.sum(weights).powi(2) / F64(weights.size)).log10()
 }
 
 fn Weighting.gives_way_to(self, other: Weighting) -> Bool {
   (some(peak), some(other_peak)) = (@peak_sidelobe_db, other.peak_sidelobe_db) else return false
-  other_peak < peak - min_improvement and @gain_db() - other.gain_db() <= max_gain_loss
+  other_peak < peak - min_improvement
+    and gain_db(@weights) - gain_db(other.weights) <= max_gain_loss
 }
 
 // Takes a weighting for the ordinary sidelobes to a view that has some of a grating lobe too.
@@ -106,8 +107,17 @@ pub fn Weighting.with_grating_lobe(self, view: Offsets, steps: Size) -> Weightin
   claim result.failed == @failed
 
   // The choice rests on both searches, so a stall in either is passed on.
-  claim if @has_stalled { result.has_stalled }
-  claim every solve returned found { result.has_stalled or not found.has_stalled }
+  claim if succeeds {
+    result.has_stalled == (@has_stalled or any solve returned found { found.has_stalled })
+  }
+
+  // Giving way never raises the peak, and never costs over 1 dB of gain.
+  claim if peak_sidelobe_db(@weights, view) returns ignoring {
+    identical(result.weights, @weights)
+      or (result.peak_sidelobe_db is some(peak) and ignoring is some(other) and peak < other)
+  }
+
+  claim identical(result.weights, @weights) or gain_db(@weights) - gain_db(result.weights) <= 1.0
 
   kept = Weighting { ..self, view, peak_sidelobe_db: peak_sidelobe_db(@weights, view) }
 
