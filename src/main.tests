@@ -140,6 +140,90 @@ test "README.md's example is what it prints" with scenarios {
   })
 }
 
+test "equal weights are served if they're under the design level" with scenarios {
+  with_tool(() => {
+    expect run_command("-n 4 --spacing 0.25 --sidelobe -15 -j 1", input: "beam 0\n")
+      == CommandResult {
+        stdout: """
+          \{"type":"beam","line":1,"direction_deg":0,"failed":[],"cached":false,"peak_sidelobe_db":-21.55,"weights":[0.5,0.5,0.5,0.5],"phases_deg":[0,0,0,0]}
+
+          """,
+      }
+
+    expect run_command("-n 6 --spacing 0.25 --sidelobe -32 -j 1", input: "fail 0 5\nbeam 0\n")
+      == CommandResult {
+        stdout: """
+          \{"type":"ack","line":1,"failed":[0,5]}
+          \{"type":"beam","line":2,"direction_deg":0,"failed":[0,5],"cached":false,"peak_sidelobe_db":-44.46,"weights":[0,0.5,0.5,0.5,0.5,0],"phases_deg":[0,0,0,0,0,0]}
+
+          """,
+      }
+  })
+}
+
+test "directions that share a solve have their own phases, and aren't called cached"
+    with scenarios {
+  with_tool(() => {
+    expect run_command(
+      "-n 4 --spacing 0.5 --sidelobe -30 -j 1",
+      input: "fail 0 1 3\nbeam 20\nbeam -20\nbeam 10\nbeam 20\n",
+    )
+      == CommandResult {
+        stdout: """
+          \{"type":"ack","line":1,"failed":[0,1,3]}
+          \{"type":"beam","line":2,"direction_deg":20,"failed":[0,1,3],"cached":false,"peak_sidelobe_db":0,"weights":[0,0,1,0],"phases_deg":[0,-61.563626,-123.127252,175.309123]}
+          \{"type":"beam","line":3,"direction_deg":-20,"failed":[0,1,3],"cached":false,"peak_sidelobe_db":0,"weights":[0,0,1,0],"phases_deg":[0,61.563626,123.127252,-175.309123]}
+          \{"type":"beam","line":4,"direction_deg":10,"failed":[0,1,3],"cached":false,"peak_sidelobe_db":0,"weights":[0,0,1,0],"phases_deg":[0,-31.256672,-62.513344,-93.770016]}
+          \{"type":"beam","line":5,"direction_deg":20,"failed":[0,1,3],"cached":true,"peak_sidelobe_db":0,"weights":[0,0,1,0],"phases_deg":[0,-61.563626,-123.127252,175.309123]}
+
+          """,
+      }
+  })
+}
+
+test "a lone element is served with a grating lobe's edge in view" with scenarios {
+  with_tool(() => {
+    expect run_command(
+      "-n 4 --spacing 0.5 --sidelobe -30 -j 1",
+      input: "fail 0 1 2 3\nrepair 1\nbeam 65\n",
+    )
+      == CommandResult {
+        stdout: """
+          \{"type":"ack","line":1,"failed":[0,1,2,3]}
+          \{"type":"ack","line":2,"failed":[0,2,3]}
+          \{"type":"beam","line":3,"direction_deg":65,"failed":[0,2,3],"cached":false,"peak_sidelobe_db":0,"weights":[0,1,0,0],"phases_deg":[0,-163.135402,33.729197,-129.406205]}
+
+          """,
+      }
+  })
+}
+
+test "equal weights are served if the main lobe fills the view" with scenarios {
+  with_tool(() => {
+    expect run_command("-n 4 --spacing 0.05 --sidelobe -30 -j 1", input: "beam 0\nbeam 40\n")
+      == CommandResult {
+        stdout: """
+          \{"type":"beam","line":1,"direction_deg":0,"failed":[],"cached":false,"peak_sidelobe_db":null,"weights":[0.5,0.5,0.5,0.5],"phases_deg":[0,0,0,0]}
+          \{"type":"beam","line":2,"direction_deg":40,"failed":[],"cached":false,"peak_sidelobe_db":null,"weights":[0.5,0.5,0.5,0.5],"phases_deg":[0,-11.570177,-23.140354,-34.710531]}
+
+          """,
+      }
+  })
+}
+
+test "a last line with no newline counts" with scenarios {
+  with_tool(() => {
+    expect run_command("-n 16 --spacing 0.5 --sidelobe -30 -j 1", input: "fail 1 12\nrepair 1")
+      == CommandResult {
+        stdout: """
+          \{"type":"ack","line":1,"failed":[1,12]}
+          \{"type":"ack","line":2,"failed":[12]}
+
+          """,
+      }
+  })
+}
+
 test "the ends of each option's range are accepted" with scenarios {
   with_tool(() => {
     for arguments in [

@@ -126,6 +126,11 @@ test "concurrent beams match some order of the reports" (callers: [Steps; 3]) {
   var acknowledged = Set<Int>()
   for (_, reply) in published {
     if reply is :acknowledged(failed) { acknowledged = failed }
-    if reply is :served(served, _) { expect served.failed == acknowledged }
+    if reply is :served(served, _) {
+      expect served.failed == acknowledged
+
+      // The two directions share their solves, and that mustn't show.
+      expect served == beam.solve(array, served.direction, acknowledged).beam
+    }
   }
 }
