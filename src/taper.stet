@@ -20,11 +20,9 @@ const design_density = 8
 // Sidelobes that are this factor under the design level leave the search for gain room to start.
 const design_margin = 1.01
 
-// A search ends within this share of the best peak or gain, which is under 0.005 dB.
+// A search ends within this share of the best peak or gain, which is under 0.005 dB. With a
+// hundredth of it, rounding stalls the search when a grating lobe's peak is almost in view.
 const tolerance = 5e-4
-
-// The taper for a grating lobe's edge is judged by its gain, which settles later than its peak.
-const edge_tolerance = 5e-6
 
 // A step aims for this share of the present gap, or for more if the last step was cut short.
 const gap_reduction = 0.3
@@ -61,7 +59,6 @@ type Search {
   live: [Size],
   grid: Grid,
   ratio: F64,
-  tolerance: F64 = tolerance,
   at: Variables,
   imbalance: F64 = 1.0,
   last_share: F64 = 1.0,
@@ -141,8 +138,8 @@ fn Search.target(self) -> F64 {
 fn Search.has_converged(self) -> Bool {
   match @goal {
     :lowest_sidelobes =>
-      @reaches(@ratio) or (@imbalance <= 1e-8 and @duality_gap() <= @tolerance * @beam_peak())
-    :most_gain => @duality_gap() <= @tolerance * math.dot(@at.amplitudes, @at.amplitudes)
+      @reaches(@ratio) or (@imbalance <= 1e-8 and @duality_gap() <= tolerance * @beam_peak())
+    :most_gain => @duality_gap() <= tolerance * math.dot(@at.amplitudes, @at.amplitudes)
   }
 }
 
@@ -296,10 +293,6 @@ fn finished_search(antenna: Antenna, offsets: Offsets, live: [Size], steps: Size
   ratio = antenna.design_ratio()
   grid = Grid.new(offsets, antenna.elements, design_density)
   search = Search.new(antenna.elements, live, grid, design_margin * ratio)
-
-  if offsets.low < antenna.main_lobe_edge() {
-    return Search { ..search, tolerance: edge_tolerance }.finish(steps)
-  }
 
   // With every sidelobe in view, only Dolph-Chebyshev's taper reaches the design level.
   if offsets.high == math.pi { return search.finish(steps) }

@@ -9,7 +9,7 @@ import ./taper
 const max_gain_loss = 1.0
 
 // Peaks that are within this many dB of each other are a tie, which leaves the taper as it is.
-const min_improvement = 0.005
+const min_improvement = 0.01
 
 // `failed` is the set of failures that it was solved against. `view` is the offsets outside the
 // main lobe, or none if that fills the view. `has_stalled` means that its taper may not be the

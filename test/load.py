@@ -132,6 +132,15 @@ def test_one_dead_element_gets_the_best_taper():
         assert abs(beam["peak_sidelobe_db"] - swept_peak_sidelobe(beam, -45)) < 0.01
 
 
+def test_a_beam_just_short_of_a_grating_lobes_peak():
+    """The search is nearly singular here, and `run` fails if the program warns of a stall."""
+    options = ["-n", "321", "--spacing", "0.9999992439953617", "--sidelobe", "-60"]
+    assert run(["fail 318", "beam 0"], *options)[-1]["peak_sidelobe_db"] == 0
+
+    _, ahead, *steered = run(["fail 5", "beam 0", "beam 89.9", "beam 89.999"], "-n", "300", "-j", "1")
+    assert all(beam["weights"] == ahead["weights"] for beam in steered)
+
+
 def processor_seconds(lines, *options):
     before = resource.getrusage(resource.RUSAGE_CHILDREN).ru_utime
     replies = run(lines, *options)
@@ -169,6 +178,7 @@ test_a_full_queue_drains_while_reports_overtake_the_solves()
 test_prediction_matches_a_sweep()
 test_a_large_array_converges()
 test_one_dead_element_gets_the_best_taper()
+test_a_beam_just_short_of_a_grating_lobes_peak()
 test_a_scan_costs_about_one_solve_for_each_job(1)
 test_a_scan_costs_about_one_solve_for_each_job(4)
 test_requests_before_a_failed_read_get_their_replies()
