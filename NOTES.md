@@ -1,7 +1,9 @@
 # Notes
 
 ## Open questions about the spec
-None.
+- **Which taper is judged against the 1 dB limit, if several tie for the lowest peak?** On a badly
+  damaged array, such tapers can differ in gain by about half a dB. Taken as the one that the search
+  ends on, which needn't be the one with the most gain.
 
 ## Rules that must always hold
 1. A beam is solved against one set of known failures, never a mix of two.
@@ -24,7 +26,8 @@ None.
   served if they're under it. Elsewhere the lowest sidelobe wins.
 - While part of a grating lobe is in view but its peak isn't, the taper makes `peak_sidelobe_db`
   itself lowest, to within 0.06 dB. But if that taper has over 1 dB less gain than the one that
-  ignores the grating lobe, the latter is served. Within 0.2 dB of that limit, either will do.
+  ignores the grating lobe, the latter is served. Within 0.2 dB of that limit, either will do. The latter
+  is also served if giving way would lower the peak by 0.01 dB or less.
 - Directions that pose the same problem, for the same failures, cost about one solve between them, or
   one for each job if they arrive together. Each has its own phases and prediction.
 - `cached` is true only if this same direction was served since the failures last changed.

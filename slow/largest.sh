@@ -7,3 +7,9 @@ for elements in 1024 2048; do
   printf 'fail %s\nbeam 40\n' "$dead" | "$PROGRAM" --elements "$elements" |
     grep -E -o '"peak_sidelobe_db":-(30|29\.9[0-9]?),'
 done
+
+# Each of these takes two searches: for gain at the design level, and for a grating lobe's edge.
+printf 'fail 5\nbeam 0\n' | "$PROGRAM" --elements 1024 --spacing 0.3 |
+  grep -E -o '"peak_sidelobe_db":-(30|29\.9[4-9]),'
+printf 'fail 5\nbeam 86\n' | "$PROGRAM" --elements 1024 |
+  grep -E -o '"peak_sidelobe_db":-(28|27\.9[2-9]),'
