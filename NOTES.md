@@ -2,8 +2,8 @@
 
 ## Open questions about the spec
 - **Which taper is judged against the 1 dB limit, if several tie for the lowest peak?** On a badly
-  damaged array, such tapers can differ in gain by about half a dB. Taken as the one that the search
-  ends on, which needn't be the one with the most gain.
+  damaged array, such tapers were seen to differ in gain by half a dB. Taken as the one that the
+  search ends on, which needn't be the one with the most gain.
 
 ## Rules that must always hold
 1. A beam is solved against one set of known failures, never a mix of two.
