@@ -1,9 +1,11 @@
 # Notes
 
 ## Open questions about the spec
-- **Which taper is judged against the 1 dB limit, if several tie for the lowest peak?** On a badly
-  damaged array, such tapers were seen to differ in gain by half a dB. Taken as the one that the
-  search ends on, which needn't be the one with the most gain.
+- **Does a sidelobe inside the main lobe's width count against the plain beam's weights too?** Taken
+  as yes, since a limited beam's peak includes it. Such weights don't meet the limit, so the search
+  goes on from 0%.
+- **Is a peak over its limit if only its rounding is?** Taken as yes, so that no reply shows a peak
+  above its `limit_db`. A plain beam at -27.214 dB, which reads -27.21, doesn't meet a limit of -27.212.
 
 ## Rules that must always hold
 1. A beam is solved against one set of known failures, never a mix of two.
@@ -14,23 +16,43 @@
 5. The predicted peak sidelobe is what those weights really give.
 6. Every request gets exactly one reply, however fast the reports come.
 7. A report doesn't wait behind the backlog of beams, while there's room in the queue.
-8. A beam's weights and prediction depend only on the options, its direction and the failures in its
-   reply, whatever was asked before it.
+8. A beam or a `limit_unmet` depends only on the options, its request and the failures in its reply,
+   whatever was asked before it.
+9. A beam that's served with a limit is never over it, by any margin.
+
+They all cover limited beams too.
+
+## Which beam is served under a limit
+1. The plain beam's weights, widened by 0%, if they meet the limit. They have to be 0.001 dB under it,
+   which is how closely a peak is measured.
+2. Otherwise the main lobe's width, in sines, grows by the least whole percent, from 0, at which some
+   taper holds everything in view outside it at or under the limit. Grating lobes count, whatever that
+   costs in gain. A width whose lowest peak is within 0.1 dB of the limit may be passed over. Widening
+   stops short of the farther horizon, and of halfway to a grating lobe.
+3. At that width, no taper that's 0.1 dB under the limit has over 0.1 dB more gain.
+4. If the pattern dips and rises again inside the main lobe's width, all that's in view beyond the dip
+   counts too, both against the limit and in `peak_sidelobe_db`. A rise of under a billionth of the
+   beam's peak field is taken for rounding.
+5. If no allowed width will do, or the taper from step 3 fails step 4, the error is `limit_unmet`. With
+   every element dead, it's `no_live_elements`.
 
 ## Other rules
 - The array is one line of evenly spaced, isotropic elements with no coupling.
-- The beam doesn't widen, so failures show as a higher peak sidelobe. No amplitude is negative.
+- A plain beam doesn't widen, so failures show as a higher peak sidelobe. No amplitude is negative.
 - A taper's gain is 10 log10((sum of the weights)² / elements) dB.
-- Where any taper can hold the sidelobes at or under the design level, the served one is at most
+- Where any taper can hold the sidelobes at or under the design level, a plain beam's is at most
   0.06 dB over that level, and no taper at or under it has over 0.1 dB more gain. Equal weights are
   served if they're under it. Elsewhere the lowest sidelobe wins.
-- While part of a grating lobe is in view but its peak isn't, the taper makes `peak_sidelobe_db`
+- While part of a grating lobe is in view but its peak isn't, a plain beam makes `peak_sidelobe_db`
   itself lowest, to within 0.06 dB. But if that taper has over 1 dB less gain than the one that
   ignores the grating lobe, the latter is served. Within 0.2 dB of that limit, either will do. The latter
-  is also served if giving way would lower the peak by 0.01 dB or less.
+  is also served if giving way would lower the peak by 0.01 dB or less. If several tapers tie for the
+  lowest peak, the one that the search ends on is judged.
 - Directions that pose the same problem, for the same failures, cost about one solve between them, or
-  one for each job if they arrive together. Each has its own phases and prediction.
-- `cached` is true only if this same direction was served since the failures last changed.
+  one for each job if they arrive together. Each has its own phases and prediction. That holds under
+  a limit too, even if it's refused.
+- `cached` is true only if the same direction, limit and allowed widening were served since the
+  failures last changed. A plain beam is a different request.
 - A last line with no newline counts.
 - A restart forgets the failures. If two monitors disagree, the report that was read last wins.
 - A report with one bad element is refused whole. Blank lines get no reply, but count as lines.
@@ -39,13 +61,14 @@
   used.
 - A report doesn't wait for a solve, and a beam that it overtakes is solved again. Once a beam has
   been overtaken twice, reports wait for its third solve, so that it's sure to be served. Such solves
-  run side by side, and take turns with the reports, whose turn covers all that have been read.
+  run side by side, and take turns with the reports, whose turn covers all that have been read. A
+  whole search for a width counts as one solve.
 - Reading pauses while 65,536 beams are waiting, or while a report waits for its reply. A cached beam
   waits its turn for a job like any other.
 - From half a wavelength up, every ordinary sidelobe is in view. So the amplitudes are the same in
   every direction, except where they give way to a grating lobe's edge.
 - If the main lobe fills the view, the live elements get equal weights.
-- The peak sidelobe is rounded to 0.01 dB, and phases to a millionth of a degree. Weights aren't
-  rounded. A dead element still has its steering phase.
+- The peak sidelobe, the gain and the beam's widths are rounded to 0.01, and phases to a millionth of
+  a degree. Weights aren't rounded. A dead element still has its steering phase.
 - An array has 2 to 65,535 elements, at most a million wavelengths apart, and there are at most 256
   jobs. Like the -80 dB floor, these are where memory, precision or threads run out.
