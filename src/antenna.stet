@@ -52,6 +52,26 @@ pub fn Antenna.offsets_outside_main_lobe(self, direction: Direction) -> Offsets?
   Offsets { ..sidelobes, low: min(sidelobes.low, gap_to_grating_lobe) }
 }
 
+// The sines of the two directions that are this offset from the beam's, lowest first. One that's
+// past 1 or -1 is out of view.
+fn Antenna.sines_at(self, offset: F64, direction: Direction) -> (F64, F64) {
+  (center, half_width) = (direction.to_radians().sin(), offset / (tau * @spacing))
+  (center - half_width, center + half_width)
+}
+
+// The directions in degrees at which a main lobe with this edge ends, cut off at the horizons.
+pub fn Antenna.main_lobe_ends(self, edge: F64, direction: Direction) -> (F64, F64) {
+  (low, high) = @sines_at(edge, direction)
+  (max(low, -1.0).asin().to_degrees(), min(high, 1.0).asin().to_degrees())
+}
+
+// The angle in degrees between the two directions at this offset, if both are in view.
+pub fn Antenna.angle_across(self, offset: F64, direction: Direction) -> F64? {
+  (low, high) = @sines_at(offset, direction)
+  if low < -1.0 or high > 1.0 { return none }
+  (high.asin() - low.asin()).to_degrees()
+}
+
 // The phase of each element that steers the beam, in degrees from -180 to 180.
 pub fn Antenna.steering_phases(self, direction: Direction) -> List<F64> {
   turns_per_element = @spacing * direction.to_radians().sin()

@@ -1,11 +1,13 @@
 // A solved beam. Only `solve` can make one, and nothing can change it afterward.
 import ./antenna { Antenna, Direction }
+import ./pattern
 import ./scaling
 import ./taper
 import ./weighting { Weighting }
 
 // `failed` is the set of failures that it was solved against. `peak_sidelobe_db` is none if the
-// main lobe fills the view. `has_stalled` means that its taper may not be the best.
+// main lobe fills the view, and `beamwidth_deg` unless both half-power points are in it.
+// `has_stalled` means that its taper may not be the best.
 pub type Beam {
   pub readonly antenna: Antenna,
   pub readonly direction: Direction,
@@ -13,6 +15,9 @@ pub type Beam {
   pub readonly weights: List<F64>,
   pub readonly phases: List<F64>,
   pub readonly peak_sidelobe_db: F64?,
+  pub readonly gain_db: F64,
+  pub readonly beamwidth_deg: F64?,
+  pub readonly main_lobe_deg: (F64, F64),
   pub readonly has_stalled: Bool,
 }
   // Every element has a weight and a phase.
@@ -28,6 +33,17 @@ pub type Beam {
 
   // The squares of the weights add up to one.
   claim (scaling.sum_of_squares(@weights) - 1.0).abs() <= 1e-9
+
+  // Its gain and its beamwidth are those of its own weights.
+  claim identical(@gain_db, weighting.gain_db(@weights))
+  claim identical(
+    @beamwidth_deg,
+    beamwidth_deg(@antenna, @direction, pattern.half_power_offset(@weights)),
+  )
+
+fn beamwidth_deg(antenna: Antenna, direction: Direction, half_power_offset: F64?) -> F64? {
+  antenna.angle_across(try half_power_offset, direction)
+}
 
 pub fn has_live_element(antenna: Antenna, failed: Set<Int>) -> Bool {
   claim result == any element in 0..antenna.elements { not failed.has(element) }
@@ -131,6 +147,9 @@ pub fn solve(
     weights: own.weights,
     phases: antenna.steering_phases(direction),
     peak_sidelobe_db: own.peak_sidelobe_db,
+    gain_db: weighting.gain_db(own.weights),
+    beamwidth_deg: beamwidth_deg(antenna, direction, own.half_power_offset),
+    main_lobe_deg: antenna.main_lobe_ends(antenna.main_lobe_edge(), direction),
     has_stalled: own.has_stalled,
   }
 

@@ -28,6 +28,28 @@ fn swept_peak_sidelobe(array: Antenna, beam: Beam) -> F64? {
   (try levels.max()) - level_toward(array, beam, center)
 }
 
+// Sweeps the sky from the beam toward one horizon, and returns the angle at which half is lost.
+fn swept_half_power(array: Antenna, beam: Beam, horizon: F64) -> F64? {
+  half = level_toward(array, beam, beam.direction.to_radians().sin()) - 10.0 * F64(2).log10()
+  for step in 0..=3600 {
+    angle = beam.direction + (horizon - beam.direction) * F64(step) / 3600.0
+    if level_toward(array, beam, angle.to_radians().sin()) <= half + 1e-10 { return angle }
+  }
+
+  none
+}
+
+// Each sweep may overshoot by its step, and the two steps add up to 0.05 degrees.
+fn expect_true_costs(array: Antenna, beam: Beam) {
+  peak = level_toward(array, beam, beam.direction.to_radians().sin())
+  expect beam.gain_db.is_near(peak - 10.0 * F64(array.elements).log10(), 1e-9)
+  match (swept_half_power(array, beam, -90.0), swept_half_power(array, beam, 90.0)) {
+    (some(low), some(high)) =>
+      expect beam.beamwidth_deg is some(width) and -1e-3 <= high - low - width <= 0.051
+    else => expect beam.beamwidth_deg is none
+  }
+}
+
 type Element = Int where 0 <= it < 10
 type Degrees = Int where -90 <= it <= 90
 type Tenths = Int where 1 <= it <= 12
@@ -53,6 +75,14 @@ test "a beam keeps its rules, and a sweep of the sky finds the predicted sidelob
       expect beam.peak_sidelobe_db is some(predicted) and predicted.is_near(swept, 0.005)
     none => expect beam.peak_sidelobe_db is none
   }
+
+  expect_true_costs(array, beam)
+}
+
+test "a half-power point that's exactly on the horizon is in view" {
+  pair = Antenna { elements: 2, spacing: 0.25, sidelobe_db: -30.0 }
+  expect solve(pair, 0.0, Set()).beam.beamwidth_deg is some(width) and width.is_near(180.0, 0.001)
+  expect solve(pair, 0.01, Set()).beam.beamwidth_deg is none
 }
 
 test "a lone survivor gets all of the power, and has no directivity" {
@@ -79,6 +109,8 @@ test "the ends of every range give a beam" {
   expect beam.weights.all(weight => 0.0 <= weight <= 1.0)
   expect beam.phases.all(phase => phase.abs() <= 180.0)
   if beam.peak_sidelobe_db is some(level) { expect level.is_finite() and level < 1e-9 }
+  if beam.beamwidth_deg is some(width) { expect 0.0 <= width <= 180.0 }
+  expect -90.0 <= beam.main_lobe_deg.0 <= beam.main_lobe_deg.1 <= 90.0
 }
 
 test "a sliver of sidelobe at the horizon gives a beam" {

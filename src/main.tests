@@ -12,7 +12,7 @@ test "a beam reflects the reports above it" with scenarios {
       stdout: """
         \{"type":"ack","line":1,"failed":[0,1,2]}
         \{"type":"ack","line":3,"failed":[0,2]}
-        \{"type":"beam","line":4,"direction_deg":30,"failed":[0,2],"cached":false,"peak_sidelobe_db":0,"weights":[0,1,0],"phases_deg":[0,-90,-180]}
+        \{"type":"beam","line":4,"direction_deg":30,"failed":[0,2],"cached":false,"peak_sidelobe_db":0,"gain_db":-4.77,"beamwidth_deg":null,"main_lobe_deg":[-19.92,90],"weights":[0,1,0],"phases_deg":[0,-90,-180]}
 
         """,
     }
@@ -133,7 +133,7 @@ test "README.md's example is what it prints" with scenarios {
     expect run_command("--elements 5 --sidelobe -20", input: "fail 0\nbeam 20\n") == CommandResult {
       stdout: """
         \{"type":"ack","line":1,"failed":[0]}
-        \{"type":"beam","line":2,"direction_deg":20,"failed":[0],"cached":false,"peak_sidelobe_db":-13.57,"weights":[0,0.4513645807731116,0.5443069127096525,0.5443069127096526,0.45136458077311153],"phases_deg":[0,-61.563626,-123.127252,175.309123,113.745497]}
+        \{"type":"beam","line":2,"direction_deg":20,"failed":[0],"cached":false,"peak_sidelobe_db":-13.57,"gain_db":-1.01,"beamwidth_deg":29.41,"main_lobe_deg":[-5.47,51.2],"weights":[0,0.4513645807731116,0.5443069127096525,0.5443069127096526,0.45136458077311153],"phases_deg":[0,-61.563626,-123.127252,175.309123,113.745497]}
 
         """,
     }
@@ -145,7 +145,7 @@ test "equal weights are served if they're under the design level" with scenarios
     expect run_command("-n 4 --spacing 0.25 --sidelobe -15 -j 1", input: "beam 0\n")
       == CommandResult {
         stdout: """
-          \{"type":"beam","line":1,"direction_deg":0,"failed":[],"cached":false,"peak_sidelobe_db":-21.55,"weights":[0.5,0.5,0.5,0.5],"phases_deg":[0,0,0,0]}
+          \{"type":"beam","line":1,"direction_deg":0,"failed":[],"cached":false,"peak_sidelobe_db":-21.55,"gain_db":0,"beamwidth_deg":54.18,"main_lobe_deg":[-68.2,68.2],"weights":[0.5,0.5,0.5,0.5],"phases_deg":[0,0,0,0]}
 
           """,
       }
@@ -154,7 +154,7 @@ test "equal weights are served if they're under the design level" with scenarios
       == CommandResult {
         stdout: """
           \{"type":"ack","line":1,"failed":[0,5]}
-          \{"type":"beam","line":2,"direction_deg":0,"failed":[0,5],"cached":false,"peak_sidelobe_db":-44.46,"weights":[0,0.5,0.5,0.5,0.5,0],"phases_deg":[0,0,0,0,0,0]}
+          \{"type":"beam","line":2,"direction_deg":0,"failed":[0,5],"cached":false,"peak_sidelobe_db":-44.46,"gain_db":-1.76,"beamwidth_deg":54.18,"main_lobe_deg":[-84.06,84.06],"weights":[0,0.5,0.5,0.5,0.5,0],"phases_deg":[0,0,0,0,0,0]}
 
           """,
       }
@@ -171,10 +171,10 @@ test "directions that share a solve have their own phases, and aren't called cac
       == CommandResult {
         stdout: """
           \{"type":"ack","line":1,"failed":[0,1,3]}
-          \{"type":"beam","line":2,"direction_deg":20,"failed":[0,1,3],"cached":false,"peak_sidelobe_db":0,"weights":[0,0,1,0],"phases_deg":[0,-61.563626,-123.127252,175.309123]}
-          \{"type":"beam","line":3,"direction_deg":-20,"failed":[0,1,3],"cached":false,"peak_sidelobe_db":0,"weights":[0,0,1,0],"phases_deg":[0,61.563626,123.127252,-175.309123]}
-          \{"type":"beam","line":4,"direction_deg":10,"failed":[0,1,3],"cached":false,"peak_sidelobe_db":0,"weights":[0,0,1,0],"phases_deg":[0,-31.256672,-62.513344,-93.770016]}
-          \{"type":"beam","line":5,"direction_deg":20,"failed":[0,1,3],"cached":true,"peak_sidelobe_db":0,"weights":[0,0,1,0],"phases_deg":[0,-61.563626,-123.127252,175.309123]}
+          \{"type":"beam","line":2,"direction_deg":20,"failed":[0,1,3],"cached":false,"peak_sidelobe_db":0,"gain_db":-6.02,"beamwidth_deg":null,"main_lobe_deg":[-20.17,90],"weights":[0,0,1,0],"phases_deg":[0,-61.563626,-123.127252,175.309123]}
+          \{"type":"beam","line":3,"direction_deg":-20,"failed":[0,1,3],"cached":false,"peak_sidelobe_db":0,"gain_db":-6.02,"beamwidth_deg":null,"main_lobe_deg":[-90,20.17],"weights":[0,0,1,0],"phases_deg":[0,61.563626,123.127252,-175.309123]}
+          \{"type":"beam","line":4,"direction_deg":10,"failed":[0,1,3],"cached":false,"peak_sidelobe_db":0,"gain_db":-6.02,"beamwidth_deg":null,"main_lobe_deg":[-30.88,59.38],"weights":[0,0,1,0],"phases_deg":[0,-31.256672,-62.513344,-93.770016]}
+          \{"type":"beam","line":5,"direction_deg":20,"failed":[0,1,3],"cached":true,"peak_sidelobe_db":0,"gain_db":-6.02,"beamwidth_deg":null,"main_lobe_deg":[-20.17,90],"weights":[0,0,1,0],"phases_deg":[0,-61.563626,-123.127252,175.309123]}
 
           """,
       }
@@ -191,7 +191,7 @@ test "a lone element is served with a grating lobe's edge in view" with scenario
         stdout: """
           \{"type":"ack","line":1,"failed":[0,1,2,3]}
           \{"type":"ack","line":2,"failed":[0,2,3]}
-          \{"type":"beam","line":3,"direction_deg":65,"failed":[0,2,3],"cached":false,"peak_sidelobe_db":0,"weights":[0,1,0,0],"phases_deg":[0,-163.135402,33.729197,-129.406205]}
+          \{"type":"beam","line":3,"direction_deg":65,"failed":[0,2,3],"cached":false,"peak_sidelobe_db":0,"gain_db":-6.02,"beamwidth_deg":null,"main_lobe_deg":[12.68,90],"weights":[0,1,0,0],"phases_deg":[0,-163.135402,33.729197,-129.406205]}
 
           """,
       }
@@ -203,8 +203,8 @@ test "equal weights are served if the main lobe fills the view" with scenarios {
     expect run_command("-n 4 --spacing 0.05 --sidelobe -30 -j 1", input: "beam 0\nbeam 40\n")
       == CommandResult {
         stdout: """
-          \{"type":"beam","line":1,"direction_deg":0,"failed":[],"cached":false,"peak_sidelobe_db":null,"weights":[0.5,0.5,0.5,0.5],"phases_deg":[0,0,0,0]}
-          \{"type":"beam","line":2,"direction_deg":40,"failed":[],"cached":false,"peak_sidelobe_db":null,"weights":[0.5,0.5,0.5,0.5],"phases_deg":[0,-11.570177,-23.140354,-34.710531]}
+          \{"type":"beam","line":1,"direction_deg":0,"failed":[],"cached":false,"peak_sidelobe_db":null,"gain_db":0,"beamwidth_deg":null,"main_lobe_deg":[-90,90],"weights":[0.5,0.5,0.5,0.5],"phases_deg":[0,0,0,0]}
+          \{"type":"beam","line":2,"direction_deg":40,"failed":[],"cached":false,"peak_sidelobe_db":null,"gain_db":0,"beamwidth_deg":null,"main_lobe_deg":[-90,90],"weights":[0.5,0.5,0.5,0.5],"phases_deg":[0,-11.570177,-23.140354,-34.710531]}
 
           """,
       }

@@ -92,3 +92,48 @@ pub fn peak_level_db(weights: [F64], offsets: Offsets) -> F64 {
   peak_power = Grid.new(offsets, weights.size, measuring_density).field(weights).peak_power()
   20.0 * (peak_power.sqrt() / math.sum(weights)).log10()
 }
+
+// The power at one offset, and its slope there. Each source is a position and a weight.
+fn power_and_slope(sources: [(F64, F64)], offset: F64) -> (F64, F64) {
+  var x = 0.0, y = 0.0, dx = 0.0, dy = 0.0
+  for (position, weight) in sources {
+    (real, imaginary) = (weight * (position * offset).cos(), weight * (position * offset).sin())
+    x += real
+    y += imaginary
+    dx -= position * imaginary
+    dy += position * real
+  }
+
+  (x * x + y * y, 2.0 * (x * dx + y * dy))
+}
+
+// This is a hair over a half, so that rounding can't hide a point that's exactly on the horizon.
+const half_power = 0.5 + 1e-12
+
+// The first offset at which the power falls to half of the beam's peak, or none if it never does.
+//
+// The power bends no faster than twice the variance of the weights' positions. So it stays above a
+// parabola, and a step to where that reaches a half can't pass the first point.
+pub fn half_power_offset(weights: [F64]) -> F64? {
+  total = math.sum(weights)
+  var sources = List<(F64, F64)>()
+  for element, weight in weights {
+    if weight > 0.0 { sources.push((F64(element), weight / total)) }
+  }
+
+  center = math.sum_of(sources, ((position, share)) => share * position)
+  variance = math.sum_of(sources, ((position, share)) => share * (position - center).powi(2))
+  var offset = 0.0
+  while offset <= math.pi {
+    (power, slope) = power_and_slope(sources, offset)
+    excess = power - half_power
+    if excess <= 1e-13 { return offset }
+
+    // A lone element's pattern is flat, which makes this step infinite.
+    step = 2.0 * excess / ((slope * slope + 4.0 * variance * excess).sqrt() - slope)
+    if offset + step == offset { return offset }
+    offset += step
+  }
+
+  none
+}

@@ -34,3 +34,22 @@ test "fields and moments agree with their definitions" (samples: [u8; 5]) {
     expect moment.is_near(expected, 1e-8)
   }
 }
+
+test "a long uniform array is at half power 2.783 / n from its peak" {
+  elements = each(1000, 65_535)
+  expect half_power_offset(List.filled(elements, 1.0)) is some(offset)
+    and (offset * F64(elements)).is_near(2.7831, 1e-4)
+}
+
+test "the first half-power point counts, even if the pattern only grazes it" {
+  // With the outer weights at w, the field is 1 - 2 w + 2 w cos(2 offset).
+  grazing = (1.0 - F64(0.5).sqrt()) / 4.0
+  (deeper, shallower) = (grazing + 1e-9, grazing - 1e-9)
+  expect half_power_offset([deeper, 0.0, 1.0 - 2.0 * deeper, 0.0, deeper]) is some(offset)
+    and offset.is_near(math.pi / 2.0, 1e-3)
+  expect half_power_offset([shallower, 0.0, 1.0 - 2.0 * shallower, 0.0, shallower]) is none
+}
+
+test "a lone element never falls to half power" {
+  expect half_power_offset([0.0, 0.0, 1.0]) is none
+}

@@ -60,6 +60,9 @@ data BeamOutput {
   failed: List<Int>,
   cached: Bool,
   peak_sidelobe_db: F64?,
+  gain_db: F64,
+  beamwidth_deg: F64?,
+  main_lobe_deg: (F64, F64),
   weights: List<F64>,
   phases_deg: List<F64>,
 }
@@ -106,6 +109,9 @@ fn output_for(line: Int, reply: Reply) -> Output {
       failed: served.failed.keys().sorted(),
       cached: is_cached,
       peak_sidelobe_db: served.peak_sidelobe_db.map(level => rounded(level, 2)),
+      gain_db: rounded(served.gain_db, 2),
+      beamwidth_deg: served.beamwidth_deg.map(angle => rounded(angle, 2)),
+      main_lobe_deg: (rounded(served.main_lobe_deg.0, 2), rounded(served.main_lobe_deg.1, 2)),
       weights: served.weights,
       phases_deg: served.phases.map(phase => rounded(phase, 6)),
     })

@@ -33,7 +33,8 @@ test "it writes each kind of reply" {
   short = Antenna { elements: 2, spacing: 0.1, sidelobe_db: -30.0 }
   expect encode(3, :served(beam.solve(short, 30.0, Set.of([0])).beam, true))
     == `{"type":"beam","line":3,"direction_deg":30,"failed":[0],"cached":true,`
-      + `"peak_sidelobe_db":null,"weights":[0,1],"phases_deg":[0,-18]}`
+      + `"peak_sidelobe_db":null,"gain_db":-3.01,"beamwidth_deg":null,"main_lobe_deg":[-90,90],`
+      + `"weights":[0,1],"phases_deg":[0,-18]}`
       + "\n"
 }
 

@@ -20,6 +20,7 @@ pub type Weighting {
   pub readonly failed: Set<Int>,
   pub readonly weights: List<F64>,
   pub readonly peak_sidelobe_db: F64?,
+  pub readonly half_power_offset: F64?,
   pub readonly has_stalled: Bool,
 }
   claim @weights.size == @antenna.elements
@@ -34,6 +35,7 @@ pub type Weighting {
 
   // The prediction is for these weights and this view.
   claim identical(@peak_sidelobe_db, peak_sidelobe_db(@weights, @view))
+  claim identical(@half_power_offset, pattern.half_power_offset(@weights))
 
 pub fn peak_sidelobe_db(weights: [F64], view: Offsets?) -> F64? {
   pattern.peak_level_db(weights, try view)
@@ -85,13 +87,14 @@ pub fn solve(antenna: Antenna, view: Offsets?, failed: Set<Int>, steps: Size) ->
     view,
     failed,
     peak_sidelobe_db: peak_sidelobe_db(weights, view),
+    half_power_offset: pattern.half_power_offset(weights),
     has_stalled: solved.has_stalled,
     weights,
   }
 }
 
 // For weights whose squares add up to one.
-fn gain_db(weights: [F64]) -> F64 {
+pub fn gain_db(weights: [F64]) -> F64 {
   10.0 * (math.sum(weights).powi(2) / F64(weights.size)).log10()
 }
 
