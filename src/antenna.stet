@@ -22,8 +22,10 @@ pub data Antenna { elements: ElementCount, spacing: Spacing, sidelobe_db: Sidelo
 
 pub data Offsets { low: F64, high: F64 }
 
-// The ratio of the beam's peak field to a sidelobe's, at the design level.
-pub fn Antenna.design_ratio(self) -> F64 { F64(10).pow(-@sidelobe_db / 20.0) }
+// The ratio of the beam's peak field to that of a sidelobe at this level.
+pub fn ratio_at(level_db: F64) -> F64 { F64(10).pow(-level_db / 20.0) }
+
+pub fn Antenna.design_ratio(self) -> F64 { ratio_at(@sidelobe_db) }
 
 // The offset at which the healthy array's Dolph-Chebyshev main lobe falls to the design level. No
 // taper reaches that level with a narrower one.

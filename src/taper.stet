@@ -8,9 +8,9 @@
 // Every step leaves a usable taper, and dead elements aren't variables at all.
 //
 // The search for gain has the same constraints. It holds the sum at the design level's ratio, and
-// minimizes half the sum of the squares.
+// minimizes half the sum of the squares. Under a limit, the same two searches run at that level.
 import math
-import ./antenna { Antenna, Offsets }
+import ./antenna { Antenna, Offsets, ratio_at }
 import ./cholesky
 import ./pattern { Grid, Phasors }
 
@@ -288,6 +288,14 @@ fn Search.finish(take self, steps: Size) -> Search {
   search
 }
 
+fn Search.nearly_reaches(self, ratio: F64) -> Bool { @reaches(ratio / (1.0 + tolerance)) }
+
+// Goes on from a search that nearly reaches `ratio`. Giving up a little more of the level leaves
+// room inside the constraints.
+fn Search.with_most_gain(take self, ratio: F64, steps: Size) -> Search {
+  @for_gain(ratio / (1.0 + 2.0 * tolerance)).finish(steps)
+}
+
 // Returns the last search that's needed, once it has ended.
 fn finished_search(antenna: Antenna, offsets: Offsets, live: [Size], steps: Size) -> Search {
   ratio = antenna.design_ratio()
@@ -301,10 +309,7 @@ fn finished_search(antenna: Antenna, offsets: Offsets, live: [Size], steps: Size
   if search.reaches(ratio) { return Search { ..search, ratio } }
 
   lowest = search.finish(steps)
-  if not lowest.reaches(ratio / (1.0 + tolerance)) { return lowest }
-
-  // Giving up a little more of the level leaves room inside the constraints.
-  lowest.for_gain(ratio / (1.0 + 2.0 * tolerance)).finish(steps)
+  if lowest.nearly_reaches(ratio) { lowest.with_most_gain(ratio, steps) } else { lowest }
 }
 
 // `view` is the offsets to suppress, or none if there aren't any.
@@ -314,4 +319,51 @@ pub fn solve(antenna: Antenna, view: Offsets?, live: [Size], steps: Size = max_s
   offsets = view else return Taper { amplitudes: List.filled(live.size, 1.0), has_stalled: false }
   search = finished_search(antenna, offsets, live, steps)
   Taper { amplitudes: search.at.amplitudes, has_stalled: not search.has_converged() }
+}
+
+// A search aims this many dB under a limit. That covers what the grid and the tolerance may add,
+// which is 0.051 dB, and then measuring the peak and rounding it.
+const limit_margin_db = 0.06
+
+// Ends with a taper that nearly reaches `ratio`, if there is one.
+fn probe(elements: Size, view: Offsets, live: [Size], ratio: F64, steps: Size) -> Search {
+  grid = Grid.new(view, elements, design_density)
+  Search.new(elements, live, grid, design_margin * ratio).finish(steps)
+}
+
+// `found` is the position of a view, and the amplitudes for it. If a search has stalled, a better
+// taper may have been missed.
+pub data Choice { found: (Size, List<F64>)?, has_stalled: Bool }
+
+// Finds the first view that a taper can hold under the limit, and the one with the most gain there.
+// Each view has to be inside the one before it, so that they can be searched by halves.
+pub fn first_under_limit(
+  elements: Size,
+  views: [Offsets],
+  live: [Size],
+  limit_db: F64,
+  steps: Size,
+) -> Choice {
+  require live.size > 0, live.is_sorted()
+
+  ratio = ratio_at(limit_db - limit_margin_db)
+  var low = 0, high = views.size, reached: Search? = none, has_stalled = false
+  while low < high {
+    middle = (low + high) / 2
+    search = probe(elements, views[middle], live, ratio, steps)
+    if not search.has_converged() { has_stalled = true }
+    if search.nearly_reaches(ratio) {
+      high = middle
+      reached = search
+    } else {
+      low = middle + 1
+    }
+  }
+
+  start = reached else return Choice { found: none, has_stalled }
+
+  // No taper has more gain than equal weights, which are where a new search starts.
+  equal = Search.new(elements, live, start.grid, ratio)
+  best = if equal.reaches(ratio) { equal } else { start.with_most_gain(ratio, steps) }
+  Choice { found: (high, best.at.amplitudes), has_stalled: has_stalled or not best.has_converged() }
 }

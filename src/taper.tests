@@ -169,19 +169,18 @@ fn level_floor(view: Offsets, live: [Size], hint: Search) -> F64 {
   if weakest > 0.0 { 20.0 * (weakest / total_size).log10() } else { -F64.infinity() }
 }
 
-// A gain in dB that no taper at or under the design level can pass, unless an amplitude is
-// negative.
+// A gain in dB that no taper at or under this level can pass, unless an amplitude is negative.
 //
-// Scale such a taper so that its sum is the design ratio, and its sidelobes are at most 1. For any
+// Scale such a taper so that its sum is the level's ratio, and its sidelobes are at most 1. For any
 // reward r, each amplitude w has w^2 >= 2 w (r - pull) - max(r - pull, 0)^2, and those add up.
-fn gain_ceiling(array: Antenna, view: Offsets, live: [Size], hint: Search) -> F64 {
+fn gain_ceiling(level_db: F64, view: Offsets, live: [Size], hint: Search) -> F64 {
   (pulls, total_size) = pulls_and_size(view, live, hint)
-  ratio = F64(10).pow(-array.sidelobe_db / 20.0)
+  ratio = F64(10).pow(-level_db / 20.0)
   reward = (ratio + math.sum(pulls) - math.sum(hint.at.element_prices)) / F64(live.size)
   least_power = 2.0 * (reward * ratio - total_size)
     - math.sum_of(pulls, pull => max(reward - pull, 0.0).powi(2))
   expect least_power > 0.0
-  10.0 * (ratio * ratio / least_power / F64(array.elements)).log10()
+  10.0 * (ratio * ratio / least_power / F64(hint.elements)).log10()
 }
 
 // Ignoring grating lobes, the taper has to be at the design level with nearly the most gain, or
@@ -204,7 +203,7 @@ fn expect_best_for_sidelobes(array: Antenna, direction: Direction, dead: [Int], 
   hint = finished_search(array, view, live, max_steps)
   if hint.goal is :most_gain {
     expect served <= array.sidelobe_db + 0.06
-    expect gain(weights) >= gain_ceiling(array, view, live, hint) - 0.1
+    expect gain(weights) >= gain_ceiling(array.sidelobe_db, view, live, hint) - 0.1
     return
   }
 
@@ -392,4 +391,74 @@ test "negative amplitudes can do better" {
   array = Antenna { elements: 8, spacing: 0.25, sidelobe_db: -30.0 }
   expect solved_level(array, [3, 4]).is_near(-10.2, 0.005)
   expect level(array, [0.5, -0.47, 1.0, 0.0, 0.0, 1.0, -0.47, 0.5]) < -30.0
+}
+
+// No taper may be more than 0.1 dB under the limit in this view.
+fn expect_out_of_reach(elements: Size, view: Offsets, live: [Size], limit_db: F64) {
+  hint = probe(elements, view, live, ratio_at(limit_db - limit_margin_db), max_steps)
+  expect level_floor(view, live, hint) >= limit_db - 0.1
+}
+
+// The weights have to be under the limit, and no taper that's 0.1 dB under may have 0.1 dB more
+// gain.
+fn expect_most_gain(view: Offsets, live: [Size], limit_db: F64, weights: [F64]) {
+  expect pattern.peak_level_db(weights, view) <= limit_db - 0.006
+
+  // No taper has more gain than equal weights.
+  if gain(weights) >= 10.0 * (F64(live.size) / F64(weights.size)).log10() - 0.1 { return }
+
+  ratio = ratio_at(limit_db - limit_margin_db)
+  hint = probe(weights.size, view, live, ratio, max_steps).with_most_gain(ratio, max_steps)
+  expect gain(weights) >= gain_ceiling(limit_db - 0.1, view, live, hint) - 0.1
+}
+
+fn expect_best_choice(array: Antenna, views: [Offsets], dead: [Int], limit_db: F64) {
+  live = live_elements(array, dead)
+  choice = first_under_limit(array.elements, views, live, limit_db, max_steps)
+  expect not choice.has_stalled
+
+  passed_over = choice.found?.0 else views.size
+  if passed_over > 0 {
+    expect_out_of_reach(array.elements, views[passed_over - 1], live, limit_db)
+  }
+
+  (position, amplitudes) = choice.found else return
+  var weights = List.filled(array.elements, 0.0)
+  for i, element in live { weights[element] = amplitudes[i] }
+  expect_most_gain(views[position], live, limit_db, weights)
+}
+
+// Up to `count` views that end at `high`, each with a main lobe that's 1% wider than the last.
+fn narrowing_views(array: Antenna, high: F64, count: Size) -> List<Offsets> {
+  List
+    .filled_by(count, i => Offsets { low: array.main_lobe_edge() * F64(100 + i) / 100.0, high })
+    .filter(view => view.low < high)
+}
+
+test "any small array gets the first view that can meet a limit, and the most gain there" (
+  elements: Count,
+  sidelobe: Decibels,
+  limit: Decibels,
+  horizon: Hundredths,
+  failures: List<u8>,
+) {
+  array = half_wave(elements, F64(sidelobe))
+  views = narrowing_views(array, min(math.tau * F64(horizon) / 100.0, math.pi), 301)
+  dead = failures.first_items(elements / 4).map(failure => Int(failure) % elements)
+  expect_best_choice(array, views, dead, F64(limit))
+}
+
+test "an array of an everyday size gets the first view that can meet a limit" {
+  array = half_wave(64, -30.0)
+  views = narrowing_views(array, each(2.0, math.pi), 301)
+  dead: List<Int> = each(List.filled(1, 9), [3, 4, 50, 58])
+  expect_best_choice(array, views, dead, each(-12.0, -33.0, -80.0))
+}
+
+test "a search under a limit says if it ran out of steps, whether or not it found a taper" {
+  array = half_wave(16, -30.0)
+  (steps, is_found) = each((0, false), (12, true))
+  views = narrowing_views(array, math.pi, 101)
+  choice = first_under_limit(16, views, live_elements(array, [1]), -30.0, steps)
+  expect choice.has_stalled and (choice.found is not none) == is_found
 }
