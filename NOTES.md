@@ -31,8 +31,8 @@ They all cover limited beams too.
    stops short of the farther horizon, and of halfway to a grating lobe.
 3. At that width, no taper that's 0.1 dB under the limit has over 0.1 dB more gain.
 4. If the pattern dips and rises again inside the main lobe's width, all that's in view beyond the dip
-   counts too, both against the limit and in `peak_sidelobe_db`. A rise of under a billionth of the
-   beam's peak field is taken for rounding.
+   counts too, both against the limit and in `peak_sidelobe_db`. A rise that's too slight to tell from
+   rounding doesn't count.
 5. If no allowed width will do, or the taper from step 3 fails step 4, the error is `limit_unmet`. With
    every element dead, it's `no_live_elements`.
 

@@ -93,6 +93,30 @@ pub fn peak_level_db(weights: [F64], offsets: Offsets) -> F64 {
   20.0 * (peak_power.sqrt() / math.sum(weights)).log10()
 }
 
+// The widest main lobe spans about 13 of the pattern's lobes, however many elements there are.
+const main_lobe_intervals = 4096
+
+// The first offset up to `end` at which the pattern is rising, which is just past its first dip.
+pub fn first_rise(weights: [F64], end: F64) -> F64? {
+  offsets = List.filled_by(main_lobe_intervals + 1, point => {
+    end * (F64(point) / F64(main_lobe_intervals))
+  })
+
+  turns = Phasors { real: offsets.map(at => at.cos()), imaginary: offsets.map(at => at.sin()) }
+  grid = Grid { turns }
+  field = grid.field(weights)
+  change = grid.field(List.filled_by(weights.size, element => F64(element) * weights[element]))
+
+  // A flat pattern or an exact null has a slope of rounding errors, which are smaller than this.
+  least_slope = 1e-12 * F64(weights.size) * math.sum(weights).powi(2)
+  for point, offset in offsets {
+    ((x, y), (u, v)) = (field.parts(point), change.parts(point))
+    if y * u - x * v > least_slope { return offset }
+  }
+
+  none
+}
+
 // The power at one offset, and its slope there. Each source is a position and a weight.
 fn power_and_slope(sources: [(F64, F64)], offset: F64) -> (F64, F64) {
   var x = 0.0, y = 0.0, dx = 0.0, dy = 0.0

@@ -53,3 +53,26 @@ test "the first half-power point counts, even if the pattern only grazes it" {
 test "a lone element never falls to half power" {
   expect half_power_offset([0.0, 0.0, 1.0]) is none
 }
+
+test "a uniform array first rises just past its first null" {
+  elements = each(3, 100, 2048)
+  (weights, null) = (List.filled(elements, 1.0), math.tau / F64(elements))
+  expect first_rise(weights, null * each(0.5, 1.0)) is none
+  expect first_rise(weights, null * each(1.000_001, 1.4)) is some(offset)
+    and 1.0 < offset / null < 1.001
+}
+
+test "a shallow dip counts, and a shoulder doesn't" {
+  // The field is 3 + 2 cos(offset) + 2 w cos(3 offset), which is level at pi / 2 if w is a third.
+  for (outer, has_dip) in [(0.3334, true), (0.3333, false)] {
+    rise = first_rise([outer, 0.0, 1.0, 3.0, 1.0, 0.0, outer], 2.0)
+    expect (rise is not none) == has_dip
+    if rise is some(offset) { expect offset.is_near(math.pi / 2.0, 0.01) }
+  }
+}
+
+test "a lone element's pattern never rises" {
+  var weights = List.filled(each(2, 65_535), 0.0)
+  weights[weights.size - 1] = 1.0
+  expect first_rise(weights, each(1e-9, 1e-4, 3.0)) is none
+}
