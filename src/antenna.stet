@@ -20,6 +20,12 @@ pub type Direction = F64 where -90.0 <= it <= 90.0
 // `sidelobe_db` is the level that the healthy array is designed for.
 pub data Antenna { elements: ElementCount, spacing: Spacing, sidelobe_db: SidelobeLevel }
 
+// How much a main lobe is widened, in sines.
+pub type Percent = Int where 0 <= it <= 300
+
+// A level that a beam's sidelobes mustn't pass, and the most that it may be widened for that.
+pub data Limit { level_db: SidelobeLevel, widest: Percent }
+
 pub data Offsets { low: F64, high: F64 }
 
 // The ratio of the beam's peak field to that of a sidelobe at this level.
@@ -33,25 +39,33 @@ pub fn Antenna.main_lobe_edge(self) -> F64 {
   2.0 * (1.0 / (@design_ratio().acosh() / F64(@elements - 1)).cosh()).acos()
 }
 
+pub fn widened(edge: F64, percent: Int) -> F64 { edge * (1.0 + F64(percent) / 100.0) }
+
 // The offset of the horizon that's farther from the beam.
 fn Antenna.horizon(self, direction: Direction) -> F64 {
   tau * @spacing * (1.0 + direction.to_radians().sin().abs())
+}
+
+// The offset of the farther horizon, or of halfway to a grating lobe if that's nearer.
+pub fn Antenna.last_offset(self, direction: Direction) -> F64 { min(@horizon(direction), pi) }
+
+// How far the view ends from a grating lobe's peak, or zero if that's in view.
+pub fn Antenna.gap_to_grating_lobe(self, direction: Direction) -> F64 {
+  max(tau - @horizon(direction), 0.0)
 }
 
 // The visible offsets of the ordinary sidelobes, or none if the main lobe fills the view. They
 // leave out grating lobes, which are copies of the main lobe that no taper can remove.
 pub fn Antenna.sidelobe_offsets(self, direction: Direction) -> Offsets? {
   low = @main_lobe_edge()
-  horizon = @horizon(direction)
-  if horizon <= low { return none }
-  Offsets { low, high: min(horizon, pi) }
+  if @horizon(direction) <= low { return none }
+  Offsets { low, high: @last_offset(direction) }
 }
 
 // All that's visible outside the main lobe, including any part of a grating lobe.
 pub fn Antenna.offsets_outside_main_lobe(self, direction: Direction) -> Offsets? {
   sidelobes = try @sidelobe_offsets(direction)
-  gap_to_grating_lobe = max(tau - @horizon(direction), 0.0)
-  Offsets { ..sidelobes, low: min(sidelobes.low, gap_to_grating_lobe) }
+  Offsets { ..sidelobes, low: min(sidelobes.low, @gap_to_grating_lobe(direction)) }
 }
 
 // The sines of the two directions that are this offset from the beam's, lowest first. One that's

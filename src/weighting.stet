@@ -3,7 +3,7 @@ import math
 import ./antenna { Antenna, Offsets }
 import ./pattern
 import ./scaling
-import ./taper
+import ./taper { Taper }
 
 // The most gain that a taper gives up to lower the edge of a grating lobe, in dB.
 const max_gain_loss = 1.0
@@ -53,6 +53,41 @@ pub fn Weighting.is_for(self, view: Offsets?) -> Bool {
   view_bits(@view) == view_bits(view)
 }
 
+fn live_elements(antenna: Antenna, failed: Set<Int>) -> List<Size> {
+  var live = List<Size>()
+  for element in 0..antenna.elements {
+    invariant every index in live { not failed.has(index) }
+
+    if not failed.has(element) { live.push(element) }
+  }
+
+  live
+}
+
+fn from_taper(
+  antenna: Antenna,
+  view: Offsets?,
+  failed: Set<Int>,
+  live: [Size],
+  solved: Taper,
+) -> Weighting {
+  proved require every element in live { not failed.has(element) }
+
+  var amplitudes = List.filled(antenna.elements, 0.0)
+  for i, element in live { amplitudes[element] = solved.amplitudes[i] }
+
+  weights = scaling.to_unit_power(amplitudes)
+  Weighting {
+    antenna,
+    view,
+    failed,
+    peak_sidelobe_db: peak_sidelobe_db(weights, view),
+    half_power_offset: pattern.half_power_offset(weights),
+    has_stalled: solved.has_stalled,
+    weights,
+  }
+}
+
 // Solves the taper that's best for all of these offsets.
 pub fn solve(antenna: Antenna, view: Offsets?, failed: Set<Int>, steps: Size) -> Weighting {
   claim identical(result.antenna, antenna) and identical(result.view, view)
@@ -70,27 +105,48 @@ pub fn solve(antenna: Antenna, view: Offsets?, failed: Set<Int>, steps: Size) ->
     last taper.solve returned found and result.has_stalled == found.has_stalled
   }
 
-  var live = List<Size>()
-  for element in 0..antenna.elements {
-    invariant every index in live { not failed.has(index) }
+  live = live_elements(antenna, failed)
+  from_taper(antenna, view, failed, live, taper.solve(antenna, view, live, steps))
+}
 
-    if not failed.has(element) { live.push(element) }
+// `found` is the position of a view, and the weighting for it.
+pub data Choice { found: (Size, Weighting)?, has_stalled: Bool }
+
+// Finds the first of these views, each inside the last, that can be held under the limit.
+pub fn first_under_limit(
+  antenna: Antenna,
+  views: [Offsets],
+  failed: Set<Int>,
+  limit_db: F64,
+  steps: Size,
+) -> Choice {
+  claim if result.found is some((position, found)) {
+    position < views.size and identical(found.antenna, antenna) and found.failed == failed
   }
 
-  solved = taper.solve(antenna, view, live, steps)
-  var amplitudes = List.filled(antenna.elements, 0.0)
-  for i, element in live { amplitudes[element] = solved.amplitudes[i] }
-
-  weights = scaling.to_unit_power(amplitudes)
-  Weighting {
-    antenna,
-    view,
-    failed,
-    peak_sidelobe_db: peak_sidelobe_db(weights, view),
-    half_power_offset: pattern.half_power_offset(weights),
-    has_stalled: solved.has_stalled,
-    weights,
+  // The search is for these views and this limit, and with just the live elements.
+  claim before taper.first_under_limit(count, searched, used, level, _) {
+    count == antenna.elements
+      and identical(searched, views)
+      and identical(level, limit_db)
+      and every element in 0..antenna.elements { used.has(element) == not failed.has(element) }
   }
+
+  claim if succeeds {
+    last taper.first_under_limit returned choice and result.has_stalled == choice.has_stalled
+  }
+
+  live = live_elements(antenna, failed)
+  taper.Choice { found, has_stalled } =
+    taper.first_under_limit(antenna.elements, views, live, limit_db, steps)
+  (position, amplitudes) = found else return Choice { found: none, has_stalled }
+  made = from_taper(antenna, views[position], failed, live, Taper { amplitudes, has_stalled })
+  Choice { found: (position, made), has_stalled }
+}
+
+// The same weights, with the prediction for another view.
+pub fn Weighting.seen_in(self, view: Offsets?) -> Weighting {
+  Weighting { ..self, view, peak_sidelobe_db: peak_sidelobe_db(@weights, view) }
 }
 
 // For weights whose squares add up to one.
@@ -122,7 +178,7 @@ pub fn Weighting.with_grating_lobe(self, view: Offsets, steps: Size) -> Weightin
 
   claim identical(result.weights, @weights) or gain_db(@weights) - gain_db(result.weights) <= 1.0
 
-  kept = Weighting { ..self, view, peak_sidelobe_db: peak_sidelobe_db(@weights, view) }
+  kept = @seen_in(view)
 
   // No taper can lower the grating lobe's peak.
   if view.low == 0.0 { return kept }

@@ -1,0 +1,133 @@
+// Holds a beam to a sidelobe limit, by widening its main lobe as little as it can.
+import ./antenna { Antenna, Direction, Limit, Offsets, Percent, SidelobeLevel, widened }
+import ./pattern
+import ./weighting { Weighting }
+
+// All that a limit and a direction bring to the problem, so those with the same goal share a
+// search. `widest` is the most widening that's allowed and of any use, and `outside` is what's then
+// in view outside the main lobe. That's empty, at the horizon, if the main lobe fills the view.
+pub data Goal { level_db: SidelobeLevel, widest: Percent, outside: Offsets }
+
+pub fn Goal.new(antenna: Antenna, direction: Direction, limit: Limit) -> Goal {
+  claim identical(result.level_db, limit.level_db) and result.widest <= limit.widest
+
+  (edge, visible) = (antenna.main_lobe_edge(), antenna.last_offset(direction))
+
+  // Past this, a grating lobe's edge is as high as the main lobe's, so widening is no help.
+  gap = antenna.gap_to_grating_lobe(direction)
+
+  var widest: Percent = 0
+  while widest < limit.widest
+      and widened(edge, widest) < gap
+      and widened(edge, widest + 1) < visible {
+    widest += 1
+  }
+
+  outside = Offsets { low: min(widened(edge, widest), min(gap, visible)), high: visible }
+  Goal { level_db: limit.level_db, widest, outside }
+}
+
+// Where the main lobe's width ends, or the view does, or the offsets that a grating lobe covers.
+fn Goal.edge(self, antenna: Antenna, percent: Int) -> F64 {
+  min(widened(antenna.main_lobe_edge(), percent), @outside.low)
+}
+
+// What counts against the limit: all that's in view outside the main lobe or beyond a dip inside
+// it.
+pub fn Goal.counted_view(self, antenna: Antenna, percent: Percent, weights: [F64]) -> Offsets? {
+  edge = @edge(antenna, percent)
+  if pattern.first_rise(weights, edge) is some(low) { return Offsets { ..@outside, low } }
+  if edge < @outside.high { Offsets { ..@outside, low: edge } } else { none }
+}
+
+// A measured peak may be this many dB under the real one.
+const measuring_error_db = 0.001
+
+// Neither the real peak nor its rounding in a reply may be over the limit.
+pub fn is_under(peak_sidelobe_db: F64?, limit_db: F64) -> Bool {
+  peak = peak_sidelobe_db else return true
+  peak + measuring_error_db <= limit_db and peak.round_to(2) <= limit_db
+}
+
+pub data Held { percent: Percent, weighting: Weighting }
+
+// The end of a search for a goal. `held` is none if the limit can't be met. `has_stalled` means
+// that a better taper may have been missed.
+pub type Widening {
+  pub readonly antenna: Antenna,
+  pub readonly goal: Goal,
+  pub readonly failed: Set<Int>,
+  pub readonly held: Held?,
+  pub readonly has_stalled: Bool,
+}
+  claim if @held is some(held) {
+    held.weighting.antenna == @antenna
+      and held.weighting.failed == @failed
+      and held.percent <= @goal.widest
+  }
+
+  // All that counts is predicted, and is under the limit.
+  claim if @held is some(held) {
+    identical(
+      held.weighting.view,
+      @goal.counted_view(@antenna, held.percent, held.weighting.weights),
+    ) and is_under(held.weighting.peak_sidelobe_db, @goal.level_db)
+  }
+
+// Returns none if these weights are over the limit anywhere that counts.
+fn Goal.check(self, candidate: Weighting, percent: Percent) -> Held? {
+  counted = candidate.seen_in(@counted_view(candidate.antenna, percent, candidate.weights))
+  if is_under(counted.peak_sidelobe_db, @level_db) {
+    Held { percent, weighting: counted }
+  } else {
+    none
+  }
+}
+
+// `plain` is the weighting of the same beam with no limit.
+pub fn solve(plain: Weighting, goal: Goal, steps: Size) -> Widening {
+  claim identical(result.antenna, plain.antenna) and identical(result.goal, goal)
+  claim result.failed == plain.failed
+
+  // The plain weights are served just as they are, with no search, if they meet the limit.
+  claim if goal.check(plain, 0) returns some(_) {
+    result.held is some(held)
+      and held.percent == 0
+      and identical(held.weighting.weights, plain.weights)
+  }
+
+  // There's at most one search, and a stall in it or in the plain beam's is passed on.
+  claim weighting.first_under_limit.calls.size <= 1
+  claim if succeeds {
+    result.has_stalled
+      == (plain.has_stalled
+        or any weighting.first_under_limit returned choice { choice.has_stalled })
+  }
+
+  (antenna, failed) = (plain.antenna, plain.failed)
+  unwidened = Widening {
+    antenna,
+    goal,
+    failed,
+    held: goal.check(plain, 0),
+    has_stalled: plain.has_stalled,
+  }
+
+  if unwidened.held is not none { return unwidened }
+
+  // No taper can lower a grating lobe's peak. And if the main lobe fills the view, the plain
+  // weights are equal, so a search for gain would only find them again.
+  if not (0.0 < goal.outside.low < goal.outside.high) { return unwidened }
+
+  views = List.filled_by(goal.widest + 1, percent => {
+    Offsets { ..goal.outside, low: goal.edge(antenna, percent) }
+  })
+
+  choice = weighting.first_under_limit(antenna, views, failed, goal.level_db, steps)
+  held = match choice.found {
+    some((percent, found)) => goal.check(found, percent)
+    none => none
+  }
+
+  Widening { antenna, goal, failed, held, has_stalled: plain.has_stalled or choice.has_stalled }
+}

@@ -1,0 +1,99 @@
+import math
+import ./taper
+
+fn half_wave(elements: antenna.ElementCount) -> Antenna {
+  Antenna { elements, spacing: 0.5, sidelobe_db: -30.0 }
+}
+
+fn plain(array: Antenna, dead: [Int], direction: Direction) -> Weighting {
+  sidelobes =
+    weighting.solve(array, array.sidelobe_offsets(direction), Set.of(dead), taper.max_steps)
+  view = array.offsets_outside_main_lobe(direction) else return sidelobes
+  if sidelobes.is_for(view) {
+    sidelobes
+  } else {
+    sidelobes.with_grating_lobe(view, taper.max_steps)
+  }
+}
+
+fn held(
+  array: Antenna,
+  dead: [Int],
+  direction: Direction,
+  level_db: SidelobeLevel,
+  widest: Percent = 100,
+) -> Held? {
+  goal = Goal.new(array, direction, Limit { level_db, widest })
+  solved = solve(plain(array, dead, direction), goal, taper.max_steps)
+  expect not solved.has_stalled
+  solved.held
+}
+
+test "a beam widens just enough to meet its limit, and keeps its gain" {
+  for (elements, dead, direction, level_db, widest, percents, least_gain) in [
+    (32, Set.of([3, 4]), 20.0, -30.0, 100, (14, 14), -1.13),
+    (16, Set.of([1]), 50.0, -30.0, 100, (13, 14), -1.21),
+    (16, Set.of([1]), 70.0, -6.0, 100, (0, 0), -2.07),
+    (16, Set<Int>(), 0.0, -40.0, 100, (27, 28), -1.27),
+    (16, Set.of([4]), 0.0, -60.0, 300, (136, 136), -3.39),
+  ] {
+    found = held(half_wave(elements), dead.keys(), direction, level_db, widest)
+      else panic("it can be met")
+    expect percents.0 <= found.percent <= percents.1
+    expect found.weighting.peak_sidelobe_db is some(peak) and peak <= level_db
+    expect weighting.gain_db(found.weighting.weights) >= least_gain
+  }
+}
+
+test "the plain weights are served if they meet the limit" {
+  expect held(half_wave(32), [3, 4], 20.0, each(-25.0, -27.2), each(0, 100)) is some(found)
+    and found.percent == 0
+    and found.weighting.weights == plain(half_wave(32), [3, 4], 20.0).weights
+}
+
+test "a beam widens by all that's allowed, and no more" {
+  expect held(half_wave(32), [3, 4], 20.0, -30.0, 14)?.percent == 14
+  expect held(half_wave(32), [3, 4], 20.0, -30.0, 13) is none
+  expect held(half_wave(16), [4], 0.0, -60.0) is none
+}
+
+test "a grating lobe counts, whether its edge or its peak is in view" {
+  expect held(half_wave(16), [1], 55.0, -30.0, 300) is none
+  expect held(half_wave(16), [1], each(-90.0, 90.0), each(-3.0, -1e-300), 300) is none
+}
+
+test "widening stops short of the farther horizon, and of halfway to a grating lobe" {
+  // A lone element is at 0 dB everywhere, so it could only pass with nothing left in view.
+  array = Antenna { ..half_wave(4), spacing: each(0.36, 0.5) }
+  expect held(array, [0, 1, 3], each(0.0, -10.0), -3.0, 300) is none
+
+  goal = Goal.new(array, 0.0, Limit { level_db: -3.0, widest: 300 })
+  edge = array.main_lobe_edge()
+  expect widened(edge, goal.widest) < math.tau * array.spacing <= widened(edge, goal.widest + 1)
+}
+
+test "widening mustn't hide a sidelobe" {
+  array = half_wave(16)
+  expect held(array, [7], 0.0, -30.0) is none
+
+  // A lobe that's 79% wider does reach the limit outside.
+  view = Offsets { low: 1.79 * array.main_lobe_edge(), high: math.pi }
+  choice = weighting.first_under_limit(array, [view], Set.of([7]), -30.0, taper.max_steps)
+  expect choice.found is some((_, found)) and is_under(found.peak_sidelobe_db, -30.0)
+}
+
+test "a sidelobe inside the plain main lobe counts too, even if that fills the view" {
+  // The end elements alone have a null at an offset of pi / 15, and are back to -3.01 dB at pi
+  // / 10.
+  array = Antenna { ..half_wave(16), spacing: 0.05 }
+  dead = List.filled_by(14, i => i + 1)
+  expect plain(array, dead, 0.0).peak_sidelobe_db is none
+  expect held(array, dead, 0.0, -3.1) is none
+  expect held(array, dead, 0.0, -3.0)?.weighting.peak_sidelobe_db is some(peak)
+    and peak.is_near(-3.0103, 1e-4)
+}
+
+test "a peak is over its limit if the real one may be, or if its rounding is" {
+  expect is_under(-27.212, -27.21) and is_under(-27.216, -27.212) and is_under(none, -80.0)
+  expect not is_under(-27.2105, -27.21) and not is_under(-27.214, -27.212)
+}
