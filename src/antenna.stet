@@ -26,6 +26,9 @@ pub type Percent = Int where 0 <= it <= 300
 // A level that a beam's sidelobes mustn't pass, and the most that it may be widened for that.
 pub data Limit { level_db: SidelobeLevel, widest: Percent }
 
+// What a beam request asks for. A plain beam has no limit.
+pub data Aim { direction: Direction, limit: Limit? = none }
+
 pub data Offsets { low: F64, high: F64 }
 
 // The ratio of the beam's peak field to that of a sidelobe at this level.

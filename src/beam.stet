@@ -1,9 +1,10 @@
 // A solved beam. Only `solve` can make one, and nothing can change it afterward.
-import ./antenna { Antenna, Direction }
+import ./antenna { Aim, Antenna, Direction, Limit, Percent, widened }
 import ./pattern
 import ./scaling
 import ./taper
 import ./weighting { Weighting }
+import ./widening { Goal }
 
 // `failed` is the set of failures that it was solved against. `peak_sidelobe_db` is none if the
 // main lobe fills the view, and `beamwidth_deg` unless both half-power points are in it.
@@ -11,6 +12,8 @@ import ./weighting { Weighting }
 pub type Beam {
   pub readonly antenna: Antenna,
   pub readonly direction: Direction,
+  pub readonly limit: Limit?,
+  pub readonly widened_pct: Percent,
   pub readonly failed: Set<Int>,
   pub readonly weights: List<F64>,
   pub readonly phases: List<F64>,
@@ -41,6 +44,18 @@ pub type Beam {
     beamwidth_deg(@antenna, @direction, pattern.half_power_offset(@weights)),
   )
 
+  claim keeps_to(@limit, @widened_pct, @peak_sidelobe_db)
+
+// A beam is never over its limit, even once its peak is rounded, or wider than was allowed. A plain
+// beam never widens.
+spec fn keeps_to(limit: Limit?, widened_pct: Int, peak_sidelobe_db: F64?) -> Bool {
+  asked = limit else return widened_pct == 0
+  widened_pct <= asked.widest
+    and if peak_sidelobe_db is some(peak) {
+      peak + 0.001 <= asked.level_db and peak.round_to(2) <= asked.level_db
+    }
+}
+
 fn beamwidth_deg(antenna: Antenna, direction: Direction, half_power_offset: F64?) -> F64? {
   antenna.angle_across(try half_power_offset, direction)
 }
@@ -55,14 +70,52 @@ pub fn has_live_element(antenna: Antenna, failed: Set<Int>) -> Bool {
   false
 }
 
-// A beam, and the weightings that had to be worked out for it, which other directions can share.
+pub fn Beam.aim(self) -> Aim { Aim { direction: @direction, limit: @limit } }
+
+fn Beam.new(aim: Aim, widened_pct: Percent, own: Weighting, has_stalled: Bool) -> Beam {
+  proved require has_live_element(own.antenna, own.failed)
+  proved require keeps_to(aim.limit, widened_pct, own.peak_sidelobe_db)
+
+  (antenna, direction) = (own.antenna, aim.direction)
+  Beam {
+    antenna,
+    direction,
+    limit: aim.limit,
+    widened_pct,
+    failed: own.failed,
+    weights: own.weights,
+    phases: antenna.steering_phases(direction),
+    peak_sidelobe_db: own.peak_sidelobe_db,
+    gain_db: weighting.gain_db(own.weights),
+    beamwidth_deg: beamwidth_deg(antenna, direction, own.half_power_offset),
+    main_lobe_deg: antenna.main_lobe_ends(
+      widened(antenna.main_lobe_edge(), widened_pct),
+      direction,
+    ),
+    has_stalled,
+  }
+}
+
+// `beam` is none if the limit can't be met. `weightings` are those that had to be worked out, which
+// other requests can share.
 pub type Solution {
-  pub readonly beam: Frozen<Beam>,
+  pub readonly antenna: Antenna,
+  pub readonly aim: Aim,
+  pub readonly failed: Set<Int>,
+  pub readonly beam: Frozen<Beam>?,
+  pub readonly has_stalled: Bool,
   pub readonly weightings: List<Frozen<Weighting>>,
 }
-  claim every made in @weightings {
-    made.antenna == @beam.antenna and made.failed == @beam.failed
+  claim has_live_element(@antenna, @failed)
+  claim match @beam {
+    some(beam) => beam.antenna == @antenna
+      and identical(beam.aim(), @aim)
+      and beam.failed == @failed
+      and beam.has_stalled == @has_stalled
+    none => @aim.limit is not none
   }
+
+  claim every made in @weightings { made.antenna == @antenna and made.failed == @failed }
 
 // A beam can start from a weighting for its whole view, or from one for its ordinary sidelobes.
 pub fn can_start_from(
@@ -77,25 +130,47 @@ pub fn can_start_from(
       or known.is_for(antenna.sidelobe_offsets(direction)))
 }
 
+// Returns the weighting of a beam with no limit, and adds those that it works out to `made`.
+fn plain_weighting(
+  antenna: Antenna,
+  direction: Direction,
+  failed: Set<Int>,
+  known: Frozen<Weighting>?,
+  steps: Size,
+  edit made: List<Frozen<Weighting>>,
+) -> Frozen<Weighting> {
+  start = known
+    else Frozen.of(weighting.solve(antenna, antenna.sidelobe_offsets(direction), failed, steps))
+  if known is none { made.push(start) }
+
+  view = antenna.offsets_outside_main_lobe(direction) else return start
+  if start.is_for(view) { return start }
+
+  own = Frozen.of(start.with_grating_lobe(view, steps))
+  made.push(own)
+  own
+}
+
 // `known` saves the work that it took, and doesn't change the beam. `steps` is how long a search
 // may go on before it counts as stalled.
 pub fn solve(
   antenna: Antenna,
-  direction: Direction,
+  aim: Aim,
   failed: Set<Int>,
   known: Frozen<Weighting>? = none,
   steps: Size = taper.max_steps,
 ) -> Solution {
   require has_live_element(antenna, failed)
-  require if known is some(start) { can_start_from(start, antenna, direction, failed) }
+  require if known is some(start) { can_start_from(start, antenna, aim.direction, failed) }
 
-  claim identical(result.beam.antenna, antenna) and identical(result.beam.direction, direction)
-  claim result.beam.failed == failed
+  claim identical(result.antenna, antenna) and identical(result.aim, aim)
+  claim result.failed == failed
 
-  spec sidelobes = antenna.sidelobe_offsets(direction)
-  spec whole_view = antenna.offsets_outside_main_lobe(direction)
+  spec sidelobes = antenna.sidelobe_offsets(aim.direction)
+  spec whole_view = antenna.offsets_outside_main_lobe(aim.direction)
 
-  // A taper is only solved for this array, these failures and one of this direction's two views.
+  // A plain taper is only solved for this array, these failures and one of this direction's two
+  // views.
   claim before weighting.solve(solved_antenna, view, solved_failed, _) {
     solved_antenna == antenna
       and solved_failed == failed
@@ -112,46 +187,48 @@ pub fn solve(
     none => if identical(sidelobes, whole_view) { 1 } else { 2 }
   }
 
+  // Only a limit takes a search for a width. That's for this request, and starts from its plain
+  // beam.
+  claim widening.solve.calls.size <= if aim.limit is none { 0 } else { 1 }
+  claim before widening.solve(plain, goal, _) {
+    plain.antenna == antenna
+      and plain.failed == failed
+      and identical(plain.view, whole_view)
+      and aim.limit is some(limit)
+      and identical(goal, Goal.new(antenna, aim.direction, limit))
+  }
+
   // A beam has stalled just if one of its searches has, even one that was for another direction.
   claim if succeeds {
-    result.beam.has_stalled
+    result.has_stalled
       == ((known is some(start) and start.has_stalled)
-        or any weighting.solve returned found { found.has_stalled })
+        or any weighting.solve returned found { found.has_stalled }
+        or any widening.solve returned found { found.has_stalled })
   }
 
   // The prediction and the phases are those of the beam that's returned.
-  claim identical(result.beam.phases, antenna.steering_phases(direction))
-  claim identical(
-    result.beam.peak_sidelobe_db,
-    weighting.peak_sidelobe_db(result.beam.weights, antenna.offsets_outside_main_lobe(direction)),
-  )
+  claim if result.beam is some(beam) {
+    identical(beam.phases, antenna.steering_phases(aim.direction))
+  }
+
+  claim if result.beam is some(beam) {
+    identical(beam.peak_sidelobe_db, weighting.peak_sidelobe_db(beam.weights, match aim.limit {
+      some(limit) => Goal.new(antenna, aim.direction, limit)
+        .counted_view(antenna, beam.widened_pct, beam.weights)
+      none => whole_view
+    }))
+  }
 
   var weightings = List<Frozen<Weighting>>()
-  start = known
-    else Frozen.of(weighting.solve(antenna, antenna.sidelobe_offsets(direction), failed, steps))
-  if known is none { weightings.push(start) }
-
-  own = match antenna.offsets_outside_main_lobe(direction) {
-    some(view) if not start.is_for(view) => {
-      made = Frozen.of(start.with_grating_lobe(view, steps))
-      weightings.push(made)
-      made
-    }
-    else => start
+  plain = plain_weighting(antenna, aim.direction, failed, known, steps, edit weightings)
+  limit = aim.limit else {
+    beam = Frozen.of(Beam.new(aim, 0, plain, plain.has_stalled))
+    return Solution { antenna, aim, failed, beam, has_stalled: plain.has_stalled, weightings }
   }
 
-  beam = Beam {
-    antenna,
-    direction,
-    failed,
-    weights: own.weights,
-    phases: antenna.steering_phases(direction),
-    peak_sidelobe_db: own.peak_sidelobe_db,
-    gain_db: weighting.gain_db(own.weights),
-    beamwidth_deg: beamwidth_deg(antenna, direction, own.half_power_offset),
-    main_lobe_deg: antenna.main_lobe_ends(antenna.main_lobe_edge(), direction),
-    has_stalled: own.has_stalled,
-  }
-
-  Solution { beam: Frozen.of(beam), weightings }
+  searched = widening.solve(plain, Goal.new(antenna, aim.direction, limit), steps)
+  has_stalled = searched.has_stalled
+  beam =
+    searched.held.map(held => Frozen.of(Beam.new(aim, held.percent, held.weighting, has_stalled)))
+  Solution { antenna, aim, failed, beam, has_stalled, weightings }
 }

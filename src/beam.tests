@@ -1,4 +1,5 @@
 import math
+import ./helpers { plain_beam }
 
 // The level toward one angle, worked out from the elements' positions and the served phases alone.
 fn level_toward(array: Antenna, beam: Beam, sine: F64) -> F64 {
@@ -64,7 +65,7 @@ test "a beam keeps its rules, and a sweep of the sky finds the predicted sidelob
   expect has_live_element(array, failed) == (failed.size < 10)
   if failed.size == 10 { return }
 
-  beam = solve(array, F64(degrees), failed).beam
+  beam = plain_beam(array, F64(degrees), failed)
   for element, weight in beam.weights {
     expect if dead.has(element) { weight.bits() == 0 } else { weight > 0.0 }
   }
@@ -81,21 +82,21 @@ test "a beam keeps its rules, and a sweep of the sky finds the predicted sidelob
 
 test "a half-power point that's exactly on the horizon is in view" {
   pair = Antenna { elements: 2, spacing: 0.25, sidelobe_db: -30.0 }
-  expect solve(pair, 0.0, Set()).beam.beamwidth_deg is some(width) and width.is_near(180.0, 0.001)
-  expect solve(pair, 0.01, Set()).beam.beamwidth_deg is none
+  expect plain_beam(pair, 0.0, Set()).beamwidth_deg is some(width) and width.is_near(180.0, 0.001)
+  expect plain_beam(pair, 0.01, Set()).beamwidth_deg is none
 }
 
 test "a lone survivor gets all of the power, and has no directivity" {
-  beam = solve(Antenna { elements: 3, spacing: 0.5, sidelobe_db: -20.0 }, 10.0, Set.of([0, 2])).beam
+  beam = plain_beam(Antenna { elements: 3, spacing: 0.5, sidelobe_db: -20.0 }, 10.0, Set.of([0, 2]))
   expect beam.weights == [0.0, 1.0, 0.0]
   expect beam.peak_sidelobe_db is some(level) and level.is_near(0.0, 1e-9)
 }
 
 test "a grating lobe shows in the prediction, and doesn't spoil the taper" {
   array = Antenna { elements: 12, spacing: 0.7, sidelobe_db: -30.0 }
-  steered = solve(array, 60.0, Set()).beam
+  steered = plain_beam(array, 60.0, Set())
   expect steered.peak_sidelobe_db is some(level) and level.is_near(0.0, 1e-9)
-  expect steered.weights == solve(array, 0.0, Set()).beam.weights
+  expect steered.weights == plain_beam(array, 0.0, Set()).weights
 }
 
 test "the ends of every range give a beam" {
@@ -105,7 +106,7 @@ test "the ends of every range give a beam" {
     sidelobe_db: each(-80.0, -1e-3, -1e-300),
   }
 
-  beam = solve(array, each(-90.0, 0.0), each(Set<Int>(), Set.of([1]))).beam
+  beam = plain_beam(array, each(-90.0, 0.0), each(Set<Int>(), Set.of([1])))
   expect beam.weights.all(weight => 0.0 <= weight <= 1.0)
   expect beam.phases.all(phase => phase.abs() <= 180.0)
   if beam.peak_sidelobe_db is some(level) { expect level.is_finite() and level < 1e-9 }
@@ -117,7 +118,7 @@ test "a sliver of sidelobe at the horizon gives a beam" {
   healthy = Antenna { elements: each(2, 3, 16), spacing: 0.5, sidelobe_db: each(-13.0, -80.0) }
   edge = healthy.main_lobe_edge()
   spacing = (edge + (math.pi - edge) * each(1e-11, 1e-9, 1e-3)) / math.tau
-  beam = solve(Antenna { ..healthy, spacing }, 0.0, Set()).beam
+  beam = plain_beam(Antenna { ..healthy, spacing }, 0.0, Set())
   expect beam.peak_sidelobe_db is some(level) and level.is_finite()
   expect beam.peak_sidelobe_db is some(level) and level <= healthy.sidelobe_db + 0.01
 }

@@ -18,8 +18,8 @@ claim never uses io.write_stdout except [worker.write_replies]
 type Jobs = Int where 1 <= it <= 256  // The runtime uses no more cores than this.
 
 // Solves beams for a linear phased array, around its failed elements. It reads the lines
-// `fail ELEMENT...`, `repair ELEMENT...` and `beam DEGREES` from standard input, and answers each
-// with a line of JSON.
+// `fail ELEMENT...`, `repair ELEMENT...` and `beam DEGREES [limit DB [widen PERCENT]]` from
+// standard input, and answers each with a line of JSON.
 data Options {
   elements: ElementCount,           // how many elements the array has, which are numbered from 0
   spacing: Spacing = 0.5,           // the distance between elements, in wavelengths

@@ -1,7 +1,7 @@
 // These tests run the real main on a simulated machine.
 import json
 import server/scenarios { CommandResult, becomes_true, run_command, start_command }
-import ./beam
+import ./helpers { plain_beam }
 import ./protocol
 
 fn with_tool(scene: fn()) { scenarios.run(main, autostart: false, scene) }
@@ -112,7 +112,7 @@ test "each request gets one reply, and each beam matches the last acknowledgment
 
 // The line that a new run should write for this beam, on a healthy array.
 fn first_reply(array: Antenna, direction: antenna.Direction) -> Text {
-  protocol.encode(1, :served(beam.solve(array, direction, Set()).beam, false))
+  protocol.encode(1, :served(plain_beam(array, direction, Set()), false))
 }
 
 test "the options describe the array" with scenarios {
@@ -208,6 +208,150 @@ test "equal weights are served if the main lobe fills the view" with scenarios {
 
           """,
       }
+  })
+}
+
+test "a limit that the plain weights meet widens nothing, and each request is cached apart"
+    with scenarios {
+  with_tool(() => {
+    expect run_command("-n 4 --spacing 0.25 --sidelobe -15 -j 1", input: """
+      beam 0 limit -20
+      beam 0
+      beam 0 limit -20 widen 100
+      beam 0 limit -20 widen 0
+      beam 0 limit -19
+      beam 10 limit -15.5
+      beam 0
+
+      """)
+      == CommandResult {
+        stdout: """
+          \{"type":"beam","line":1,"direction_deg":0,"failed":[],"cached":false,"peak_sidelobe_db":-21.55,"gain_db":0,"beamwidth_deg":54.18,"main_lobe_deg":[-68.2,68.2],"limit_db":-20,"widened_pct":0,"weights":[0.5,0.5,0.5,0.5],"phases_deg":[0,0,0,0]}
+          \{"type":"beam","line":2,"direction_deg":0,"failed":[],"cached":false,"peak_sidelobe_db":-21.55,"gain_db":0,"beamwidth_deg":54.18,"main_lobe_deg":[-68.2,68.2],"weights":[0.5,0.5,0.5,0.5],"phases_deg":[0,0,0,0]}
+          \{"type":"beam","line":3,"direction_deg":0,"failed":[],"cached":true,"peak_sidelobe_db":-21.55,"gain_db":0,"beamwidth_deg":54.18,"main_lobe_deg":[-68.2,68.2],"limit_db":-20,"widened_pct":0,"weights":[0.5,0.5,0.5,0.5],"phases_deg":[0,0,0,0]}
+          \{"type":"beam","line":4,"direction_deg":0,"failed":[],"cached":false,"peak_sidelobe_db":-21.55,"gain_db":0,"beamwidth_deg":54.18,"main_lobe_deg":[-68.2,68.2],"limit_db":-20,"widened_pct":0,"weights":[0.5,0.5,0.5,0.5],"phases_deg":[0,0,0,0]}
+          \{"type":"beam","line":5,"direction_deg":0,"failed":[],"cached":false,"peak_sidelobe_db":-21.55,"gain_db":0,"beamwidth_deg":54.18,"main_lobe_deg":[-68.2,68.2],"limit_db":-19,"widened_pct":0,"weights":[0.5,0.5,0.5,0.5],"phases_deg":[0,0,0,0]}
+          \{"type":"beam","line":6,"direction_deg":10,"failed":[],"cached":false,"peak_sidelobe_db":-15.77,"gain_db":0,"beamwidth_deg":55.34,"main_lobe_deg":[-49.01,90],"limit_db":-15.5,"widened_pct":0,"weights":[0.5,0.5,0.5,0.5],"phases_deg":[0,-15.628336,-31.256672,-46.885008]}
+          \{"type":"beam","line":7,"direction_deg":0,"failed":[],"cached":true,"peak_sidelobe_db":-21.55,"gain_db":0,"beamwidth_deg":54.18,"main_lobe_deg":[-68.2,68.2],"weights":[0.5,0.5,0.5,0.5],"phases_deg":[0,0,0,0]}
+
+          """,
+      }
+  })
+}
+
+test "a limited beam's dead elements get no weight" with scenarios {
+  with_tool(() => {
+    expect run_command(
+      "-n 6 --spacing 0.25 --sidelobe -32 -j 1",
+      input: "fail 0 5\nbeam 0 limit -40 widen 300\n",
+    )
+      == CommandResult {
+        stdout: """
+          \{"type":"ack","line":1,"failed":[0,5]}
+          \{"type":"beam","line":2,"direction_deg":0,"failed":[0,5],"cached":false,"peak_sidelobe_db":-44.46,"gain_db":-1.76,"beamwidth_deg":54.18,"main_lobe_deg":[-84.06,84.06],"limit_db":-40,"widened_pct":0,"weights":[0,0.5,0.5,0.5,0.5,0],"phases_deg":[0,0,0,0,0,0]}
+
+          """,
+      }
+  })
+}
+
+test "a main lobe that fills the view meets any limit" with scenarios {
+  with_tool(() => {
+    expect run_command("-n 4 --spacing 0.05 -j 1", input: "beam 40 limit -80\n") == CommandResult {
+      stdout: """
+        \{"type":"beam","line":1,"direction_deg":40,"failed":[],"cached":false,"peak_sidelobe_db":null,"gain_db":0,"beamwidth_deg":null,"main_lobe_deg":[-90,90],"limit_db":-80,"widened_pct":0,"weights":[0.5,0.5,0.5,0.5],"phases_deg":[0,-11.570177,-23.140354,-34.710531]}
+
+        """,
+    }
+  })
+}
+
+test "a limit is unmet if it needs too wide a lobe, or a grating lobe is over it" with scenarios {
+  with_tool(() => {
+    expect run_command("-n 16 -j 1", input: """
+      fail 1
+      beam 20 limit -30 widen 10
+      beam 55 limit -30
+      beam 90 limit -3 widen 300
+
+      """)
+      == CommandResult {
+        exit_code: 1,
+        stdout: """
+          \{"type":"ack","line":1,"failed":[1]}
+          \{"type":"error","line":2,"code":"limit_unmet","message":"the beam can't be held to that limit","failed":[1]}
+          \{"type":"error","line":3,"code":"limit_unmet","message":"the beam can't be held to that limit","failed":[1]}
+          \{"type":"error","line":4,"code":"limit_unmet","message":"the beam can't be held to that limit","failed":[1]}
+
+          """,
+      }
+  })
+}
+
+test "a limit is unmet if widening would hide a sidelobe" with scenarios {
+  with_tool(() => {
+    expect run_command("-n 16 -j 1", input: "fail 7\nbeam 0 limit -30\n") == CommandResult {
+      exit_code: 1,
+      stdout: """
+        \{"type":"ack","line":1,"failed":[7]}
+        \{"type":"error","line":2,"code":"limit_unmet","message":"the beam can't be held to that limit","failed":[7]}
+
+        """,
+    }
+  })
+}
+
+test "a lone element meets no limit, and its plain beam is still served" with scenarios {
+  with_tool(() => {
+    expect run_command("-n 4 -j 1", input: "fail 0 1 3\nbeam 0 limit -3 widen 300\nbeam 0\n")
+      == CommandResult {
+        exit_code: 1,
+        stdout: """
+          \{"type":"ack","line":1,"failed":[0,1,3]}
+          \{"type":"error","line":2,"code":"limit_unmet","message":"the beam can't be held to that limit","failed":[0,1,3]}
+          \{"type":"beam","line":3,"direction_deg":0,"failed":[0,1,3],"cached":false,"peak_sidelobe_db":0,"gain_db":-6.02,"beamwidth_deg":null,"main_lobe_deg":[-43.38,43.38],"weights":[0,0,1,0],"phases_deg":[0,0,0,0]}
+
+          """,
+      }
+  })
+}
+
+test "a limit doesn't change the error while every element is dead" with scenarios {
+  with_tool(() => {
+    expect run_command("-n 4 -j 1", input: "fail 0 1 2 3\nbeam 0 limit -20\n") == CommandResult {
+      exit_code: 1,
+      stdout: """
+        \{"type":"ack","line":1,"failed":[0,1,2,3]}
+        \{"type":"error","line":2,"code":"no_live_elements","message":"every element has failed"}
+
+        """,
+    }
+  })
+}
+
+test "a bad limit has its own error" with scenarios {
+  with_tool(() => {
+    expect run_command("-n 4 -j 1", input: "beam 0 limit\nbeam 91 limit -30\n") == CommandResult {
+      exit_code: 1,
+      stdout: """
+        \{"type":"error","line":1,"code":"bad_limit","message":"expected a level from -80 to below 0, and optionally widen 0 to 300"}
+        \{"type":"error","line":2,"code":"bad_direction","message":"expected one direction, from -90 to 90 degrees"}
+
+        """,
+    }
+  })
+}
+
+test "a widened beam says what it costs" with scenarios {
+  with_tool(() => {
+    input = "fail 3 4\nbeam 20 limit -30\nbeam 20 limit -25\n"
+    replies = run_command("-n 32 -j 1", input: input).stdout.lines()
+    expect replies[1].contains(`"main_lobe_deg":[14.2,26.03],"limit_db":-30,"widened_pct":14,`)
+    expect json.parse(replies[1]).at("beamwidth_deg").decode<F64>().is_near(4.6, 0.05)
+    expect replies[2].contains(`"peak_sidelobe_db":-27.21,"gain_db":-0.77,`)
+
+    healthy = json.parse(run_command("-n 16", input: "beam 0 limit -40\n").stdout)
+    expect healthy.at("beamwidth_deg").decode<F64>().is_near(9.0, 0.1)
   })
 }
 

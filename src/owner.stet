@@ -4,7 +4,7 @@
 // Beams are solved in their callers' tasks, so that reports needn't wait for them.
 import cores
 import server/mailbox
-import ./antenna { Antenna, Direction }
+import ./antenna { Aim, Antenna }
 import ./beam { Solution }
 import ./protocol { Problem, Reply }
 import ./state { Basis, Report, State }
@@ -14,7 +14,7 @@ import ./turns { Turn }
 // Otherwise a flapping amplifier could keep every beam from being served.
 const max_overtaken_solves = 2
 
-pub type Question = report(Report) | refuse(Problem) | look_up(Direction) | offer(Solution)
+pub type Question = report(Report) | refuse(Problem) | look_up(Aim) | offer(Solution)
 
 pub type Answer = replied(Reply) | unsolved(Basis)
 
@@ -24,13 +24,12 @@ pub shared port Owner = mailbox.Mailbox<(Int, Question), Answer>
 pub data Canceled {}
 
 // Solves on a helper thread, while the other tasks keep running.
-pub fn solve_aside(antenna: Antenna, direction: Direction, basis: Basis) -> Solution {
-  cores.compute(() => beam.solve(antenna, direction, basis.failed, basis.known))
-    else fail Canceled {}
+pub fn solve_aside(antenna: Antenna, aim: Aim, basis: Basis) -> Solution {
+  cores.compute(() => beam.solve(antenna, aim, basis.failed, basis.known)) else fail Canceled {}
 }
 
-fn look_up(edit known: State, direction: Direction) -> Answer {
-  match known.look_up(direction) {
+fn look_up(edit known: State, aim: Aim) -> Answer {
+  match known.look_up(aim) {
     :ready(found) => :replied(:served(found, true))
     :no_live_elements => :replied(:refused(:no_live_elements))
     :unsolved(basis) => :unsolved(basis)
@@ -38,18 +37,18 @@ fn look_up(edit known: State, direction: Direction) -> Answer {
 }
 
 fn offer(edit known: State, solved: Solution) -> Answer {
-  if known.accept(solved) {
-    :replied(:served(solved.beam, false))
-  } else {
-    look_up(edit known, solved.beam.direction)
+  if not known.accept(solved) { return look_up(edit known, solved.aim) }
+  match solved.beam {
+    some(found) => :replied(:served(found, false))
+    none => :replied(:unmet(solved.failed, solved.has_stalled))
   }
 }
 
-// The direction that a question wants a beam for, or none if it doesn't want one.
-spec fn direction_asked(question: Question) -> Direction? {
+// The beam that a question wants, or none if it doesn't want one.
+spec fn aim_asked(question: Question) -> Aim? {
   match question {
-    :look_up(direction) => direction
-    :offer(solved) => solved.beam.direction
+    :look_up(aim) => aim
+    :offer(solved) => solved.aim
     :report(_) | :refuse(_) => none
   }
 }
@@ -57,8 +56,9 @@ spec fn direction_asked(question: Question) -> Direction? {
 fn answer(edit known: State, question: Question) -> Answer {
   claim known.antenna == (old known).antenna
 
-  // A beam and an acknowledgment both carry exactly the failures that are known now.
+  // A beam, an unmet limit and an acknowledgment all carry exactly the failures that are known now.
   claim if result is :replied(:served(served, _)) { served.failed == known.failed }
+  claim if result is :replied(:unmet(failed, _)) { failed == known.failed }
   claim if result is :replied(:acknowledged(failed)) { failed == known.failed }
 
   claim if result is :unsolved(basis) { basis.failed == known.failed }
@@ -82,9 +82,9 @@ fn answer(edit known: State, question: Question) -> Answer {
     }
   }
 
-  // A beam is for this array, and for the direction that was asked for.
+  // A beam is for this array, and for the direction and the limit that were asked for.
   claim if result is :replied(:served(served, _)) {
-    served.antenna == known.antenna and direction_asked(question) == served.direction
+    served.antenna == known.antenna and identical(aim_asked(question), some(served.aim()))
   }
 
   // A beam has a weight for every element, and gives no power to one that's known to be dead.
@@ -95,15 +95,23 @@ fn answer(edit known: State, question: Question) -> Answer {
   }
 
   // A question about a beam is never acknowledged, and is refused just when every element is dead.
-  claim if direction_asked(question) is not none {
-    result is :unsolved(_) | :replied(:served(_, _)) | :replied(:refused(:no_live_elements))
+  claim if aim_asked(question) is not none {
+    result is :unsolved(_) | :replied(:served(_, _) | :unmet(_, _) | :refused(:no_live_elements))
       and (result is :replied(:refused(_)))
         == every element in 0..known.antenna.elements { known.failed.has(element) }
   }
 
+  // A limit is only called unmet if the request has one, and its search found no beam.
+  claim if result is :replied(:unmet(_, has_stalled)) {
+    question is :offer(solved)
+      and solved.aim.limit is not none
+      and solved.beam is none
+      and has_stalled == solved.has_stalled
+  }
+
   // Only a look-up, or an offer that a report overtook, is left without a reply.
   claim if result is :unsolved(_) {
-    question is :look_up(_) or (question is :offer(solved) and solved.beam.failed != known.failed)
+    question is :look_up(_) or (question is :offer(solved) and solved.failed != known.failed)
   }
 
   claim if question is :refuse(problem) { result is :replied(:refused(given)) and given == problem }
@@ -117,7 +125,7 @@ fn answer(edit known: State, question: Question) -> Answer {
       :replied(:acknowledged(known.failed))
     }
     :refuse(problem) => :replied(:refused(problem))
-    :look_up(direction) => look_up(edit known, direction)
+    :look_up(aim) => look_up(edit known, aim)
     :offer(solved) => offer(edit known, solved)
   }
 }
@@ -155,12 +163,8 @@ fn solve_and_offer(line: Int, basis: Basis, solve: fn(Basis) -> Solution fails C
   ask(line, :offer(solve(basis)))
 }
 
-// `solve` is given what to solve this direction from.
-pub fn steer(
-  line: Int,
-  direction: Direction,
-  solve: fn(Basis) -> Solution fails Canceled,
-) -> Reply {
+// `solve` is given what to solve this beam from.
+pub fn steer(line: Int, aim: Aim, solve: fn(Basis) -> Solution fails Canceled) -> Reply {
   // It goes on asking until the owner has replied, and never asks after that.
   claim before ask(asked_line, _) { asked_line == line and not ask returned :replied(_) } except [
     solve,
@@ -180,7 +184,7 @@ pub fn steer(
     solve_and_offer.calls.size < 2 or turns.wait_for returned some(_)
   } except [solve]
 
-  var outcome = ask(line, :look_up(direction))
+  var outcome = ask(line, :look_up(aim))
   for _ in 0..max_overtaken_solves {
     :unsolved(basis) = outcome else break
     outcome = solve_and_offer(line, basis, solve)
@@ -190,7 +194,7 @@ pub fn steer(
 
   // No report can be sent during this turn, so nothing overtakes this solve.
   _turn = turns.wait_for(:solves) else fail Canceled {}
-  outcome = ask(line, :look_up(direction))
+  outcome = ask(line, :look_up(aim))
   if outcome is :unsolved(basis) { outcome = solve_and_offer(line, basis, solve) }
   reply_in(outcome)
 }

@@ -1,6 +1,8 @@
 import concurrency_check { Call, Timing }
 import sim
 import tasks
+import ./antenna { Direction }
+import ./helpers { plain_beam }
 import ./turns { Turns }
 
 const array = Antenna { elements: 3, spacing: 0.5, sidelobe_db: -20.0 }
@@ -24,9 +26,9 @@ fn with_owner<R: Owned>(callers: concurrent fn() -> R fails Canceled) -> (R, Lis
 }
 
 fn steer_slowly(line: Int, direction: Direction) -> Reply {
-  steer(line, direction, basis => {
+  steer(line, Aim { direction }, basis => {
     _ = tasks.sleep(20ms)
-    solve_aside(array, direction, basis)
+    solve_aside(array, Aim { direction }, basis)
   })
 }
 
@@ -68,11 +70,11 @@ test "a beam is refused if the last element dies while it's solved" {
 }
 
 test "a beam is served even if a report tries to overtake every solve" {
-  (reply, published) = with_owner(() => steer(1, 10.0, basis => {
+  (reply, published) = with_owner(() => steer(1, Aim { direction: 10.0 }, basis => {
     // The third report is still waiting for its turn when its time is up.
     health: state.Health = if basis.failed.has(0) { :repaired } else { :failed }
     _ = tasks.limit_waits(1s, () => send(health, [0])) catch _ {}
-    solve_aside(array, 10.0, basis)
+    solve_aside(array, Aim { direction: 10.0 }, basis)
   }))
 
   expect reply is :served(served, false) and served.failed.is_empty()
@@ -130,7 +132,7 @@ test "concurrent beams match some order of the reports" (callers: [Steps; 3]) {
       expect served.failed == acknowledged
 
       // The two directions share their solves, and that mustn't show.
-      expect served == beam.solve(array, served.direction, acknowledged).beam
+      expect served == plain_beam(array, served.direction, acknowledged)
     }
   }
 }

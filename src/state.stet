@@ -1,6 +1,6 @@
 // The known failures, and the beams and weightings that have been solved against them.
 import lru
-import ./antenna { Antenna, Direction, Offsets }
+import ./antenna { Aim, Antenna, Offsets }
 import ./beam { Beam, Solution }
 import ./weighting { Weighting }
 
@@ -18,8 +18,12 @@ pub data Basis { failed: Set<Int>, known: Frozen<Weighting>? }
 pub type Lookup = ready(Frozen<Beam>) | unsolved(Basis) | no_live_elements
 
 // Beams and weightings are in one cache, so that they share its limit.
-type CacheKey = direction(u64) | view((u64, u64)?)
+type CacheKey = aim(u64, (u64, Int)?) | view((u64, u64)?)
 type Cached = beam(Frozen<Beam>) | weighting(Frozen<Weighting>)
+
+fn key_of(aim: Aim) -> CacheKey {
+  :aim(aim.direction.bits(), aim.limit.map(limit => (limit.level_db.bits(), Int(limit.widest))))
+}
 
 pub type State {
   pub readonly antenna: Antenna,
@@ -31,9 +35,8 @@ pub type State {
   // The cache is never stale.
   claim every entry in @cache.entries {
     match entry.value {
-      :beam(found) => found.antenna == @antenna
-        and found.failed == @failed
-        and entry.key == :direction(found.direction.bits())
+      :beam(found) =>
+        found.antenna == @antenna and found.failed == @failed and entry.key == key_of(found.aim())
       :weighting(found) => found.antenna == @antenna
         and found.failed == @failed
         and entry.key == :view(weighting.view_bits(found.view))
@@ -80,27 +83,25 @@ fn State.weighting_for(edit self, view: Offsets?) -> Frozen<Weighting>? {
   found
 }
 
-pub fn State.look_up(edit self, direction: Direction) -> Lookup {
+pub fn State.look_up(edit self, aim: Aim) -> Lookup {
   claim @failed == old @failed
   claim if result is :ready(found) {
-    found.antenna == @antenna
-      and found.failed == @failed
-      and found.direction.bits() == direction.bits()
+    found.antenna == @antenna and found.failed == @failed and identical(found.aim(), aim)
   }
 
   claim if result is :unsolved(basis) { basis.failed == @failed }
   claim if result is :unsolved(basis) and basis.known is some(known) {
-    beam.can_start_from(known, @antenna, direction, @failed)
+    beam.can_start_from(known, @antenna, aim.direction, @failed)
   }
 
   claim (result is :no_live_elements)
     == every element in 0..@antenna.elements { @failed.has(element) }
 
   if not beam.has_live_element(@antenna, @failed) { return :no_live_elements }
-  if @cache.get(:direction(direction.bits())) is some(:beam(found)) { return :ready(found) }
+  if @cache.get(key_of(aim)) is some(:beam(found)) { return :ready(found) }
 
-  known = @weighting_for(@antenna.offsets_outside_main_lobe(direction))
-    else @weighting_for(@antenna.sidelobe_offsets(direction))
+  known = @weighting_for(@antenna.offsets_outside_main_lobe(aim.direction))
+    else @weighting_for(@antenna.sidelobe_offsets(aim.direction))
   :unsolved(Basis { failed: @failed, known })
 }
 
@@ -109,19 +110,21 @@ fn entry_bytes(numbers: Int, failures: Size) -> Int { 256 + 8 * numbers + 32 * f
 
 // Caches a solution and returns true, unless the failures have changed since it was looked up.
 pub fn State.accept(edit self, solution: Solution) -> Bool {
-  require solution.beam.antenna == @antenna
+  require solution.antenna == @antenna
 
   claim @failed == old @failed
-  claim result == (solution.beam.failed == @failed)
+  claim result == (solution.failed == @failed)
 
-  solved = solution.beam
-  if solved.failed != @failed { return false }
+  if solution.failed != @failed { return false }
   for made in solution.weightings {
     bytes = entry_bytes(made.weights.size, made.failed.size)
     _ = @cache.put(:view(weighting.view_bits(made.view)), :weighting(made), weight: bytes)
   }
 
-  bytes = entry_bytes(solved.weights.size + solved.phases.size, solved.failed.size)
-  _ = @cache.put(:direction(solved.direction.bits()), :beam(solved), weight: bytes)
+  if solution.beam is some(solved) {
+    bytes = entry_bytes(solved.weights.size + solved.phases.size, solved.failed.size)
+    _ = @cache.put(key_of(solution.aim), :beam(solved), weight: bytes)
+  }
+
   true
 }

@@ -1,30 +1,33 @@
+import ./antenna { Direction }
+import ./helpers { plain_beam }
+
 const array = Antenna { elements: 3, spacing: 0.5, sidelobe_db: -20.0 }
 
 fn solved(direction: Direction, failed: [Int]) -> Solution {
-  beam.solve(array, direction, Set.of(failed))
+  beam.solve(array, Aim { direction }, Set.of(failed))
 }
 
 test "a beam is cached for its own direction, until the failures change" {
   var state = State.new(array)
   state.apply(Report { health: :failed, elements: [1] })
   expect state.accept(solved(10.0, [1]))
-  expect state.look_up(10.0) is :ready(found) and found.direction == 10.0
-  expect state.look_up(-10.0) is :unsolved(_)
+  expect state.look_up(Aim { direction: 10.0 }) is :ready(found) and found.direction == 10.0
+  expect state.look_up(Aim { direction: -10.0 }) is :unsolved(_)
 
   // Neither of these is news.
   state.apply(Report { health: :failed, elements: [1, 1] })
   state.apply(Report { health: :repaired, elements: [0] })
-  expect state.look_up(10.0) is :ready(_)
+  expect state.look_up(Aim { direction: 10.0 }) is :ready(_)
 
   state.apply(Report { health: :repaired, elements: [1] })
-  expect state.look_up(10.0) is :unsolved(basis) and basis.failed.is_empty()
+  expect state.look_up(Aim { direction: 10.0 }) is :unsolved(basis) and basis.failed.is_empty()
 }
 
 test "a beam that a report overtook is neither accepted nor cached" {
   var state = State.new(array)
   state.apply(Report { health: :failed, elements: [2] })
   expect not state.accept(solved(0.0, []))
-  expect state.look_up(0.0) is :unsolved(basis) and basis.failed == Set.of([2])
+  expect state.look_up(Aim { direction: 0.0 }) is :unsolved(basis) and basis.failed == Set.of([2])
 }
 
 test "a beam is still good if a failure was repaired while it was solved" {
@@ -37,20 +40,21 @@ test "a beam is still good if a failure was repaired while it was solved" {
 test "there's no beam while every element is dead" {
   var state = State.new(array)
   state.apply(Report { health: :failed, elements: [2, 0, 1] })
-  expect state.look_up(0.0) is :no_live_elements
+  expect state.look_up(Aim { direction: 0.0 }) is :no_live_elements
   state.apply(Report { health: :repaired, elements: [0] })
-  expect state.look_up(0.0) is :unsolved(basis) and basis.failed == Set.of([1, 2])
+  expect state.look_up(Aim { direction: 0.0 }) is :unsolved(basis)
+    and basis.failed == Set.of([1, 2])
 }
 
 // Serves a beam as a lone job does, and returns it with the number of weightings that it worked
 // out.
 fn State.serve(edit self, direction: Direction) -> (Frozen<Beam>, Size) {
-  match @look_up(direction) {
+  match @look_up(Aim { direction }) {
     :ready(found) => (found, 0)
     :unsolved(basis) => {
-      solution = beam.solve(@antenna, direction, basis.failed, basis.known)
+      solution = beam.solve(@antenna, Aim { direction }, basis.failed, basis.known)
       expect @accept(solution)
-      (solution.beam, solution.weightings.size)
+      (solution.beam else panic("it has no limit"), solution.weightings.size)
     }
     :no_live_elements => panic("an element is live")
   }
@@ -69,7 +73,7 @@ test "directions that pose the same problem share their work, until the failures
   for element in [1, 7] {
     state.apply(Report { health: :failed, elements: [element] })
     for (direction, work) in scan {
-      expect state.look_up(direction) is :unsolved(_)
+      expect state.look_up(Aim { direction }) is :unsolved(_)
       expect state.serve(direction).1 == work
     }
   }
@@ -98,7 +102,7 @@ test "a beam is the same whatever was asked before it" (spacing: Twentieths, ste
 
 fn State.expect_as_if_first(edit self, direction: Direction) {
   (served, _) = @serve(direction)
-  expect served == beam.solve(@antenna, direction, Set.of(@failed.keys().sorted())).beam
+  expect served == plain_beam(@antenna, direction, Set.of(@failed.keys().sorted()))
 }
 
 // An array this short has no sidelobes in view, so even a beam of many elements is quick to solve.
@@ -112,7 +116,9 @@ fn State.add_beams(edit self, from: Int, to: Int) {
   for n in from..to { _ = @serve(nth_direction(n)) }
 }
 
-fn State.has_beam(edit self, n: Int) -> Bool { @look_up(nth_direction(n)) is :ready(_) }
+fn State.has_beam(edit self, n: Int) -> Bool {
+  @look_up(Aim { direction: nth_direction(n) }) is :ready(_)
+}
 
 test "past 64 MB, the cache drops the least recently used beam" {
   // The weights and phases of each beam take 1 MB.

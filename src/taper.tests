@@ -1,5 +1,5 @@
 import ./antenna { Direction }
-import ./beam
+import ./helpers { plain_beam }
 import ./weighting
 
 fn half_wave(elements: antenna.ElementCount, sidelobe_db: antenna.SidelobeLevel) -> Antenna {
@@ -85,7 +85,7 @@ test "equal weights are served where they're under the design level" {
     (4, -21.55, []),
   ] {
     array = Antenna { elements, spacing: 0.25, sidelobe_db }
-    weights = beam.solve(array, 0.0, Set.of(dead)).beam.weights
+    weights = plain_beam(array, 0.0, Set.of(dead)).weights
     expect live_elements(array, dead).all(element => weights[element] == 0.5)
   }
 }
@@ -97,7 +97,7 @@ test "sidelobes that needn't be so low are traded for gain" {
     (Antenna { elements: 32, spacing: 0.45, sidelobe_db: -25.0 }, Set<Int>(), -0.5),
   )
 
-  solved = beam.solve(array, 0.0, dead).beam
+  solved = plain_beam(array, 0.0, dead)
   expect solved.peak_sidelobe_db is some(served) and served <= array.sidelobe_db + 0.06
   expect gain(solved.weights) >= least_gain
 }
@@ -234,7 +234,7 @@ fn expect_best_for_edge(array: Antenna, view: Offsets, dead: [Int], plain: [F64]
 }
 
 fn expect_best_taper(array: Antenna, direction: Direction, dead: [Int]) {
-  solved = beam.solve(array, direction, Set.of(dead)).beam
+  solved = plain_beam(array, direction, Set.of(dead))
   expect not solved.has_stalled
 
   plain = weighting.solve(array, array.sidelobe_offsets(direction), Set.of(dead), max_steps).weights
@@ -330,7 +330,7 @@ test "a search for gain is steady at the deepest level, where its numbers are la
 
 test "a search for gain that runs out of steps says so, and stays at the design level" {
   array = Antenna { elements: 32, spacing: 0.25, sidelobe_db: -20.0 }
-  cut_short = beam.solve(array, 0.0, Set.of([5]), steps: 9).beam
+  cut_short = plain_beam(array, 0.0, Set.of([5]), steps: 9)
   expect cut_short.has_stalled
   expect cut_short.peak_sidelobe_db is some(served) and served <= -19.94
 }
@@ -349,8 +349,8 @@ test "an array on which a search can easily creep gets the best taper" {
 test "from half a wavelength up, the amplitudes are the same unless just a grating lobe's edge shows" {
   array = Antenna { elements: 12, spacing: each(0.5, 0.8, 3.0), sidelobe_db: -30.0 }
   failed = Set<Int>.of([4])
-  expect beam.solve(array, each(-90.0, 25.0), failed).beam.weights
-    == beam.solve(array, 0.0, failed).beam.weights
+  expect plain_beam(array, each(-90.0, 25.0), failed).weights
+    == plain_beam(array, 0.0, failed).weights
 }
 
 test "the taper gives way to a grating lobe's edge" {
@@ -361,7 +361,7 @@ test "the taper gives way to a grating lobe's edge" {
     (32, 70.0, -19.48, -0.5),
   )
 
-  solved = beam.solve(half_wave(elements, -30.0), direction, Set.of([1])).beam
+  solved = plain_beam(half_wave(elements, -30.0), direction, Set.of([1]))
   expect solved.peak_sidelobe_db is some(served) and served.is_near(peak, 0.06)
   expect gain(solved.weights).is_near(expected_gain, 0.05)
 }
@@ -369,9 +369,9 @@ test "the taper gives way to a grating lobe's edge" {
 test "the taper stays before the edge is in view, and where giving way would cost too much gain" {
   array = half_wave(16, -30.0)
   (direction, peak) = each((55.0, -26.7), (70.0, -2.1), (89.99, 0.0))
-  solved = beam.solve(array, direction, Set.of([1])).beam
+  solved = plain_beam(array, direction, Set.of([1]))
   expect solved.peak_sidelobe_db is some(served) and served.is_near(peak, 0.06)
-  expect solved.weights == beam.solve(array, 0.0, Set.of([1])).beam.weights
+  expect solved.weights == plain_beam(array, 0.0, Set.of([1])).weights
 
   // The edge comes into view at 55.7 degrees.
   expect array.offsets_outside_main_lobe(55.6) == array.sidelobe_offsets(55.6)

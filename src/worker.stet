@@ -5,7 +5,7 @@ import streams
 import system
 import tasks
 import server/mailbox
-import ./antenna { Antenna, Direction }
+import ./antenna { Aim, Antenna }
 import ./owner { Canceled, Owner }
 import ./protocol
 import ./turns { Turn, Turns }
@@ -16,7 +16,7 @@ const max_waiting_beams = 65_536
 
 const byte_order_mark: [u8] = [0xEF, 0xBB, 0xBF]
 
-data BeamRequest { line: Int, direction: Direction }
+data BeamRequest { line: Int, aim: Aim }
 
 shared port Waiting = queue.Queue<BeamRequest> { handle }
 
@@ -42,8 +42,8 @@ fn dispatch(antenna: Antenna, line: Int, text: [u8], edit turn: Turn?) {
       if turn is none { turn = turns.wait_for(:reports) }
       _ = owner.send_report(turn else fail Canceled {}, line, report)
     }
-    some(:beam(direction)) => {
-      wanted = BeamRequest { line, direction }
+    some(:beam(aim)) => {
+      wanted = BeamRequest { line, aim }
       if queue.try_put(waiting, wanted) { return }
       turn = none  // The jobs may need a turn to make room.
       if not queue.put(waiting, wanted) { fail Canceled {} }
@@ -79,8 +79,8 @@ fn serve_beam(antenna: Antenna, request: BeamRequest) {
 
   _ = owner.steer(
     request.line,
-    request.direction,
-    basis => owner.solve_aside(antenna, request.direction, basis),
+    request.aim,
+    basis => owner.solve_aside(antenna, request.aim, basis),
   )
 }
 
@@ -103,10 +103,10 @@ fn handle_requests(antenna: Antenna, jobs: Size) -> io.Error? {
   read_failure
 }
 
-fn warn_of_stall(line: Int) {
+fn warn_of_stall(line: Int, doubt: LogLine) {
   claim Log.line called
 
-  Log.line("reweight: line {line}: the search stalled, so this taper may not be the best")
+  Log.line("reweight: line {line}: the search stalled, so {doubt}")
 }
 
 // Returns whether any request was refused.
@@ -136,10 +136,19 @@ fn write_replies(antenna: Antenna) -> Bool {
     }
   }
 
+  // So does a limit that such a search didn't meet.
+  claim if succeeds {
+    after owner.answer returned :replied(:unmet(_, true)) { warn_of_stall called }
+  }
+
   var has_refused = false
   owner.serve(antenna, (line, reply) => {
-    if reply is :refused(_) { has_refused = true }
-    if reply is :served(served, false) and served.has_stalled { warn_of_stall(line) }
+    if reply is :refused(_) | :unmet(_, _) { has_refused = true }
+    if reply is :served(served, false) and served.has_stalled {
+      warn_of_stall(line, "this taper may not be the best")
+    }
+
+    if reply is :unmet(_, true) { warn_of_stall(line, "this limit may be within reach") }
     io.write_stdout(protocol.encode(line, reply))
   })
 
