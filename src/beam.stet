@@ -4,7 +4,7 @@ import ./pattern
 import ./scaling
 import ./taper
 import ./weighting { Weighting }
-import ./widening { Goal }
+import ./widening { Goal, Widening }
 
 // `failed` is the set of failures that it was solved against. `peak_sidelobe_db` is none if the
 // main lobe fills the view, and `beamwidth_deg` unless both half-power points are in it.
@@ -96,8 +96,8 @@ fn Beam.new(aim: Aim, widened_pct: Percent, own: Weighting, has_stalled: Bool) -
   }
 }
 
-// `beam` is none if the limit can't be met. `weightings` are those that had to be worked out, which
-// other requests can share.
+// `beam` is none if the limit can't be met. `weightings` and `widening` are what had to be worked
+// out, which other requests can share.
 pub type Solution {
   pub readonly antenna: Antenna,
   pub readonly aim: Aim,
@@ -105,6 +105,7 @@ pub type Solution {
   pub readonly beam: Frozen<Beam>?,
   pub readonly has_stalled: Bool,
   pub readonly weightings: List<Frozen<Weighting>>,
+  pub readonly widening: Frozen<Widening>? = none,
 }
   claim has_live_element(@antenna, @failed)
   claim match @beam {
@@ -116,18 +117,25 @@ pub type Solution {
   }
 
   claim every made in @weightings { made.antenna == @antenna and made.failed == @failed }
+  claim if @widening is some(made) { made.antenna == @antenna and made.failed == @failed }
 
-// A beam can start from a weighting for its whole view, or from one for its ordinary sidelobes.
-pub fn can_start_from(
-  known: Weighting,
-  antenna: Antenna,
-  direction: Direction,
-  failed: Set<Int>,
-) -> Bool {
-  known.antenna == antenna
-    and known.failed == failed
-    and (known.is_for(antenna.offsets_outside_main_lobe(direction))
-      or known.is_for(antenna.sidelobe_offsets(direction)))
+// Work that was done for another request.
+pub type Known = nothing | weighting(Frozen<Weighting>) | widening(Frozen<Widening>)
+
+// A beam can start from a weighting for its whole view, or from one for its ordinary sidelobes. A
+// limited one can also take the end of a search for the same goal.
+pub fn can_start_from(known: Known, antenna: Antenna, aim: Aim, failed: Set<Int>) -> Bool {
+  match known {
+    :nothing => true
+    :weighting(start) => start.antenna == antenna
+      and start.failed == failed
+      and (start.is_for(antenna.offsets_outside_main_lobe(aim.direction))
+        or start.is_for(antenna.sidelobe_offsets(aim.direction)))
+    :widening(found) => found.antenna == antenna
+      and found.failed == failed
+      and aim.limit is some(limit)
+      and found.goal.bits() == Goal.new(antenna, aim.direction, limit).bits()
+  }
 }
 
 // Returns the weighting of a beam with no limit, and adds those that it works out to `made`.
@@ -135,13 +143,17 @@ fn plain_weighting(
   antenna: Antenna,
   direction: Direction,
   failed: Set<Int>,
-  known: Frozen<Weighting>?,
+  known: Known,
   steps: Size,
   edit made: List<Frozen<Weighting>>,
 ) -> Frozen<Weighting> {
-  start = known
-    else Frozen.of(weighting.solve(antenna, antenna.sidelobe_offsets(direction), failed, steps))
-  if known is none { made.push(start) }
+  start = if known is :weighting(found) {
+    found
+  } else {
+    solved = Frozen.of(weighting.solve(antenna, antenna.sidelobe_offsets(direction), failed, steps))
+    made.push(solved)
+    solved
+  }
 
   view = antenna.offsets_outside_main_lobe(direction) else return start
   if start.is_for(view) { return start }
@@ -157,11 +169,11 @@ pub fn solve(
   antenna: Antenna,
   aim: Aim,
   failed: Set<Int>,
-  known: Frozen<Weighting>? = none,
+  known: Known = :nothing,
   steps: Size = taper.max_steps,
 ) -> Solution {
   require has_live_element(antenna, failed)
-  require if known is some(start) { can_start_from(start, antenna, aim.direction, failed) }
+  require can_start_from(known, antenna, aim, failed)
 
   claim identical(result.antenna, antenna) and identical(result.aim, aim)
   claim result.failed == failed
@@ -183,13 +195,14 @@ pub fn solve(
   // It takes at most one solve for the ordinary sidelobes and one for a grating lobe's edge, and
   // repeats none that's known.
   claim taper.solve.calls.size <= match known {
-    some(start) => if start.is_for(whole_view) { 0 } else { 1 }
-    none => if identical(sidelobes, whole_view) { 1 } else { 2 }
+    :nothing => if identical(sidelobes, whole_view) { 1 } else { 2 }
+    :weighting(start) => if start.is_for(whole_view) { 0 } else { 1 }
+    :widening(_) => 0
   }
 
-  // Only a limit takes a search for a width. That's for this request, and starts from its plain
-  // beam.
-  claim widening.solve.calls.size <= if aim.limit is none { 0 } else { 1 }
+  // Only a limit takes a search for a width, and only if its end isn't known. The search is for
+  // this request, and starts from its plain beam.
+  claim widening.solve.calls.size <= if aim.limit is none or known is :widening(_) { 0 } else { 1 }
   claim before widening.solve(plain, goal, _) {
     plain.antenna == antenna
       and plain.failed == failed
@@ -201,7 +214,8 @@ pub fn solve(
   // A beam has stalled just if one of its searches has, even one that was for another direction.
   claim if succeeds {
     result.has_stalled
-      == ((known is some(start) and start.has_stalled)
+      == ((known is :weighting(start) and start.has_stalled)
+        or (known is :widening(shared_end) and shared_end.has_stalled)
         or any weighting.solve returned found { found.has_stalled }
         or any widening.solve returned found { found.has_stalled })
   }
@@ -220,15 +234,22 @@ pub fn solve(
   }
 
   var weightings = List<Frozen<Weighting>>()
-  plain = plain_weighting(antenna, aim.direction, failed, known, steps, edit weightings)
   limit = aim.limit else {
+    plain = plain_weighting(antenna, aim.direction, failed, known, steps, edit weightings)
     beam = Frozen.of(Beam.new(aim, 0, plain, plain.has_stalled))
     return Solution { antenna, aim, failed, beam, has_stalled: plain.has_stalled, weightings }
   }
 
-  searched = widening.solve(plain, Goal.new(antenna, aim.direction, limit), steps)
+  searched = if known is :widening(found) {
+    found
+  } else {
+    plain = plain_weighting(antenna, aim.direction, failed, known, steps, edit weightings)
+    Frozen.of(widening.solve(plain, Goal.new(antenna, aim.direction, limit), steps))
+  }
+
   has_stalled = searched.has_stalled
   beam =
     searched.held.map(held => Frozen.of(Beam.new(aim, held.percent, held.weighting, has_stalled)))
-  Solution { antenna, aim, failed, beam, has_stalled, weightings }
+  made = if known is :widening(_) { none } else { some(searched) }
+  Solution { antenna, aim, failed, beam, has_stalled, weightings, widening: made }
 }

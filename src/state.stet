@@ -1,8 +1,9 @@
-// The known failures, and the beams and weightings that have been solved against them.
+// The known failures, and the beams, weightings and widenings that have been solved against them.
 import lru
 import ./antenna { Aim, Antenna, Offsets }
-import ./beam { Beam, Solution }
+import ./beam { Beam, Known, Solution }
 import ./weighting { Weighting }
+import ./widening { Goal, Widening }
 
 // Roughly the memory that the cache may use. Past that, it drops the least recently used.
 const cache_bytes = 64 << 20
@@ -12,14 +13,14 @@ pub type Health = failed | repaired
 // It takes effect for all of its elements at once.
 pub data Report { health: Health, elements: List<Int> }
 
-// The failures that a beam should be solved against, and a weighting that it can start from.
-pub data Basis { failed: Set<Int>, known: Frozen<Weighting>? }
+// The failures that a beam should be solved against, and any work that it can start from.
+pub data Basis { failed: Set<Int>, known: Known }
 
 pub type Lookup = ready(Frozen<Beam>) | unsolved(Basis) | no_live_elements
 
-// Beams and weightings are in one cache, so that they share its limit.
-type CacheKey = aim(u64, (u64, Int)?) | view((u64, u64)?)
-type Cached = beam(Frozen<Beam>) | weighting(Frozen<Weighting>)
+// Beams and the work that they share are in one cache, so that they share its limit.
+type CacheKey = aim(u64, (u64, Int)?) | view((u64, u64)?) | goal((u64, Int, u64, u64))
+type Cached = beam(Frozen<Beam>) | weighting(Frozen<Weighting>) | widening(Frozen<Widening>)
 
 fn key_of(aim: Aim) -> CacheKey {
   :aim(aim.direction.bits(), aim.limit.map(limit => (limit.level_db.bits(), Int(limit.widest))))
@@ -40,6 +41,9 @@ pub type State {
       :weighting(found) => found.antenna == @antenna
         and found.failed == @failed
         and entry.key == :view(weighting.view_bits(found.view))
+      :widening(found) => found.antenna == @antenna
+        and found.failed == @failed
+        and entry.key == :goal(found.goal.bits())
     }
   }
 
@@ -83,6 +87,21 @@ fn State.weighting_for(edit self, view: Offsets?) -> Frozen<Weighting>? {
   found
 }
 
+// The most work that's been done toward this beam.
+fn State.known_for(edit self, aim: Aim) -> Known {
+  claim @failed == old @failed
+  claim beam.can_start_from(result, @antenna, aim, @failed)
+
+  if aim.limit is some(limit) {
+    goal = Goal.new(@antenna, aim.direction, limit)
+    if @cache.get(:goal(goal.bits())) is some(:widening(found)) { return :widening(found) }
+  }
+
+  start = @weighting_for(@antenna.offsets_outside_main_lobe(aim.direction))
+    else @weighting_for(@antenna.sidelobe_offsets(aim.direction))
+  if start is some(found) { :weighting(found) } else { :nothing }
+}
+
 pub fn State.look_up(edit self, aim: Aim) -> Lookup {
   claim @failed == old @failed
   claim if result is :ready(found) {
@@ -90,9 +109,7 @@ pub fn State.look_up(edit self, aim: Aim) -> Lookup {
   }
 
   claim if result is :unsolved(basis) { basis.failed == @failed }
-  claim if result is :unsolved(basis) and basis.known is some(known) {
-    beam.can_start_from(known, @antenna, aim.direction, @failed)
-  }
+  claim if result is :unsolved(basis) { beam.can_start_from(basis.known, @antenna, aim, @failed) }
 
   claim (result is :no_live_elements)
     == every element in 0..@antenna.elements { @failed.has(element) }
@@ -100,8 +117,7 @@ pub fn State.look_up(edit self, aim: Aim) -> Lookup {
   if not beam.has_live_element(@antenna, @failed) { return :no_live_elements }
   if @cache.get(key_of(aim)) is some(:beam(found)) { return :ready(found) }
 
-  known = @weighting_for(@antenna.offsets_outside_main_lobe(aim.direction))
-    else @weighting_for(@antenna.sidelobe_offsets(aim.direction))
+  known = @known_for(aim)
   :unsolved(Basis { failed: @failed, known })
 }
 
@@ -119,6 +135,16 @@ pub fn State.accept(edit self, solution: Solution) -> Bool {
   for made in solution.weightings {
     bytes = entry_bytes(made.weights.size, made.failed.size)
     _ = @cache.put(:view(weighting.view_bits(made.view)), :weighting(made), weight: bytes)
+  }
+
+  if solution.widening is some(made) {
+    // A refusal has just its failures. Otherwise there's a weighting too, with a set of its own.
+    bytes = entry_bytes(0, made.failed.size) + match made.held {
+      some(held) => entry_bytes(held.weighting.weights.size, held.weighting.failed.size)
+      none => 0
+    }
+
+    _ = @cache.put(:goal(made.goal.bits()), :widening(made), weight: bytes)
   }
 
   if solution.beam is some(solved) {

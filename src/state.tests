@@ -1,5 +1,4 @@
-import ./antenna { Direction }
-import ./helpers { plain_beam }
+import ./antenna { Direction, Limit }
 
 const array = Antenna { elements: 3, spacing: 0.5, sidelobe_db: -20.0 }
 
@@ -46,15 +45,15 @@ test "there's no beam while every element is dead" {
     and basis.failed == Set.of([1, 2])
 }
 
-// Serves a beam as a lone job does, and returns it with the number of weightings that it worked
-// out.
-fn State.serve(edit self, direction: Direction) -> (Frozen<Beam>, Size) {
-  match @look_up(Aim { direction }) {
+// Serves a beam as a lone job does, and returns it with the number of weightings and widenings that
+// it worked out.
+fn State.serve(edit self, direction: Direction, limit: Limit? = none) -> (Frozen<Beam>?, Size) {
+  match @look_up(Aim { direction, limit }) {
     :ready(found) => (found, 0)
     :unsolved(basis) => {
-      solution = beam.solve(@antenna, Aim { direction }, basis.failed, basis.known)
+      solution = beam.solve(@antenna, Aim { direction, limit }, basis.failed, basis.known)
       expect @accept(solution)
-      (solution.beam else panic("it has no limit"), solution.weightings.size)
+      (solution.beam, solution.weightings.size + if solution.widening is none { 0 } else { 1 })
     }
     :no_live_elements => panic("an element is live")
   }
@@ -79,30 +78,70 @@ test "directions that pose the same problem share their work, until the failures
   }
 }
 
+test "directions share a search under one limit, even one that fails, until the failures change" {
+  // The first limit is met by the plain weights, the second by widening, and the third isn't.
+  (level_db, is_met) = each((-15.0, true), (-32.0, true), (-80.0, false))
+  limit = Limit { level_db, widest: 100 }
+  var state = State.new(Antenna { elements: 32, spacing: 0.5, sidelobe_db: -30.0 })
+  for element in [1, 3] {
+    state.apply(Report { health: :failed, elements: [element] })
+
+    // At 57 degrees, the widest lobe would have a grating lobe's edge in view.
+    for (direction, work) in [(0.0, 2), (45.0, 0), (-20.0, 0), (57.0, 1), (-57.0, 0)] {
+      expect state.look_up(Aim { direction, limit }) is :unsolved(_)
+      (served, done) = state.serve(direction, limit)
+      expect done == work and (served is not none) == is_met
+    }
+
+    // The plain beam and other limits share just the plain weighting.
+    expect state.look_up(Aim { direction: 0.0 }) is :unsolved(_) and state.serve(0.0).1 == 0
+    expect state.serve(0.0, Limit { level_db, widest: 99 }).1 == 1
+    expect state.serve(0.0, Limit { ..limit, level_db: level_db + 1.0 }).1 == 1
+  }
+}
+
 type Element = Int where 0 <= it < 4
 type Fifteens = Int where -6 <= it <= 6
 type Twentieths = Int where 1 <= it <= 16
-type Step = break_down(Element) | mend(Element) | steer(Fifteens) | steer_both_ways(Fifteens)
+
+type Step =
+  | break_down(Element)
+  | mend(Element)
+  | steer(Fifteens, Strictness)
+  | steer_both_ways(Fifteens, Strictness)
+
+// There are few of these, so that requests often share one.
+table Strictness | limit: Limit? {
+  plain          | none
+  loose          | Limit { level_db: -8.0, widest: 100 }
+  narrow         | Limit { level_db: -22.0, widest: 20 }
+  wide           | Limit { level_db: -22.0, widest: 300 }
+}
+
 type Steps = List<Step> where it.size <= 24
 
-test "a beam is the same whatever was asked before it" (spacing: Twentieths, steps: Steps) {
+test "a beam or an unmet limit is the same whatever was asked before it" (
+  spacing: Twentieths,
+  steps: Steps,
+) {
   six = Antenna { elements: 6, spacing: F64(spacing) / 20.0, sidelobe_db: -20.0 }
   var state = State.new(six)
   for step in steps {
     match step {
       :break_down(element) => state.apply(Report { health: :failed, elements: [element] })
       :mend(element) => state.apply(Report { health: :repaired, elements: [element] })
-      :steer(fifteens) => state.expect_as_if_first(F64(15 * fifteens))
-      :steer_both_ways(fifteens) => for sign in [1, -1] {
-        state.expect_as_if_first(F64(15 * sign * fifteens))
+      :steer(fifteens, strictness) => state.expect_as_if_first(F64(15 * fifteens), strictness.limit)
+      :steer_both_ways(fifteens, strictness) => for sign in [1, -1] {
+        state.expect_as_if_first(F64(15 * sign * fifteens), strictness.limit)
       }
     }
   }
 }
 
-fn State.expect_as_if_first(edit self, direction: Direction) {
-  (served, _) = @serve(direction)
-  expect served == plain_beam(@antenna, direction, Set.of(@failed.keys().sorted()))
+fn State.expect_as_if_first(edit self, direction: Direction, limit: Limit?) {
+  (served, _) = @serve(direction, limit)
+  expect served
+    == beam.solve(@antenna, Aim { direction, limit }, Set.of(@failed.keys().sorted())).beam
 }
 
 // An array this short has no sidelobes in view, so even a beam of many elements is quick to solve.
@@ -149,6 +188,19 @@ test "a shared weighting counts toward the cache's limit" {
   })
 
   expect costs[0] - costs[1] >= 8 * 65_535
+}
+
+test "a shared search for a width counts toward the cache's limit" {
+  // The first limited beam's search keeps 8 bytes for each element, and the second shares it.
+  var state = State.new(short_array(4096))
+  state.add_beams(0, 1)
+  costs = [1, -1].map(n => {
+    free = state.cache.free_weight
+    _ = state.serve(nth_direction(n), Limit { level_db: -30.0, widest: 100 })
+    free - state.cache.free_weight
+  })
+
+  expect costs[0] - costs[1] >= 8 * 4096
 }
 
 test "tiny beams count for more than their weights and phases" {

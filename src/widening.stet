@@ -27,6 +27,10 @@ pub fn Goal.new(antenna: Antenna, direction: Direction, limit: Limit) -> Goal {
   Goal { level_db: limit.level_db, widest, outside }
 }
 
+pub fn Goal.bits(self) -> (u64, Int, u64, u64) {
+  (@level_db.bits(), @widest, @outside.low.bits(), @outside.high.bits())
+}
+
 // Where the main lobe's width ends, or the view does, or the offsets that a grating lobe covers.
 fn Goal.edge(self, antenna: Antenna, percent: Int) -> F64 {
   min(widened(antenna.main_lobe_edge(), percent), @outside.low)

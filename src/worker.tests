@@ -50,20 +50,24 @@ fn limited(direction: antenna.Direction, level_db: antenna.SidelobeLevel) -> Aim
 }
 
 test "a stalled search for a width warns, whether or not it met the limit" with scenarios {
-  // Line 2 is rightly refused, and doesn't warn.
+  // Line 2 is rightly refused, and doesn't warn. Lines 5 and 6 share stalled searches.
   requests: List<(Int, Aim, Size)> = [
     (1, limited(10.0, -40.0), 1000),
     (2, limited(10.0, -80.0), 1000),
     (3, limited(10.0, -41.0), 0),
     (4, limited(10.0, -42.0), 12),
+    (5, limited(-10.0, -41.0), 1000),
+    (6, limited(-10.0, -42.0), 1000),
   ]
   scenarios.run(() => serve_with_step_limits(requests), autostart: false, () => {
     ended = run_command("")
     expect ended.stdout.lines().map(reply => reply.contains("limit_unmet"))
-      == [false, true, true, false]
+      == [false, true, true, false, true, false]
     expect ended.stderr == """
       reweight: line 3: the search stalled, so this limit may be within reach
       reweight: line 4: the search stalled, so this taper may not be the best
+      reweight: line 5: the search stalled, so this limit may be within reach
+      reweight: line 6: the search stalled, so this taper may not be the best
 
       """
   })
