@@ -13,10 +13,14 @@ fn level_toward(array: Antenna, beam: Beam, sine: F64) -> F64 {
   20.0 * real.hypot(imaginary).log10()
 }
 
+// In sines.
+fn half_width_of(array: Antenna, beam: Beam) -> F64 {
+  array.main_lobe_edge() / (math.tau * array.spacing) * F64(100 + beam.widened_pct) / 100.0
+}
+
 // Sweeps the sky from each edge of the main lobe to the horizon.
 fn swept_peak_sidelobe(array: Antenna, beam: Beam) -> F64? {
-  center = beam.direction.to_radians().sin()
-  half_width = array.main_lobe_edge() / (math.tau * array.spacing)
+  (center, half_width) = (beam.direction.to_radians().sin(), half_width_of(array, beam))
   var levels = List<F64>()
   for side in [-1.0, 1.0] {
     edge = center + side * half_width
@@ -27,6 +31,25 @@ fn swept_peak_sidelobe(array: Antenna, beam: Beam) -> F64? {
   }
 
   (try levels.max()) - level_toward(array, beam, center)
+}
+
+// The same, with all that's beyond a dip inside the main lobe's width.
+fn swept_peak_with_hidden(array: Antenna, beam: Beam) -> F64? {
+  (center, half_width) = (beam.direction.to_radians().sin(), half_width_of(array, beam))
+  peak = level_toward(array, beam, center)
+  var levels = List<F64>()
+  if swept_peak_sidelobe(array, beam) is some(outside) { levels.push(outside) }
+  for end in [max(center - half_width, -1.0), min(center + half_width, 1.0)] {
+    var last = 0.0, has_risen = false
+    for step in 1..=1000 {
+      level = level_toward(array, beam, center + (end - center) * F64(step) / 1000.0) - peak
+      if level > last + 1e-9 { has_risen = true }
+      if has_risen { levels.push(level) }
+      last = level
+    }
+  }
+
+  levels.max()
 }
 
 // Sweeps the sky from the beam toward one horizon, and returns the angle at which half is lost.
@@ -42,7 +65,11 @@ fn swept_half_power(array: Antenna, beam: Beam, horizon: F64) -> F64? {
 
 // Each sweep may overshoot by its step, and the two steps add up to 0.05 degrees.
 fn expect_true_costs(array: Antenna, beam: Beam) {
-  peak = level_toward(array, beam, beam.direction.to_radians().sin())
+  (center, half_width) = (beam.direction.to_radians().sin(), half_width_of(array, beam))
+  expect beam.main_lobe_deg.0.to_radians().sin().is_near(max(center - half_width, -1.0), 1e-9)
+  expect beam.main_lobe_deg.1.to_radians().sin().is_near(min(center + half_width, 1.0), 1e-9)
+
+  peak = level_toward(array, beam, center)
   expect beam.gain_db.is_near(peak - 10.0 * F64(array.elements).log10(), 1e-9)
   match (swept_half_power(array, beam, -90.0), swept_half_power(array, beam, 90.0)) {
     (some(low), some(high)) =>
@@ -78,6 +105,52 @@ test "a beam keeps its rules, and a sweep of the sky finds the predicted sidelob
   }
 
   expect_true_costs(array, beam)
+}
+
+type Thousandths = Int where -50_000 <= it <= -1
+
+test "a sweep of the sky finds a limited beam's predicted sidelobe, and nothing over its limit" (
+  failures: List<Element>,
+  degrees: Degrees,
+  spacing: Tenths,
+  thousandths: Thousandths,
+  widest: Percent,
+) {
+  array = Antenna { elements: 10, spacing: F64(spacing) / 15.0, sidelobe_db: -25.0 }
+  failed = Set<Int>.of(failures.first_items(3))
+  limit = Limit { level_db: F64(thousandths) / 1000.0, widest }
+  served = solve(array, Aim { direction: F64(degrees), limit }, failed).beam
+
+  plain = plain_beam(array, F64(degrees), failed)
+  if (swept_peak_with_hidden(array, plain) else -F64.infinity()) <= limit.level_db - 0.01 {
+    expect served is some(same) and same.weights == plain.weights and same.widened_pct == 0
+  }
+
+  beam = served else return
+  expect beam.widened_pct <= widest
+  match swept_peak_with_hidden(array, beam) {
+    some(swept) => expect swept <= limit.level_db
+      and beam.peak_sidelobe_db is some(predicted)
+      and predicted.is_near(swept, 0.005)
+    none => expect beam.peak_sidelobe_db is none
+  }
+
+  expect_true_costs(array, beam)
+}
+
+test "the ends of every range give a beam under its limit, or none" {
+  array = Antenna {
+    elements: each(2, 9),
+    spacing: each(1e-300, 0.3, 0.5, 1e6),
+    sidelobe_db: each(-80.0, -1e-300),
+  }
+
+  limit = Limit { level_db: each(-80.0, -1e-300), widest: each(0, 300) }
+  solved = solve(array, Aim { direction: each(-90.0, 0.0), limit }, each(Set<Int>(), Set.of([1])))
+  expect not solved.has_stalled
+  if solved.beam?.peak_sidelobe_db is some(level) {
+    expect level.is_finite() and level < limit.level_db
+  }
 }
 
 test "a half-power point that's exactly on the horizon is in view" {
