@@ -13,3 +13,8 @@ printf 'fail 5\nbeam 0\n' | "$PROGRAM" --elements 1024 --spacing 0.3 |
   grep -E -o '"peak_sidelobe_db":-(30|29\.9[4-9]),'
 printf 'fail 5\nbeam 86\n' | "$PROGRAM" --elements 1024 |
   grep -E -o '"peak_sidelobe_db":-(28|27\.9[2-9]),'
+
+# Each of these takes a whole search for a width.
+printf 'fail 5 40\nbeam 20 limit -35\n' | "$PROGRAM" --elements 1024 |
+  grep -E -o '"peak_sidelobe_db":-35(\.0[0-9])?,.*"widened_pct":15,'
+printf 'fail 5 40\nbeam 20 limit -80\n' | "$PROGRAM" --elements 1024 | grep -o limit_unmet

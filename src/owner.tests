@@ -1,8 +1,7 @@
 import concurrency_check { Call, Timing }
 import sim
 import tasks
-import ./antenna { Direction }
-import ./helpers { plain_beam }
+import ./antenna { Direction, Limit }
 import ./turns { Turns }
 
 const array = Antenna { elements: 3, spacing: 0.5, sidelobe_db: -20.0 }
@@ -25,10 +24,13 @@ fn with_owner<R: Owned>(callers: concurrent fn() -> R fails Canceled) -> (R, Lis
   (result, published)
 }
 
-fn steer_slowly(line: Int, direction: Direction) -> Reply {
-  steer(line, Aim { direction }, basis => {
+// At 20 degrees, the array can only meet this while all of its elements are live.
+const strict = Limit { level_db: -10.0, widest: 100 }
+
+fn steer_slowly(line: Int, direction: Direction, limit: Limit? = none) -> Reply {
+  steer(line, Aim { direction, limit }, basis => {
     _ = tasks.sleep(20ms)
-    solve_aside(array, Aim { direction }, basis)
+    solve_aside(array, Aim { direction, limit }, basis)
   })
 }
 
@@ -69,6 +71,22 @@ test "a beam is refused if the last element dies while it's solved" {
   expect published is [(0, :acknowledged(_)), (1, :refused(:no_live_elements))]
 }
 
+test "a limit that was unmet is tried again if a repair overtakes its search" {
+  (_, published) = with_owner(() => {
+    _ = send(:failed, [0])
+    tasks.all(
+      () => steer_slowly(1, 20.0, strict),
+      () => {
+        _ = tasks.sleep(10ms)
+        send(:repaired, [0])
+      },
+    )
+  })
+
+  expect published is [(0, :acknowledged(_)), (0, :acknowledged(_)), (1, :served(served, false))]
+    and served.failed.is_empty()
+}
+
 test "a beam is served even if a report tries to overtake every solve" {
   (reply, published) = with_owner(() => steer(1, Aim { direction: 10.0 }, basis => {
     // The third report is still waiting for its turn when its time is up.
@@ -83,15 +101,21 @@ test "a beam is served even if a report tries to overtake every solve" {
 
 // A report of two elements shows whether a beam can see half of one.
 type Element = Int where 0 <= it < 3
-type Step = break_down(Element, Element) | mend(Element, Element) | left | right
+
+type Step =
+  | break_down(Element, Element)
+  | mend(Element, Element)
+  | left(is_limited: Bool)
+  | right(is_limited: Bool)
+
 type Steps = List<Step> where it.size <= 5
 
 fn perform(step: Step) -> Reply {
   match step {
     :break_down(a, b) => send(:failed, [a, b])
     :mend(a, b) => send(:repaired, [a, b])
-    :left => steer_slowly(1, -20.0)
-    :right => steer_slowly(1, 20.0)
+    :left(is_limited) => steer_slowly(1, -20.0, if is_limited { strict } else { none })
+    :right(is_limited) => steer_slowly(1, 20.0, if is_limited { strict } else { none })
   } catch _ {
     panic("nothing cancels a call here")
   }
@@ -107,8 +131,16 @@ fn fits(edit is_dead: [Bool; 3], call: Call<Step, Reply>) -> Bool {
   }
 
   if is_dead.all(flag => flag) { return call.result is some(:refused(:no_live_elements)) }
+
+  is_limited = call.request is :left(true) | :right(true)
+  if is_limited and is_dead.any(flag => flag) {
+    return call.result is some(:unmet(failed, false))
+      and [0, 1, 2].all(i => failed.has(i) == is_dead[i])
+  }
+
   some(:served(served, _)) = call.result else return false
-  served.direction == (if call.request is :left { -20.0 } else { 20.0 })
+  served.direction == (if call.request is :left(_) { -20.0 } else { 20.0 })
+    and (served.limit is not none) == is_limited
     and [0, 1, 2].all(
       i => served.failed.has(i) == is_dead[i] and (served.weights[i] == 0.0) == is_dead[i]
     )
@@ -128,11 +160,12 @@ test "concurrent beams match some order of the reports" (callers: [Steps; 3]) {
   var acknowledged = Set<Int>()
   for (_, reply) in published {
     if reply is :acknowledged(failed) { acknowledged = failed }
+    if reply is :unmet(failed, _) { expect failed == acknowledged }
     if reply is :served(served, _) {
       expect served.failed == acknowledged
 
       // The two directions share their solves, and that mustn't show.
-      expect served == plain_beam(array, served.direction, acknowledged)
+      expect beam.solve(array, served.aim(), acknowledged).beam == served
     }
   }
 }

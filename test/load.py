@@ -20,8 +20,9 @@ def start(*options):
 def run(lines, *options):
     process = start(*options)
     output, warnings = process.communicate("".join(line + "\n" for line in lines), timeout=300)
-    assert process.returncode == 0 and warnings == "", warnings
     replies = [json.loads(line) for line in output.splitlines()]
+    is_any_unmet = any(reply.get("code") == "limit_unmet" for reply in replies)
+    assert process.returncode == int(is_any_unmet) and warnings == "", warnings
     check_rules(lines, replies)
     return replies
 
@@ -31,11 +32,15 @@ def check_rules(lines, replies):
     failed = set()
     for reply in replies:
         kind, *words = lines[reply["line"] - 1].split()
-        if kind == "beam":
+        if reply["type"] == "error":
+            assert reply["code"] == "limit_unmet" and "limit" in words
+        elif kind == "beam":
             weights = reply["weights"]
             assert reply["direction_deg"] == float(words[0])
             assert {n for n, weight in enumerate(weights) if weight == 0} == failed
             assert abs(math.fsum(weight * weight for weight in weights) - 1) < 1e-12
+            if "limit" in words:
+                assert reply["peak_sidelobe_db"] <= reply["limit_db"] == float(words[2])
         elif kind == "fail":
             failed |= set(map(int, words))
         else:
@@ -47,7 +52,7 @@ def swept_peak_sidelobe(beam, design_db):
     """Sweeps the sky for a half-wave array, outside the Dolph-Chebyshev main lobe."""
     weights = [cmath.rect(w, math.radians(p)) for w, p in zip(beam["weights"], beam["phases_deg"])]
     stretch = math.cosh(math.acosh(10 ** (-design_db / 20)) / (len(weights) - 1))
-    half_width = 2 * math.acos(1 / stretch) / math.pi
+    half_width = 2 * math.acos(1 / stretch) / math.pi * (1 + beam.get("widened_pct", 0) / 100)
     center = math.sin(math.radians(beam["direction_deg"]))
 
     def field(sine):
@@ -73,9 +78,37 @@ def test_mixed_traffic():
     run(lines, "-n", "32", "-j", "4")
 
 
-def test_beams_are_served_while_reports_never_stop():
+def test_limited_beams_are_the_same_whatever_else_is_going_on():
+    rng = random.Random(4)
+    limits = ["", " limit -20", " limit -30", " limit -30 widen 10", " limit -45 widen 300"]
+    lines = [
+        f"beam {rng.choice([-55, -20, 0, 20, 55])}{rng.choice(limits)}"
+        if rng.random() < 0.8
+        else f"{rng.choice(['fail', 'repair'])} {rng.choice([1, 4, 14])}"
+        for _ in range(60)
+    ]
+
+    # Each batch waits for its replies, or all the reports would overtake all the beams.
+    process = start("-n", "32", "-j", "4")
+    replies = []
+    for first in range(0, len(lines), 10):
+        process.stdin.write("".join(line + "\n" for line in lines[first : first + 10]))
+        process.stdin.flush()
+        replies += [json.loads(process.stdout.readline()) for _ in range(10)]
+    assert process.communicate() == ("", "")
+    check_rules(lines, replies)
+    assert {reply["type"] for reply in replies} == {"ack", "beam", "error"}
+
+    for reply in replies:
+        if reply["type"] != "ack":
+            reports = [f"fail {element}" for element in reply["failed"]]
+            alone = run(reports + [lines[reply["line"] - 1]], "-n", "32")[-1]
+            assert {**reply, "line": 0, "cached": 0} == {**alone, "line": 0, "cached": 0}
+
+
+def test_beams_are_served_while_reports_never_stop(limit=""):
     process = start("-n", "128", "-j", "4")
-    lines = [f"beam {degrees}" for degrees in range(8)]
+    lines = [f"beam {degrees}{limit}" for degrees in range(8)]
     all_served = threading.Event()
 
     def report_without_pause():
@@ -119,6 +152,14 @@ def test_prediction_matches_a_sweep():
     assert abs(beam["peak_sidelobe_db"] - swept_peak_sidelobe(beam, -35)) < 0.01
 
 
+def test_a_limit_holds_on_a_large_array():
+    for limit in [-38, -80]:
+        beam = run(["fail 7 40", f"beam 25 limit {limit} widen 300"], "-n", "300")[-1]
+        swept = swept_peak_sidelobe(beam, -30)
+        assert beam["widened_pct"] > 0 and swept <= limit
+        assert abs(beam["peak_sidelobe_db"] - swept) < 0.01
+
+
 def test_a_large_array_converges():
     [healthy] = run(["beam 0"], "-n", "512", "--sidelobe", "-80")
     assert healthy["peak_sidelobe_db"] == -80
@@ -158,6 +199,18 @@ def test_a_scan_costs_about_one_solve_for_each_job(jobs):
     assert all(beam["weights"] == alone["weights"] and not beam["cached"] for beam in beams)
 
 
+def test_a_scan_under_a_limit_costs_about_one_search_for_each_job(jobs, limit, kind):
+    options = ["-n", "256", "-j", str(jobs)]
+    one_search, [_, alone] = processor_seconds(["fail 5 40", f"beam 0 limit {limit}"], *options)
+    scan = ["fail 5 40"] + [f"beam {degrees} limit {limit}" for degrees in range(-45, 46)]
+    seconds, [_, *replies] = processor_seconds(scan, *options)
+
+    # That leaves room for a busy machine. Without sharing, it would take 91 searches.
+    assert seconds < 4 * jobs * one_search, f"{seconds} s, where one search took {one_search} s"
+    assert all(reply["type"] == kind and not reply.get("cached") for reply in replies)
+    assert all(reply.get("weights") == alone.get("weights") for reply in replies)
+
+
 def test_requests_before_a_failed_read_get_their_replies():
     lines = ["fail 3", "beam 0", "beam 10", "beam 20"]
     ours, theirs = socket.socketpair()
@@ -172,13 +225,18 @@ def test_requests_before_a_failed_read_get_their_replies():
 
 
 test_mixed_traffic()
+test_limited_beams_are_the_same_whatever_else_is_going_on()
 test_beams_are_served_while_reports_never_stop()
+test_beams_are_served_while_reports_never_stop(" limit -33")
 test_a_backlog_longer_than_the_queue()
 test_a_full_queue_drains_while_reports_overtake_the_solves()
 test_prediction_matches_a_sweep()
+test_a_limit_holds_on_a_large_array()
 test_a_large_array_converges()
 test_one_dead_element_gets_the_best_taper()
 test_a_beam_just_short_of_a_grating_lobes_peak()
 test_a_scan_costs_about_one_solve_for_each_job(1)
 test_a_scan_costs_about_one_solve_for_each_job(4)
+test_a_scan_under_a_limit_costs_about_one_search_for_each_job(4, -35, "beam")
+test_a_scan_under_a_limit_costs_about_one_search_for_each_job(1, -80, "error")
 test_requests_before_a_failed_read_get_their_replies()

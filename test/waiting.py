@@ -52,9 +52,9 @@ class Worker:
         return json.loads(self.process.stdout.readline())
 
 
-def test_a_report_does_not_wait_for_a_solve(cores):
+def test_a_report_does_not_wait_for_a_solve(cores, limit=""):
     with Worker("-n", HUGE, "-j", "2", cores=cores) as worker:
-        worker.send("beam 0", "beam 10")
+        worker.send(f"beam 0{limit}", f"beam 10{limit}")
         for element in range(3):
             time.sleep(0.1)  # The solves have to begin before the report is read.
             worker.send(f"fail {element}")
@@ -125,6 +125,7 @@ def test_a_failure_is_not_held_up_by_any_traffic(seed):
 
 test_a_report_does_not_wait_for_a_solve(cores=1)
 test_a_report_does_not_wait_for_a_solve(cores=4)
+test_a_report_does_not_wait_for_a_solve(cores=1, limit=" limit -40")
 test_the_number_of_jobs(1, "--jobs", "1", cores=2)
 test_the_number_of_jobs(3, "--jobs", "3", cores=2)
 test_the_number_of_jobs(2, cores=2)
