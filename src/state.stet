@@ -122,7 +122,7 @@ pub fn State.look_up(edit self, aim: Aim) -> Lookup {
 }
 
 // Estimates the memory of an entry that holds this many numbers and failures.
-fn entry_bytes(numbers: Int, failures: Size) -> Int { 256 + 8 * numbers + 32 * failures }
+fn entry_bytes(numbers: Int, failures: Size) -> Int { 384 + 8 * numbers + 32 * failures }
 
 // Caches a solution and returns true, unless the failures have changed since it was looked up.
 pub fn State.accept(edit self, solution: Solution) -> Bool {

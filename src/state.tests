@@ -204,7 +204,7 @@ test "a shared search for a width counts toward the cache's limit" {
 }
 
 test "tiny beams count for more than their weights and phases" {
-  // Each really takes about 300 bytes, of which those are 32.
+  // Each really takes about 400 bytes, of which those are 32.
   var state = State.new(short_array(2))
   state.add_beams(0, 300_001)
   expect 150_000 <= state.cache.size() <= 300_000
