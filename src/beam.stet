@@ -72,17 +72,31 @@ pub fn has_live_element(antenna: Antenna, failed: Set<Int>) -> Bool {
 
 pub fn Beam.aim(self) -> Aim { Aim { direction: @direction, limit: @limit } }
 
-fn Beam.new(aim: Aim, widened_pct: Percent, own: Weighting, has_stalled: Bool) -> Beam {
-  proved require has_live_element(own.antenna, own.failed)
+fn Beam.new(
+  antenna: Antenna,
+  aim: Aim,
+  failed: Set<Int>,
+  widened_pct: Percent,
+  own: Weighting,
+  has_stalled: Bool,
+) -> Beam {
+  proved require has_live_element(antenna, failed), own.antenna == antenna, own.failed == failed
   proved require keeps_to(aim.limit, widened_pct, own.peak_sidelobe_db)
 
-  (antenna, direction) = (own.antenna, aim.direction)
+  claim identical(result.antenna, antenna) and identical(result.aim(), aim)
+  claim identical(result.failed, failed) and result.widened_pct == widened_pct
+  claim identical(result.weights, own.weights)
+  claim identical(result.peak_sidelobe_db, own.peak_sidelobe_db)
+  claim identical(result.phases, antenna.steering_phases(aim.direction))
+  claim result.has_stalled == has_stalled
+
+  direction = aim.direction
   Beam {
     antenna,
     direction,
     limit: aim.limit,
     widened_pct,
-    failed: own.failed,
+    failed,
     weights: own.weights,
     phases: antenna.steering_phases(direction),
     peak_sidelobe_db: own.peak_sidelobe_db,
@@ -147,6 +161,14 @@ fn plain_weighting(
   steps: Size,
   edit made: List<Frozen<Weighting>>,
 ) -> Frozen<Weighting> {
+  proved require made.is_empty()
+  proved require if known is :weighting(start) {
+    start.antenna == antenna and start.failed == failed
+  }
+
+  claim result.antenna == antenna and result.failed == failed
+  claim every one in made { one.antenna == antenna and one.failed == failed }
+
   start = if known is :weighting(found) {
     found
   } else {
@@ -236,7 +258,7 @@ pub fn solve(
   var weightings = List<Frozen<Weighting>>()
   limit = aim.limit else {
     plain = plain_weighting(antenna, aim.direction, failed, known, steps, edit weightings)
-    beam = Frozen.of(Beam.new(aim, 0, plain, plain.has_stalled))
+    beam = Frozen.of(Beam.new(antenna, aim, failed, 0, plain, plain.has_stalled))
     return Solution { antenna, aim, failed, beam, has_stalled: plain.has_stalled, weightings }
   }
 
@@ -248,8 +270,9 @@ pub fn solve(
   }
 
   has_stalled = searched.has_stalled
-  beam =
-    searched.held.map(held => Frozen.of(Beam.new(aim, held.percent, held.weighting, has_stalled)))
   made = if known is :widening(_) { none } else { some(searched) }
-  Solution { antenna, aim, failed, beam, has_stalled, weightings, widening: made }
+  unmet = Solution { antenna, aim, failed, beam: none, has_stalled, weightings, widening: made }
+  held = searched.held else return unmet
+  beam = Frozen.of(Beam.new(antenna, aim, failed, held.percent, held.weighting, has_stalled))
+  Solution { ..unmet, beam }
 }

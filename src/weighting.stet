@@ -91,7 +91,7 @@ fn from_taper(
 // Solves the taper that's best for all of these offsets.
 pub fn solve(antenna: Antenna, view: Offsets?, failed: Set<Int>, steps: Size) -> Weighting {
   claim identical(result.antenna, antenna) and identical(result.view, view)
-  claim result.failed == failed
+  claim identical(result.failed, failed)
 
   // The taper is solved once, for this array and view, and with just the live elements.
   claim if succeeds { taper.solve.calls.size == 1 }
@@ -146,6 +146,10 @@ pub fn first_under_limit(
 
 // The same weights, with the prediction for another view.
 pub fn Weighting.seen_in(self, view: Offsets?) -> Weighting {
+  claim identical(result.antenna, @antenna) and identical(result.failed, @failed)
+  claim identical(result.view, view) and identical(result.weights, @weights)
+  claim result.has_stalled == @has_stalled
+
   Weighting { ..self, view, peak_sidelobe_db: peak_sidelobe_db(@weights, view) }
 }
 
@@ -163,7 +167,7 @@ fn Weighting.gives_way_to(self, other: Weighting) -> Bool {
 // Takes a weighting for the ordinary sidelobes to a view that has some of a grating lobe too.
 pub fn Weighting.with_grating_lobe(self, view: Offsets, steps: Size) -> Weighting {
   claim identical(result.antenna, @antenna) and identical(result.view, some(view))
-  claim result.failed == @failed
+  claim identical(result.failed, @failed)
 
   // The choice rests on both searches, so a stall in either is passed on.
   claim if succeeds {

@@ -91,7 +91,7 @@ fn Goal.check(self, candidate: Weighting, percent: Percent) -> Held? {
 // `plain` is the weighting of the same beam with no limit.
 pub fn solve(plain: Weighting, goal: Goal, steps: Size) -> Widening {
   claim identical(result.antenna, plain.antenna) and identical(result.goal, goal)
-  claim result.failed == plain.failed
+  claim identical(result.failed, plain.failed)
 
   // The plain weights are served just as they are, with no search, if they meet the limit.
   claim if goal.check(plain, 0) returns some(_) {
