@@ -13,7 +13,7 @@ pub fn Goal.new(antenna: Antenna, direction: Direction, limit: Limit) -> Goal {
 
   (edge, visible) = (antenna.main_lobe_edge(), antenna.last_offset(direction))
 
-  // Past this, a grating lobe's edge is as high as the main lobe's, so widening is no help.
+  // A grating lobe shows the pattern from this offset on, so widening past it is no help.
   gap = antenna.gap_to_grating_lobe(direction)
 
   var widest: Percent = 0
@@ -31,7 +31,7 @@ pub fn Goal.bits(self) -> (u64, Int, u64, u64) {
   (@level_db.bits(), @widest, @outside.low.bits(), @outside.high.bits())
 }
 
-// Where the main lobe's width ends, or the view does, or the offsets that a grating lobe covers.
+// The offset at which the main lobe's width ends, unless the horizon or the gap comes first.
 fn Goal.edge(self, antenna: Antenna, percent: Int) -> F64 {
   min(widened(antenna.main_lobe_edge(), percent), @outside.low)
 }
