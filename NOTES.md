@@ -1,11 +1,10 @@
 # Notes
 
 ## Open questions about the spec
-- **Does a sidelobe inside the main lobe's width count against the plain beam's weights too?** Taken
-  as yes, since a limited beam's peak includes it. Such weights don't meet the limit, so the search
-  goes on from 0%.
-- **Is a peak over its limit if only its rounding is?** Taken as yes, so that no reply shows a peak
-  above its `limit_db`. A plain beam at -27.214 dB, which reads -27.21, doesn't meet a limit of -27.212.
+- **What if switching weights off for `--range` takes a beam over its limit?** Rule 9 outranks the
+  ticket, so the error is `limit_unmet`. No other taper or width is tried, since the ticket starts from
+  the one that's served without the option, though another might meet both. With 16 elements and
+  `--range 10`, `beam 0 limit -25` is refused, as it would be at -22.99 dB.
 
 ## Rules that must always hold
 1. A beam is solved against one set of known failures, never a mix of two.
@@ -19,12 +18,13 @@
 8. A beam or a `limit_unmet` depends only on the options, its request and the failures in its reply,
    whatever was asked before it.
 9. A beam that's served with a limit is never over it, by any margin.
+10. With `--range`, each weight in a beam is either exactly 0 or within DB of the largest.
 
 They all cover limited beams too.
 
 ## Which beam is served under a limit
 1. The plain beam's weights, widened by 0%, if they meet the limit. They have to be 0.001 dB under it,
-   which is how closely a peak is measured.
+   which is how closely a peak is measured. Step 4 counts against them too.
 2. Otherwise the main lobe's width, in sines, grows by the least whole percent, from 0, at which some
    taper holds everything in view outside it at or under the limit. Grating lobes count, whatever that
    costs in gain. A width whose lowest peak is within 0.1 dB of the limit may be passed over. Widening
@@ -35,6 +35,19 @@ They all cover limited beams too.
    rounding doesn't count.
 5. If no allowed width will do, or the taper from step 3 fails step 4, the error is `limit_unmet`. With
    every element dead, it's `no_live_elements`.
+
+A peak is over its limit even if only its rounding is. A plain beam at -27.214 dB, which reads -27.21,
+doesn't meet a limit of -27.212.
+
+## Switching off weak elements
+- With `--range DB`, the taper and its width are chosen just as they are without it. The other rules on
+  gain, sidelobes and grating lobes are about that taper.
+- Each weight that's more than DB under the largest then becomes exactly 0, and the rest are scaled in
+  proportion. One that's exactly DB under stays, so levels get up to 1e-12 dB of room for rounding.
+- If none is switched off, the reply is just as it is without the option. Otherwise its peak, gain and
+  beamwidth are those of the new weights, and its main lobe and phases stay.
+- A limited beam's new weights have to meet the limit too, with any dip of their own.
+- An element that's switched off hasn't failed, and another beam may use it.
 
 ## Other rules
 - The array is one line of evenly spaced, isotropic elements with no coupling.
