@@ -14,6 +14,9 @@ pub type Spacing = F64 where 0.0 < it <= 1e6, "must be above 0 and at most 10000
 // In dB relative to the beam's peak. Below this range, the solver runs out of precision.
 pub type SidelobeLevel = F64 where -80.0 <= it < 0.0, "must be at least -80 and below 0"
 
+// How far an attenuator reaches, in dB under the largest weight.
+pub type Range = F64 where 0.0 < it <= 120.0, "must be above 0 and at most 120"
+
 // In degrees from broadside, and positive toward the last element.
 pub type Direction = F64 where -90.0 <= it <= 90.0
 

@@ -1,0 +1,43 @@
+// Switches off the elements whose weights are too weak for their attenuators to set.
+import ./antenna { Range, ratio_at }
+import ./scaling
+
+// The largest weight over the weakest one that can be set.
+type Ratio = F64 where 1.0 <= it <= 1.1e6
+
+fn ratio_of(range_db: Range) -> Ratio { ratio_at(-range_db) }
+
+// Each weight is exactly zero, or within the range of every other. The slack is under 1e-12 dB.
+pub spec fn can_set(weights: [F64], range_db: Range?) -> Bool {
+  range = range_db else return true
+  every weight in weights {
+    weight == 0.0 or every other in weights { other <= weight * ratio_of(range) * (1.0 + 1e-13) }
+  }
+}
+
+// The extra hair keeps rounding from switching off a weight that's exactly at the end of the range.
+fn is_too_weak(weight: F64, largest: F64, ratio: Ratio) -> Bool {
+  weight * ratio * (1.0 + 1e-14) < largest
+}
+
+// Takes weights whose squares add up to one. Returns none if they can all be set as they are.
+pub fn trim(weights: [F64], range_db: Range) -> List<F64>? {
+  require every weight in weights { 0.0 <= weight <= 1.001 }
+
+  claim can_set(result else weights, range_db)
+  claim if result is some(trimmed) {
+    trimmed.size == weights.size
+      and (scaling.sum_of_squares(trimmed) - 1.0).abs() <= 1e-9
+      and every i in 0..weights.size {
+        if weights[i] == 0.0 { trimmed[i] == 0.0 }
+      }
+  }
+
+  ratio = ratio_of(range_db)
+  largest = weights.max() else panic("an array has elements")
+  if weights.all(weight => weight == 0.0 or not is_too_weak(weight, largest, ratio)) { return none }
+
+  scaling.to_unit_power(weights.map(weight => {
+    if is_too_weak(weight, largest, ratio) { 0.0 } else { weight }
+  }))
+}
