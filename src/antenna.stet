@@ -20,8 +20,14 @@ pub type Range = F64 where 0.0 < it <= 120.0, "must be above 0 and at most 120"
 // In degrees from broadside, and positive toward the last element.
 pub type Direction = F64 where -90.0 <= it <= 90.0
 
-// `sidelobe_db` is the level that the healthy array is designed for.
-pub data Antenna { elements: ElementCount, spacing: Spacing, sidelobe_db: SidelobeLevel }
+// `sidelobe_db` is the level that the healthy array is designed for. `range_db` is none if its
+// attenuators can set any weight.
+pub data Antenna {
+  elements: ElementCount,
+  spacing: Spacing,
+  sidelobe_db: SidelobeLevel,
+  range_db: Range? = none,
+}
 
 // How much a main lobe is widened, in sines.
 pub type Percent = Int where 0 <= it <= 300

@@ -1,5 +1,6 @@
 // A solved beam. Only `solve` can make one, and nothing can change it afterward.
 import ./antenna { Aim, Antenna, Direction, Limit, Percent, widened }
+import ./attenuator
 import ./pattern
 import ./scaling
 import ./taper
@@ -36,6 +37,9 @@ pub type Beam {
 
   // The squares of the weights add up to one.
   claim (scaling.sum_of_squares(@weights) - 1.0).abs() <= 1e-9
+
+  // Each weight is exactly zero, or within the attenuators' range of the largest.
+  claim attenuator.can_set(@weights, @antenna.range_db)
 
   // Its gain and its beamwidth are those of its own weights.
   claim identical(@gain_db, weighting.gain_db(@weights))
@@ -82,6 +86,7 @@ fn Beam.new(
 ) -> Beam {
   proved require has_live_element(antenna, failed), own.antenna == antenna, own.failed == failed
   proved require keeps_to(aim.limit, widened_pct, own.peak_sidelobe_db)
+  proved require attenuator.can_set(own.weights, antenna.range_db)
 
   claim identical(result.antenna, antenna) and identical(result.aim(), aim)
   claim identical(result.failed, failed) and result.widened_pct == widened_pct
@@ -258,7 +263,8 @@ pub fn solve(
   var weightings = List<Frozen<Weighting>>()
   limit = aim.limit else {
     plain = plain_weighting(antenna, aim.direction, failed, known, steps, edit weightings)
-    beam = Frozen.of(Beam.new(antenna, aim, failed, 0, plain, plain.has_stalled))
+    beam =
+      Frozen.of(Beam.new(antenna, aim, failed, 0, plain.trimmed() else plain, plain.has_stalled))
     return Solution { antenna, aim, failed, beam, has_stalled: plain.has_stalled, weightings }
   }
 

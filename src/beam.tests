@@ -138,6 +138,69 @@ test "a sweep of the sky finds a limited beam's predicted sidelobe, and nothing 
   expect_true_costs(array, beam)
 }
 
+type RangeTenths = Int where 1 <= it <= 400
+
+// The ticket's rule, in its own words.
+fn switched_off(weights: [F64], range_db: F64) -> List<F64> {
+  largest = weights.max() else panic("an array has elements")
+  kept =
+    weights.map(weight => if 20.0 * (largest / weight).log10() > range_db { 0.0 } else { weight })
+  kept.map(weight => weight / math.exact_dot(kept, kept).sqrt())
+}
+
+test "a range only switches off weak weights, and refuses a beam that this takes over its limit" (
+  failures: List<Element>,
+  degrees: Degrees,
+  spacing: Tenths,
+  thousandths: Thousandths?,
+  range: RangeTenths,
+) {
+  ideal = Antenna { elements: 10, spacing: F64(spacing) / 15.0, sidelobe_db: -25.0 }
+  range_db = F64(range) / 10.0
+  array = Antenna { ..ideal, range_db }
+  failed = Set<Int>.of(failures.first_items(3))
+  limit = thousandths.map(level => Limit { level_db: F64(level) / 1000.0, widest: 100 })
+  aim = Aim { direction: F64(degrees), limit }
+  served = solve(array, aim, failed).beam
+  start = solve(ideal, aim, failed).beam else {
+    expect served is none
+    return
+  }
+
+  weights = switched_off(start.weights, range_db)
+  if weights.count(weight => weight == 0.0) == failed.size {
+    expect served is some(same) and Frozen.of(Beam { ..same, antenna: ideal }) == start
+    return
+  }
+
+  beam = served else {
+    expect limit is some(asked)
+      and swept_peak_with_hidden(array, Beam { ..start, weights }) is some(swept)
+      and swept > asked.level_db - 0.01
+    return
+  }
+
+  for element, weight in beam.weights {
+    expect weight.is_near(weights[element], 1e-15)
+      and (weight.bits() == 0) == (weights[element] == 0.0)
+  }
+
+  expect beam.failed == failed and beam.widened_pct == start.widened_pct
+  expect beam.main_lobe_deg == start.main_lobe_deg and beam.phases == start.phases
+  expect_true_costs(array, beam)
+  match if limit is none {
+    swept_peak_sidelobe(array, beam)
+  } else {
+    swept_peak_with_hidden(array, beam)
+  } {
+    some(swept) => {
+      expect beam.peak_sidelobe_db is some(predicted) and predicted.is_near(swept, 0.005)
+      if limit is some(asked) { expect swept <= asked.level_db }
+    }
+    none => expect beam.peak_sidelobe_db is none
+  }
+}
+
 test "the ends of every range give a beam under its limit, or none" {
   array = Antenna {
     elements: each(2, 9),

@@ -1,6 +1,7 @@
 // The part of a beam that depends only on what's in view, and not on which way the beam points.
 import math
 import ./antenna { Antenna, Offsets }
+import ./attenuator
 import ./pattern
 import ./scaling
 import ./taper { Taper }
@@ -13,7 +14,8 @@ const min_improvement = 0.01
 
 // `failed` is the set of failures that it was solved against. `view` is the offsets outside the
 // main lobe, or none if that fills the view. `has_stalled` means that its taper may not be the
-// best.
+// best. `is_trimmed` means that weak elements were switched off, so it's only fit to be served, and
+// no search may start from it.
 pub type Weighting {
   pub readonly antenna: Antenna,
   pub readonly view: Offsets?,
@@ -22,6 +24,7 @@ pub type Weighting {
   pub readonly peak_sidelobe_db: F64?,
   pub readonly half_power_offset: F64?,
   pub readonly has_stalled: Bool,
+  pub readonly is_trimmed: Bool = false,
 }
   claim @weights.size == @antenna.elements
 
@@ -36,6 +39,8 @@ pub type Weighting {
   // The prediction is for these weights and this view.
   claim identical(@peak_sidelobe_db, peak_sidelobe_db(@weights, @view))
   claim identical(@half_power_offset, pattern.half_power_offset(@weights))
+
+  claim if @is_trimmed { attenuator.can_set(@weights, @antenna.range_db) }
 
 pub fn peak_sidelobe_db(weights: [F64], view: Offsets?) -> F64? {
   pattern.peak_level_db(weights, try view)
@@ -151,6 +156,30 @@ pub fn Weighting.seen_in(self, view: Offsets?) -> Weighting {
   claim result.has_stalled == @has_stalled
 
   Weighting { ..self, view, peak_sidelobe_db: peak_sidelobe_db(@weights, view) }
+}
+
+// Switches off the elements that are too weak for the attenuators. Returns none if there aren't
+// any.
+pub fn Weighting.trimmed(self) -> Weighting? {
+  claim match result {
+    some(made) => made.is_trimmed
+      and identical(made.antenna, @antenna)
+      and identical(made.failed, @failed)
+      and identical(made.view, @view)
+      and made.has_stalled == @has_stalled
+    none => attenuator.can_set(@weights, @antenna.range_db)
+  }
+
+  claim if @antenna.range_db is none { result is none }
+
+  weights = try attenuator.trim(@weights, try @antenna.range_db)
+  Weighting {
+    ..self,
+    peak_sidelobe_db: peak_sidelobe_db(weights, @view),
+    half_power_offset: pattern.half_power_offset(weights),
+    is_trimmed: true,
+    weights,
+  }
 }
 
 // For weights whose squares add up to one.

@@ -1,5 +1,6 @@
 // Holds a beam to a sidelobe limit, by widening its main lobe as little as it can.
 import ./antenna { Antenna, Direction, Limit, Offsets, Percent, SidelobeLevel, widened }
+import ./attenuator
 import ./pattern
 import ./weighting { Weighting }
 
@@ -68,6 +69,7 @@ pub type Widening {
     held.weighting.antenna == @antenna
       and held.weighting.failed == @failed
       and held.percent <= @goal.widest
+      and attenuator.can_set(held.weighting.weights, @antenna.range_db)
   }
 
   // All that counts is predicted, and is under the limit.
@@ -88,13 +90,22 @@ fn Goal.check(self, candidate: Weighting, percent: Percent) -> Held? {
   }
 }
 
-// `plain` is the weighting of the same beam with no limit.
+// Switching off weak elements changes the pattern, so the new weights have to pass the check too.
+fn Goal.trim(self, take found: Held?) -> Held? {
+  held = try found
+  trimmed = held.weighting.trimmed() else return held
+  @check(trimmed, held.percent)
+}
+
+// `plain` is the weighting of the same beam with no limit, before any element is switched off.
 pub fn solve(plain: Weighting, goal: Goal, steps: Size) -> Widening {
   claim identical(result.antenna, plain.antenna) and identical(result.goal, goal)
   claim identical(result.failed, plain.failed)
 
-  // The plain weights are served just as they are, with no search, if they meet the limit.
-  claim if goal.check(plain, 0) returns some(_) {
+  // The plain weights are served just as they are, with no search, if they meet the limit and none
+  // is too weak.
+  claim if goal.check(plain, 0) returns some(_)
+      and (plain.antenna.range_db is none or plain.trimmed() is none) {
     result.held is some(held)
       and held.percent == 0
       and identical(held.weighting.weights, plain.weights)
@@ -109,15 +120,16 @@ pub fn solve(plain: Weighting, goal: Goal, steps: Size) -> Widening {
   }
 
   (antenna, failed) = (plain.antenna, plain.failed)
+  plain_held = goal.check(plain, 0)
   unwidened = Widening {
     antenna,
     goal,
     failed,
-    held: goal.check(plain, 0),
+    held: goal.trim(plain_held),
     has_stalled: plain.has_stalled,
   }
 
-  if unwidened.held is not none { return unwidened }
+  if plain_held is not none { return unwidened }
 
   // No taper can lower a grating lobe's peak. And if the main lobe fills the view, the plain
   // weights are equal, so a search for gain would only find them again.
@@ -129,7 +141,7 @@ pub fn solve(plain: Weighting, goal: Goal, steps: Size) -> Widening {
 
   choice = weighting.first_under_limit(antenna, views, failed, goal.level_db, steps)
   held = match choice.found {
-    some((percent, found)) => goal.check(found, percent)
+    some((percent, found)) => goal.trim(goal.check(found, percent))
     none => none
   }
 
