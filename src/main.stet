@@ -1,7 +1,7 @@
 import cli
 import cores
 import io
-import ./antenna { Antenna, ElementCount, SidelobeLevel, Spacing }
+import ./antenna { Antenna, ElementCount, Range, SidelobeLevel, Spacing }
 import ./beam
 import ./owner
 import ./worker
@@ -24,11 +24,15 @@ data Options {
   elements: ElementCount,           // how many elements the array has, which are numbered from 0
   spacing: Spacing = 0.5,           // the distance between elements, in wavelengths
   sidelobe: SidelobeLevel = -30.0,  // the healthy array's sidelobe level, in dB
+  range: Range?,                    // switch off weights over DB under the largest (up to 120)
   jobs: Jobs?,                      // how many beams to solve at once (default: one for each core)
 }
 
 Options is cli.Cli {
-  elements as "-n --elements", sidelobe as "--sidelobe DB", jobs as "-j --jobs"
+  elements as "-n --elements",
+  sidelobe as "--sidelobe DB",
+  range as "--range DB",
+  jobs as "-j --jobs"
 }
 
 fn main() -> u8 {
@@ -37,6 +41,7 @@ fn main() -> u8 {
     elements: options.elements,
     spacing: options.spacing,
     sidelobe_db: options.sidelobe,
+    range_db: options.range,
   }
 
   match worker.run(array, options.jobs else cores.count()) {

@@ -355,6 +355,117 @@ test "a widened beam says what it costs" with scenarios {
   })
 }
 
+test "an element that's switched off hasn't failed, and its beam is cached" with scenarios {
+  with_tool(() => {
+    expect run_command("-n 3 --range 5 -j 1", input: "beam 0\nbeam 0\n") == CommandResult {
+      stdout: """
+        \{"type":"beam","line":1,"direction_deg":0,"failed":[],"cached":false,"peak_sidelobe_db":0,"gain_db":-4.77,"beamwidth_deg":null,"main_lobe_deg":[-57.22,57.22],"weights":[0,1,0],"phases_deg":[0,0,0]}
+        \{"type":"beam","line":2,"direction_deg":0,"failed":[],"cached":true,"peak_sidelobe_db":0,"gain_db":-4.77,"beamwidth_deg":null,"main_lobe_deg":[-57.22,57.22],"weights":[0,1,0],"phases_deg":[0,0,0]}
+
+        """,
+    }
+  })
+}
+
+test "a narrow range leaves just the strongest live element" with scenarios {
+  with_tool(() => {
+    expect run_command("-n 6 --range 1 -j 1", input: "fail 0\nbeam -10\n") == CommandResult {
+      stdout: """
+        \{"type":"ack","line":1,"failed":[0]}
+        \{"type":"beam","line":2,"direction_deg":-10,"failed":[0],"cached":false,"peak_sidelobe_db":0,"gain_db":-7.78,"beamwidth_deg":null,"main_lobe_deg":[-40.53,17.61],"weights":[0,0,0,1,0,0],"phases_deg":[0,31.256672,62.513344,93.770016,125.026688,156.28336]}
+
+        """,
+    }
+
+    expect run_command("-n 4 --range 3 -j 1", input: "fail 0 3\nrepair 3\nbeam 20\n")
+      == CommandResult {
+        stdout: """
+          \{"type":"ack","line":1,"failed":[0,3]}
+          \{"type":"ack","line":2,"failed":[0]}
+          \{"type":"beam","line":3,"direction_deg":20,"failed":[0],"cached":false,"peak_sidelobe_db":0,"gain_db":-6.02,"beamwidth_deg":null,"main_lobe_deg":[-20.17,90],"weights":[0,0,1,0],"phases_deg":[0,-61.563626,-123.127252,175.309123]}
+
+          """,
+      }
+  })
+}
+
+test "a range that switches nothing off changes nothing" with scenarios {
+  with_tool(() => {
+    expect run_command("-n 4 --spacing 0.25 --sidelobe -15 --range 0.5 -j 1", input: "beam 0\n")
+      == CommandResult {
+        stdout: """
+          \{"type":"beam","line":1,"direction_deg":0,"failed":[],"cached":false,"peak_sidelobe_db":-21.55,"gain_db":0,"beamwidth_deg":54.18,"main_lobe_deg":[-68.2,68.2],"weights":[0.5,0.5,0.5,0.5],"phases_deg":[0,0,0,0]}
+
+          """,
+      }
+
+    expect run_command(
+      "-n 6 --spacing 0.25 --sidelobe -32 --range 120 -j 1",
+      input: "fail 0 5\nbeam 0 limit -40\n",
+    )
+      == CommandResult {
+        stdout: """
+          \{"type":"ack","line":1,"failed":[0,5]}
+          \{"type":"beam","line":2,"direction_deg":0,"failed":[0,5],"cached":false,"peak_sidelobe_db":-44.46,"gain_db":-1.76,"beamwidth_deg":54.18,"main_lobe_deg":[-84.06,84.06],"limit_db":-40,"widened_pct":0,"weights":[0,0.5,0.5,0.5,0.5,0],"phases_deg":[0,0,0,0,0,0]}
+
+          """,
+      }
+  })
+}
+
+test "a beam's costs are those of the weights that are left" with scenarios {
+  with_tool(() => {
+    for (arguments, input, zeros, peak, gain, width) in [
+      ("-n 16 --range 31.5", "fail 11\nbeam 20", "11 15", -21.3, -1.24, 9.3),
+      ("-n 16 --range 31.5", "fail 12\nbeam 20", "12 15", -22.83, -1.08, 9.11),
+      ("-n 16 --range 33", "fail 12\nbeam 20", "12", -23.1, -1.06, 9.06),
+      ("-n 16 --range 10", "beam 0", "0 15", -22.99, -1.05, 8.78),
+      (
+        "-n 32 --range 31.5",
+        "fail 2 23\nbeam 20 limit -30",
+        "2 23 28 29 30 31",
+        -30.03,
+        -2.12,
+        5.9,
+      ),
+    ] {
+      ended = run_command(arguments, input: input)
+      reply = json.parse(ended.stdout.lines().last() else panic("there's a reply"))
+      var found = List<Text>()
+      for element, weight in reply.at("weights").decode<List<F64>>() {
+        if weight == 0.0 { found.push("{element}") }
+      }
+
+      expect ended.exit_code == 0 and found.join(" ") == zeros
+      expect ended.stdout.contains(
+        "\"peak_sidelobe_db\":{peak},\"gain_db\":{gain},\"beamwidth_deg\":{width},"
+      )
+    }
+  })
+}
+
+test "a limit is unmet if switching weak elements off would break it" with scenarios {
+  with_tool(() => {
+    expect run_command("-n 16", input: "beam 0 limit -25\n").exit_code == 0
+    expect run_command("-n 16 --range 10", input: "beam 0 limit -25\n") == CommandResult {
+      exit_code: 1,
+      stdout: """
+        \{"type":"error","line":1,"code":"limit_unmet","message":"the beam can't be held to that limit","failed":[]}
+
+        """,
+    }
+  })
+}
+
+test "a wrong range is refused by name" with scenarios {
+  with_tool(() => {
+    for range in ["0", "-3", "120.5", "nan", "inf", "wide"] {
+      ended = run_command("-n 4 --range {range}", input: "beam 0\n")
+      expect ended.exit_code == 2 and ended.stdout == "" and ended.stderr.contains("range")
+    }
+  })
+}
+
 test "a last line with no newline counts" with scenarios {
   with_tool(() => {
     expect run_command("-n 16 --spacing 0.5 --sidelobe -30 -j 1", input: "fail 1 12\nrepair 1")
@@ -373,6 +484,8 @@ test "the ends of each option's range are accepted" with scenarios {
     for arguments in [
       "-n 2 --spacing 1e6 --sidelobe -80 -j 1",
       "-n 65535 --sidelobe -0.001 -j 256",
+      "-n 2 --range 1e-300",
+      "-n 2 --range 120",
     ] {
       expect run_command(arguments, input: "fail 1\n")
         == CommandResult { stdout: `{"type":"ack","line":1,"failed":[1]}` + "\n" }

@@ -35,3 +35,4 @@ expect_text err 'replies were lost'
 
 expect_exit 0 "$PROGRAM" --help
 expect_text out usage
+expect_text out '--range DB'
