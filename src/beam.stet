@@ -142,14 +142,19 @@ pub type Solution {
 pub type Known = nothing | weighting(Frozen<Weighting>) | widening(Frozen<Widening>)
 
 // A beam can start from a weighting for its whole view, or from one for its ordinary sidelobes. A
-// limited one can also take the end of a search for the same goal.
+// plain one can also take the trimmed weighting for its whole view, and a limited one the end of a
+// search for the same goal.
 pub fn can_start_from(known: Known, antenna: Antenna, aim: Aim, failed: Set<Int>) -> Bool {
   match known {
     :nothing => true
     :weighting(start) => start.antenna == antenna
       and start.failed == failed
-      and (start.is_for(antenna.offsets_outside_main_lobe(aim.direction))
-        or start.is_for(antenna.sidelobe_offsets(aim.direction)))
+      and if start.is_trimmed {
+        aim.limit is none and start.is_for(antenna.offsets_outside_main_lobe(aim.direction))
+      } else {
+        start.is_for(antenna.offsets_outside_main_lobe(aim.direction))
+          or start.is_for(antenna.sidelobe_offsets(aim.direction))
+      }
     :widening(found) => found.antenna == antenna
       and found.failed == failed
       and aim.limit is some(limit)
@@ -190,6 +195,15 @@ fn plain_weighting(
   own
 }
 
+// Returns these weights with the weak ones switched off, and adds them to `made` if they're new.
+fn within_range(plain: Frozen<Weighting>, edit made: List<Frozen<Weighting>>) -> Frozen<Weighting> {
+  if plain.is_trimmed { return plain }
+
+  own = Frozen.of(plain.trimmed() else return plain)
+  made.push(own)
+  own
+}
+
 // `known` saves the work that it took, and doesn't change the beam. `steps` is how long a search
 // may go on before it counts as stalled.
 pub fn solve(
@@ -217,7 +231,9 @@ pub fn solve(
   }
 
   // A grating lobe's edge is weighed against the taper that ignores it, and against no other.
-  claim before Weighting.with_grating_lobe(plain, _, _) { identical(plain.view, sidelobes) }
+  claim before Weighting.with_grating_lobe(plain, _, _) {
+    identical(plain.view, sidelobes) and not plain.is_trimmed
+  }
 
   // It takes at most one solve for the ordinary sidelobes and one for a grating lobe's edge, and
   // repeats none that's known.
@@ -234,6 +250,7 @@ pub fn solve(
     plain.antenna == antenna
       and plain.failed == failed
       and identical(plain.view, whole_view)
+      and not plain.is_trimmed
       and aim.limit is some(limit)
       and identical(goal, Goal.new(antenna, aim.direction, limit))
   }
@@ -263,8 +280,8 @@ pub fn solve(
   var weightings = List<Frozen<Weighting>>()
   limit = aim.limit else {
     plain = plain_weighting(antenna, aim.direction, failed, known, steps, edit weightings)
-    beam =
-      Frozen.of(Beam.new(antenna, aim, failed, 0, plain.trimmed() else plain, plain.has_stalled))
+    own = within_range(plain, edit weightings)
+    beam = Frozen.of(Beam.new(antenna, aim, failed, 0, own, plain.has_stalled))
     return Solution { antenna, aim, failed, beam, has_stalled: plain.has_stalled, weightings }
   }
 

@@ -19,7 +19,11 @@ pub data Basis { failed: Set<Int>, known: Known }
 pub type Lookup = ready(Frozen<Beam>) | unsolved(Basis) | no_live_elements
 
 // Beams and the work that they share are in one cache, so that they share its limit.
-type CacheKey = aim(u64, (u64, Int)?) | view((u64, u64)?) | goal((u64, Int, u64, u64))
+type CacheKey =
+  | aim(u64, (u64, Int)?)
+  | view((u64, u64)?, is_trimmed: Bool)
+  | goal((u64, Int, u64, u64))
+
 type Cached = beam(Frozen<Beam>) | weighting(Frozen<Weighting>) | widening(Frozen<Widening>)
 
 fn key_of(aim: Aim) -> CacheKey {
@@ -40,7 +44,7 @@ pub type State {
         found.antenna == @antenna and found.failed == @failed and entry.key == key_of(found.aim())
       :weighting(found) => found.antenna == @antenna
         and found.failed == @failed
-        and entry.key == :view(weighting.view_bits(found.view))
+        and entry.key == :view(weighting.view_bits(found.view), found.is_trimmed)
       :widening(found) => found.antenna == @antenna
         and found.failed == @failed
         and entry.key == :goal(found.goal.bits())
@@ -77,13 +81,17 @@ pub fn State.apply(edit self, report: Report) {
   }
 }
 
-fn State.weighting_for(edit self, view: Offsets?) -> Frozen<Weighting>? {
+fn State.weighting_for(edit self, view: Offsets?, is_trimmed: Bool = false) -> Frozen<Weighting>? {
   claim @failed == old @failed
   claim if result is some(found) {
-    found.antenna == @antenna and found.failed == @failed and found.is_for(view)
+    found.antenna == @antenna
+      and found.failed == @failed
+      and found.is_for(view)
+      and found.is_trimmed == is_trimmed
   }
 
-  some(:weighting(found)) = @cache.get(:view(weighting.view_bits(view))) else return none
+  some(:weighting(found)) =
+    @cache.get(:view(weighting.view_bits(view), is_trimmed)) else return none
   found
 }
 
@@ -97,8 +105,13 @@ fn State.known_for(edit self, aim: Aim) -> Known {
     if @cache.get(:goal(goal.bits())) is some(:widening(found)) { return :widening(found) }
   }
 
-  start = @weighting_for(@antenna.offsets_outside_main_lobe(aim.direction))
-    else @weighting_for(@antenna.sidelobe_offsets(aim.direction))
+  // This is looked up even if it's been trimmed, so that it stays in the cache for other requests.
+  whole_view = @antenna.offsets_outside_main_lobe(aim.direction)
+  start = @weighting_for(whole_view) else @weighting_for(@antenna.sidelobe_offsets(aim.direction))
+  if aim.limit is none and @weighting_for(whole_view, is_trimmed: true) is some(trimmed) {
+    return :weighting(trimmed)
+  }
+
   if start is some(found) { :weighting(found) } else { :nothing }
 }
 
@@ -134,7 +147,11 @@ pub fn State.accept(edit self, solution: Solution) -> Bool {
   if solution.failed != @failed { return false }
   for made in solution.weightings {
     bytes = entry_bytes(made.weights.size, made.failed.size)
-    _ = @cache.put(:view(weighting.view_bits(made.view)), :weighting(made), weight: bytes)
+    _ = @cache.put(
+      :view(weighting.view_bits(made.view), made.is_trimmed),
+      :weighting(made),
+      weight: bytes,
+    )
   }
 
   if solution.widening is some(made) {

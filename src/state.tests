@@ -100,6 +100,29 @@ test "directions share a search under one limit, even one that fails, until the 
   }
 }
 
+test "directions share their trimmed weights, and no search starts from those" {
+  ranged = Antenna { elements: 16, spacing: 0.5, sidelobe_db: -30.0, range_db: 5.0 }
+  var state = State.new(ranged)
+  state.apply(Report { health: :failed, elements: [1] })
+
+  // At 60 degrees, the taper gives way to a grating lobe's edge.
+  (loose, strict) = (Limit { level_db: -10.0, widest: 100 }, Limit { level_db: -30.0, widest: 100 })
+  for (direction, limit, work) in [
+    (0.0, none, 2),
+    (10.0, none, 0),
+    (60.0, none, 2),
+    (-60.0, none, 0),
+    (0.0, some(loose), 1),
+    (10.0, some(loose), 0),
+    (0.0, some(strict), 1),
+    (10.0, some(strict), 0),
+  ] {
+    (served, done) = state.serve(direction, limit)
+    expect done == work
+    expect served == beam.solve(ranged, Aim { direction, limit }, Set.of([1])).beam
+  }
+}
+
 type Element = Int where 0 <= it < 4
 type Fifteens = Int where -6 <= it <= 6
 type Twentieths = Int where 1 <= it <= 16
@@ -118,13 +141,20 @@ table Strictness | limit: Limit? {
   wide           | Limit { level_db: -22.0, widest: 300 }
 }
 
+type Decibels = Int where 1 <= it <= 12
 type Steps = List<Step> where it.size <= 24
 
 test "a beam or an unmet limit is the same whatever was asked before it" (
   spacing: Twentieths,
   steps: Steps,
+  range: Decibels,
 ) {
   six = Antenna { elements: 6, spacing: F64(spacing) / 20.0, sidelobe_db: -20.0 }
+  expect_order_not_to_show(six, steps)
+  expect_order_not_to_show(Antenna { ..six, range_db: F64(range) }, steps)
+}
+
+fn expect_order_not_to_show(six: Antenna, steps: [Step]) {
   var state = State.new(six)
   for step in steps {
     match step {
