@@ -18,3 +18,7 @@ printf 'fail 5\nbeam 86\n' | "$PROGRAM" --elements 1024 |
 printf 'fail 5 40\nbeam 20 limit -35\n' | "$PROGRAM" --elements 1024 |
   grep -E -o '"peak_sidelobe_db":-35(\.0[0-9])?,.*"widened_pct":15,'
 printf 'fail 5 40\nbeam 20 limit -80\n' | "$PROGRAM" --elements 1024 | grep -o limit_unmet
+
+# This one is measured again once its weak elements are off.
+printf 'fail 5 40\nbeam 20\n' | "$PROGRAM" --elements 1024 --range 31.5 |
+  grep -E -o '"peak_sidelobe_db":-23\.8[0-9]?,"gain_db":-2\.38,'

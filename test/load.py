@@ -23,11 +23,11 @@ def run(lines, *options):
     replies = [json.loads(line) for line in output.splitlines()]
     is_any_unmet = any(reply.get("code") == "limit_unmet" for reply in replies)
     assert process.returncode == int(is_any_unmet) and warnings == "", warnings
-    check_rules(lines, replies)
+    check_rules(lines, replies, options)
     return replies
 
 
-def check_rules(lines, replies):
+def check_rules(lines, replies, options=()):
     assert sorted(reply["line"] for reply in replies) == list(range(1, len(lines) + 1))
     failed = set()
     for reply in replies:
@@ -37,7 +37,12 @@ def check_rules(lines, replies):
         elif kind == "beam":
             weights = reply["weights"]
             assert reply["direction_deg"] == float(words[0])
-            assert {n for n, weight in enumerate(weights) if weight == 0} == failed
+            zeros = {n for n, weight in enumerate(weights) if weight == 0}
+            if "--range" in options:
+                spread_db = 20 * math.log10(max(weights) / min(filter(None, weights)))
+                assert zeros >= failed and spread_db <= float(options[options.index("--range") + 1])
+            else:
+                assert zeros == failed
             assert abs(math.fsum(weight * weight for weight in weights) - 1) < 1e-12
             if "limit" in words:
                 assert reply["peak_sidelobe_db"] <= reply["limit_db"] == float(words[2])
@@ -78,7 +83,7 @@ def test_mixed_traffic():
     run(lines, "-n", "32", "-j", "4")
 
 
-def test_limited_beams_are_the_same_whatever_else_is_going_on():
+def test_limited_beams_are_the_same_whatever_else_is_going_on(*options):
     rng = random.Random(4)
     limits = ["", " limit -20", " limit -30", " limit -30 widen 10", " limit -45 widen 300"]
     lines = [
@@ -89,20 +94,20 @@ def test_limited_beams_are_the_same_whatever_else_is_going_on():
     ]
 
     # Each batch waits for its replies, or all the reports would overtake all the beams.
-    process = start("-n", "32", "-j", "4")
+    process = start("-n", "32", "-j", "4", *options)
     replies = []
     for first in range(0, len(lines), 10):
         process.stdin.write("".join(line + "\n" for line in lines[first : first + 10]))
         process.stdin.flush()
         replies += [json.loads(process.stdout.readline()) for _ in range(10)]
     assert process.communicate() == ("", "")
-    check_rules(lines, replies)
+    check_rules(lines, replies, options)
     assert {reply["type"] for reply in replies} == {"ack", "beam", "error"}
 
     for reply in replies:
         if reply["type"] != "ack":
             reports = [f"fail {element}" for element in reply["failed"]]
-            alone = run(reports + [lines[reply["line"] - 1]], "-n", "32")[-1]
+            alone = run(reports + [lines[reply["line"] - 1]], "-n", "32", *options)[-1]
             assert {**reply, "line": 0, "cached": 0} == {**alone, "line": 0, "cached": 0}
 
 
@@ -160,6 +165,20 @@ def test_a_limit_holds_on_a_large_array():
         assert abs(beam["peak_sidelobe_db"] - swept) < 0.01
 
 
+def test_weak_elements_are_switched_off_on_a_large_array():
+    lines = ["fail 7 40", "beam 25", "beam 25 limit -20", "beam 25 limit -60 widen 300"]
+    options = ["-n", "300", "-j", "1"]
+    _, start, _, strict = run(lines, *options)
+    _, beam, loose, refused = run(lines, *options, "--range", "20")
+    assert strict["type"] == "beam" and refused["code"] == "limit_unmet"
+
+    floor = max(start["weights"]) * 10 ** (-20 / 20)
+    kept = [weight if weight >= floor else 0 for weight in start["weights"]]
+    assert kept.count(0) > 2 and loose["weights"] == beam["weights"]
+    assert math.dist(beam["weights"], [weight / math.hypot(*kept) for weight in kept]) < 1e-14
+    assert abs(beam["peak_sidelobe_db"] - swept_peak_sidelobe(beam, -30)) < 0.01
+
+
 def test_a_large_array_converges():
     [healthy] = run(["beam 0"], "-n", "512", "--sidelobe", "-80")
     assert healthy["peak_sidelobe_db"] == -80
@@ -188,8 +207,8 @@ def processor_seconds(lines, *options):
     return resource.getrusage(resource.RUSAGE_CHILDREN).ru_utime - before, replies
 
 
-def test_a_scan_costs_about_one_solve_for_each_job(jobs):
-    options = ["-n", "384", "-j", str(jobs)]
+def test_a_scan_costs_about_one_solve_for_each_job(jobs, *more_options):
+    options = ["-n", "384", "-j", str(jobs), *more_options]
     one_solve, [_, alone] = processor_seconds(["fail 5", "beam 0"], *options)
     scan = ["fail 5"] + [f"beam {degrees}" for degrees in range(-60, 61)]
     seconds, [_, *beams] = processor_seconds(scan, *options)
@@ -226,17 +245,20 @@ def test_requests_before_a_failed_read_get_their_replies():
 
 test_mixed_traffic()
 test_limited_beams_are_the_same_whatever_else_is_going_on()
+test_limited_beams_are_the_same_whatever_else_is_going_on("--range", "10")
 test_beams_are_served_while_reports_never_stop()
 test_beams_are_served_while_reports_never_stop(" limit -33")
 test_a_backlog_longer_than_the_queue()
 test_a_full_queue_drains_while_reports_overtake_the_solves()
 test_prediction_matches_a_sweep()
 test_a_limit_holds_on_a_large_array()
+test_weak_elements_are_switched_off_on_a_large_array()
 test_a_large_array_converges()
 test_one_dead_element_gets_the_best_taper()
 test_a_beam_just_short_of_a_grating_lobes_peak()
 test_a_scan_costs_about_one_solve_for_each_job(1)
 test_a_scan_costs_about_one_solve_for_each_job(4)
+test_a_scan_costs_about_one_solve_for_each_job(1, "--range", "10")
 test_a_scan_under_a_limit_costs_about_one_search_for_each_job(4, -35, "beam")
 test_a_scan_under_a_limit_costs_about_one_search_for_each_job(1, -80, "error")
 test_requests_before_a_failed_read_get_their_replies()
