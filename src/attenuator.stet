@@ -9,6 +9,8 @@ fn ratio_of(range_db: Range) -> Ratio { ratio_at(-range_db) }
 
 // Each weight is exactly zero, or within the range of every other. The slack is under 1e-12 dB.
 pub spec fn can_set(weights: [F64], range_db: Range?) -> Bool {
+  opaque
+
   range = range_db else return true
   every weight in weights {
     weight == 0.0 or every other in weights { other <= weight * ratio_of(range) * (1.0 + 1e-13) }
@@ -23,6 +25,7 @@ fn is_too_weak(weight: F64, largest: F64, ratio: Ratio) -> Bool {
 // Takes weights whose squares add up to one. Returns none if they can all be set as they are.
 pub fn trim(weights: [F64], range_db: Range) -> List<F64>? {
   require every weight in weights { 0.0 <= weight <= 1.001 }
+  require weights.any(weight => weight >= 1e-3)
 
   claim can_set(result else weights, range_db)
   claim if result is some(trimmed) {
@@ -35,9 +38,41 @@ pub fn trim(weights: [F64], range_db: Range) -> List<F64>? {
 
   ratio = ratio_of(range_db)
   largest = weights.max() else panic("an array has elements")
-  if weights.all(weight => weight == 0.0 or not is_too_weak(weight, largest, ratio)) { return none }
+  if weights.all(weight => weight == 0.0 or not is_too_weak(weight, largest, ratio)) {
+    proof scaling_keeps_range(weights, weights, largest, 1.0, range_db)
+    return none
+  }
 
-  scaling.to_unit_power(weights.map(weight => {
-    if is_too_weak(weight, largest, ratio) { 0.0 } else { weight }
-  }))
+  kept = weights.map(weight => if is_too_weak(weight, largest, ratio) { 0.0 } else { weight })
+  trimmed = scaling.to_unit_power(kept)
+  proof scaling_keeps_range(kept, trimmed, largest, scaling.sum_of_squares(kept).sqrt(), range_db)
+  trimmed
+}
+
+proof fn pair_stays_in_range(weight: F64, other: F64, largest: F64, norm: F64, ratio: Ratio) {
+  require 0.0 <= weight <= 1.001, 0.0 <= other <= largest, 1e-3 <= largest <= 1.001
+  require 1e-11 <= norm <= 1e11, not is_too_weak(weight, largest, ratio)
+  claim other / norm <= weight / norm * ratio * (1.0 + 1e-13)
+}
+
+// Dividing every weight by the same number rounds away less than the slack in `can_set`.
+proof fn scaling_keeps_range(kept: [F64], scaled: [F64], largest: F64, norm: F64, range_db: Range) {
+  require 1e-3 <= largest <= 1.001, 1e-11 <= norm <= 1e11, scaled.size == kept.size
+  require every i in 0..kept.size {
+    0.0 <= kept[i] <= largest
+      and scaled[i] == kept[i] / norm
+      and (kept[i] == 0.0 or not is_too_weak(kept[i], largest, ratio_of(range_db)))
+  }
+
+  claim can_set(scaled, range_db)
+
+  prove every i in 0..kept.size {
+    every j in 0..kept.size {
+      if kept[i] != 0.0 { scaled[j] <= scaled[i] * ratio_of(range_db) * (1.0 + 1e-13) }
+    }
+  } by {
+    if kept[i] != 0.0 {
+      pair_stays_in_range(kept[i], kept[j], largest, norm, ratio_of(range_db))
+    }
+  }
 }

@@ -173,10 +173,13 @@ fn plain_weighting(
 ) -> Frozen<Weighting> {
   proved require made.is_empty()
   proved require if known is :weighting(start) {
-    start.antenna == antenna and start.failed == failed
+    start.antenna == antenna
+      and start.failed == failed
+      and if start.is_trimmed { start.is_for(antenna.offsets_outside_main_lobe(direction)) }
   }
 
   claim result.antenna == antenna and result.failed == failed
+  claim result.is_trimmed == (known is :weighting(given) and given.is_trimmed)
   claim every one in made { one.antenna == antenna and one.failed == failed }
 
   start = if known is :weighting(found) {
@@ -197,6 +200,13 @@ fn plain_weighting(
 
 // Returns these weights with the weak ones switched off, and adds them to `made` if they're new.
 fn within_range(plain: Frozen<Weighting>, edit made: List<Frozen<Weighting>>) -> Frozen<Weighting> {
+  proved require every one in made { one.antenna == plain.antenna and one.failed == plain.failed }
+
+  claim identical(result.antenna, plain.antenna) and identical(result.failed, plain.failed)
+  claim identical(result.view, plain.view)
+  claim attenuator.can_set(result.weights, plain.antenna.range_db)
+  claim every one in made { one.antenna == plain.antenna and one.failed == plain.failed }
+
   if plain.is_trimmed { return plain }
 
   own = Frozen.of(plain.trimmed() else return plain)
@@ -231,9 +241,7 @@ pub fn solve(
   }
 
   // A grating lobe's edge is weighed against the taper that ignores it, and against no other.
-  claim before Weighting.with_grating_lobe(plain, _, _) {
-    identical(plain.view, sidelobes) and not plain.is_trimmed
-  }
+  claim before Weighting.with_grating_lobe(plain, _, _) { identical(plain.view, sidelobes) }
 
   // It takes at most one solve for the ordinary sidelobes and one for a grating lobe's edge, and
   // repeats none that's known.
@@ -296,6 +304,7 @@ pub fn solve(
   made = if known is :widening(_) { none } else { some(searched) }
   unmet = Solution { antenna, aim, failed, beam: none, has_stalled, weightings, widening: made }
   held = searched.held else return unmet
+  prove searched.failed == failed and held.weighting.failed == searched.failed
   beam = Frozen.of(Beam.new(antenna, aim, failed, held.percent, held.weighting, has_stalled))
   Solution { ..unmet, beam }
 }

@@ -27,6 +27,11 @@ pub fn to_unit_power(amplitudes: [F64]) -> List<F64> {
 
   claim (sum_of_squares(result) - 1.0).abs() <= 1e-9
 
+  // The weights keep their proportions.
+  claim every i in 0..result.size {
+    result[i] == amplitudes[i] / sum_of_squares(amplitudes).sqrt()
+  }
+
   total = power(amplitudes)
   norm = total.sqrt()
   var weights = List<F64>()
@@ -36,6 +41,7 @@ pub fn to_unit_power(amplitudes: [F64]) -> List<F64> {
       if amplitudes[i] == 0.0 { weights[i] == 0.0 }
     }
 
+    invariant every i in 0..at { weights[i] == amplitudes[i] / norm }
     invariant (sum_of_squares(weights) - sum_of_squares(amplitudes[..at]) / total).abs()
       <= F64(at) * 1e-14
 

@@ -96,7 +96,7 @@ fn from_taper(
 // Solves the taper that's best for all of these offsets.
 pub fn solve(antenna: Antenna, view: Offsets?, failed: Set<Int>, steps: Size) -> Weighting {
   claim identical(result.antenna, antenna) and identical(result.view, view)
-  claim identical(result.failed, failed)
+  claim identical(result.failed, failed) and not result.is_trimmed
 
   // The taper is solved once, for this array and view, and with just the live elements.
   claim if succeeds { taper.solve.calls.size == 1 }
@@ -153,7 +153,7 @@ pub fn first_under_limit(
 pub fn Weighting.seen_in(self, view: Offsets?) -> Weighting {
   claim identical(result.antenna, @antenna) and identical(result.failed, @failed)
   claim identical(result.view, view) and identical(result.weights, @weights)
-  claim result.has_stalled == @has_stalled
+  claim result.has_stalled == @has_stalled and result.is_trimmed == @is_trimmed
 
   Weighting { ..self, view, peak_sidelobe_db: peak_sidelobe_db(@weights, view) }
 }
@@ -195,8 +195,10 @@ fn Weighting.gives_way_to(self, other: Weighting) -> Bool {
 
 // Takes a weighting for the ordinary sidelobes to a view that has some of a grating lobe too.
 pub fn Weighting.with_grating_lobe(self, view: Offsets, steps: Size) -> Weighting {
+  proved require not @is_trimmed
+
   claim identical(result.antenna, @antenna) and identical(result.view, some(view))
-  claim identical(result.failed, @failed)
+  claim identical(result.failed, @failed) and not result.is_trimmed
 
   // The choice rests on both searches, so a stall in either is passed on.
   claim if succeeds {

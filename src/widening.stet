@@ -92,9 +92,13 @@ fn Goal.check(self, candidate: Weighting, percent: Percent) -> Held? {
 
 // Switching off weak elements changes the pattern, so the new weights have to pass the check too.
 fn Goal.trim(self, take found: Held?) -> Held? {
-  held = try found
-  trimmed = held.weighting.trimmed() else return held
-  @check(trimmed, held.percent)
+  claim if result is some(held) {
+    attenuator.can_set(held.weighting.weights, held.weighting.antenna.range_db)
+  }
+
+  met = try found
+  trimmed = met.weighting.trimmed() else return met
+  @check(trimmed, met.percent)
 }
 
 // `plain` is the weighting of the same beam with no limit, before any element is switched off.
@@ -104,11 +108,14 @@ pub fn solve(plain: Weighting, goal: Goal, steps: Size) -> Widening {
 
   // The plain weights are served just as they are, with no search, if they meet the limit and none
   // is too weak.
-  claim if goal.check(plain, 0) returns some(_)
-      and (plain.antenna.range_db is none or plain.trimmed() is none) {
-    result.held is some(held)
-      and held.percent == 0
-      and identical(held.weighting.weights, plain.weights)
+  claim if goal.check(plain, 0) returns some(met) {
+    if met.weighting.trimmed() returns trimmed {
+      if trimmed is none {
+        result.held is some(held)
+          and held.percent == 0
+          and identical(held.weighting.weights, plain.weights)
+      }
+    }
   }
 
   // There's at most one search, and a stall in it or in the plain beam's is passed on.
