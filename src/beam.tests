@@ -188,17 +188,15 @@ test "a range only switches off weak weights, and refuses a beam that this takes
   expect beam.failed == failed and beam.widened_pct == start.widened_pct
   expect beam.main_lobe_deg == start.main_lobe_deg and beam.phases == start.phases
   expect_true_costs(array, beam)
-  match if limit is none {
+  swept = if limit is none {
     swept_peak_sidelobe(array, beam)
   } else {
     swept_peak_with_hidden(array, beam)
-  } {
-    some(swept) => {
-      expect beam.peak_sidelobe_db is some(predicted) and predicted.is_near(swept, 0.005)
-      if limit is some(asked) { expect swept <= asked.level_db }
-    }
-    none => expect beam.peak_sidelobe_db is none
   }
+
+  peak = swept else panic("with no sidelobe in view the weights are equal, so none is weak")
+  expect beam.peak_sidelobe_db is some(predicted) and predicted.is_near(peak, 0.005)
+  if limit is some(asked) { expect peak <= asked.level_db }
 }
 
 test "the ends of every range give a beam under its limit, or none" {
