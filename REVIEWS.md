@@ -4,7 +4,7 @@
 One small bug, which needs an unusual option. No beam was stale, used a dead element or was over its limit.
 
 ### What was tried
-- About 270,000 drawn requests on up to 200 elements, with and without limits and `--range`, against an
+- About 260,000 drawn requests on up to 200 elements, with and without limits and `--range`, against an
   independent sweep of the sky. About 25,000 of them, on up to 40 elements, were also held against an
   independent solver for the lowest peak, the most gain and the least width.
 - About 170,000 more arrays, of up to 600 elements, for stalls, panics and slow solves. There were none.
