@@ -45,3 +45,49 @@ These follow README.md and NOTES.md, but could hurt a user.
 5. **Is it all right for a report to wait through a whole search?** With `-n 1024`, `fail 5 40`,
    `beam 20 limit -35` and a new failure every 2 s, one `ack` took 23.5 s. The beam that's served meanwhile
    doesn't know of that failure.
+
+## 2027-01-07, a second look at the same code (1172c91)
+No new bug. The `"-Infinity"` above is still there.
+
+### What was tried
+- 417 arrays of 48 to 1,024 elements, healthy or dead at the ends, against Dolph-Chebyshev's closed form
+  for the lowest peak, the gain and the least width.
+- 900 arrays of 48 to 640 elements, many with dead blocks, every few elements dead or almost none alive,
+  steered to where the view changes. Each was held against a sweep of the sky, its mirror image, and its
+  other directions' tapers. So were 20 extreme cases of 1,024 elements and up, against the sweep alone.
+- Pipes, sockets and terminals, blocking or not, with a slow reader. Signals, a full disk, and a reader that
+  left in the middle of 1,500 busy runs. Nothing hung, and each loss of output gave exit code 3 or the signal.
+- Reports during up to 256 long solves, which took at most 5 ms, and scans under flapping elements.
+- Runs of up to 1.7 million requests, which stayed under 85 MB. With `--range` and an overflowing cache,
+  150,000 requests got the same answers forward and backward.
+
+### For the owner to decide
+These follow README.md and NOTES.md too, but could hurt a user. The first two matter most.
+1. **Should a plain beam be refused, or warn, if `--range` leaves no beam?** With
+   `-n 1024 --sidelobe -20 --range 31.5` and no failures, `beam 0` switches off all but elements 0 and 1023.
+   It's served with a peak of 0 dB and a gain of -27.09 dB, no warning and exit code 0. Even `limit -10` is
+   refused. `-n 256 --sidelobe -20 --range 15.5` does the same. README.md's worst example is -23.55 dB.
+2. **Should a looser limit cost more gain than a stricter one?** The plain weights are served if they'll do,
+   and otherwise the least width, however much gain a little more would save. With `-n 32 --spacing 0.25`:
+
+   | Report | `beam 0 limit` | `gain_db` | `beamwidth_deg` |
+   |-|-|-|-|
+   | `fail 0` | -28 | -4.19 | 7.81 |
+   | `fail 0` | -30 | -1.13 | 7.87 |
+   | `fail 6` | -45 | -4.16 | 8.9 |
+   | `fail 6` | -46 | -1.52 | 9.02 |
+
+   At half a wavelength, the most that was seen is 0.24 dB.
+3. **How should clients that share a pipe tell whose error is whose?** None of them knows its own line
+   numbers, and an error repeats nothing of its request. `beam 55 limit -30` and `beam 70 limit -30` on 16
+   elements get one `limit_unmet`, with no direction or limit in it.
+4. **Should a report be lost for another's mistake?** One monitor wrote reports of 6,005 bytes, over
+   README.md's 4,096, while another wrote short ones. In 86 of 200 runs a short one was lost, so its element
+   stayed in use. Those runs had errors, but see question 3. Likewise, `fail 3 16` on 16 elements leaves 3 in use.
+5. **Should a restarted worker serve beams before the monitors have reported again?** It gives dead elements
+   power until they do, and nothing tells the monitors that it has restarted.
+6. **Should a beam that was asked for between two reports be able to skip the first?** From a file with
+   `fail 3`, `beam 0`, `repair 3`, `fail 8`, `beam 0`, both beams came out for `"failed":[8]`. That suits a live
+   array, but someone who compares failures from a file gets the last one's answer for each.
+7. **Should a report wait behind a full queue?** With `-n 64 --spacing 0.35`, a `fail 7` that came after 70,000
+   different beams waited 5.3 s, while 4,460 beams were served without knowing of it.
