@@ -301,6 +301,42 @@ test "a limit is unmet if widening would hide a sidelobe" with scenarios {
   })
 }
 
+test "an unmet limit says whose it is, even if its search was shared" with scenarios {
+  with_tool(() => {
+    expect run_command("-n 16 -j 1", input: """
+      beam 70 limit -30
+      beam -70 limit -30
+      beam 72.5 limit -25.5 widen 20
+      beam 70 limit -30
+
+      """)
+      == CommandResult {
+        exit_code: 1,
+        stdout: """
+          \{"type":"error","line":1,"code":"limit_unmet","message":"the beam can't be held to that limit","failed":[],"direction_deg":70,"limit_db":-30}
+          \{"type":"error","line":2,"code":"limit_unmet","message":"the beam can't be held to that limit","failed":[],"direction_deg":-70,"limit_db":-30}
+          \{"type":"error","line":3,"code":"limit_unmet","message":"the beam can't be held to that limit","failed":[],"direction_deg":72.5,"limit_db":-25.5}
+          \{"type":"error","line":4,"code":"limit_unmet","message":"the beam can't be held to that limit","failed":[],"direction_deg":70,"limit_db":-30}
+
+          """,
+      }
+
+    expect run_command(
+      "-n 16 --range 15.5 -j 1",
+      input: "fail 7\nbeam 20 limit -25\nbeam -20 limit -30\n",
+    )
+      == CommandResult {
+        exit_code: 1,
+        stdout: """
+          \{"type":"ack","line":1,"failed":[7]}
+          \{"type":"error","line":2,"code":"limit_unmet","message":"the beam can't be held to that limit","failed":[7],"direction_deg":20,"limit_db":-25}
+          \{"type":"error","line":3,"code":"limit_unmet","message":"the beam can't be held to that limit","failed":[7],"direction_deg":-20,"limit_db":-30}
+
+          """,
+      }
+  })
+}
+
 test "a lone element meets no limit, and its plain beam is still served" with scenarios {
   with_tool(() => {
     expect run_command("-n 4 -j 1", input: "fail 0 1 3\nbeam 0 limit -3 widen 300\nbeam 0\n")
