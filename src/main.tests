@@ -110,6 +110,38 @@ test "each request gets one reply, and each beam matches the last acknowledgment
   })
 }
 
+type HalfDegrees = Int where -180 <= it <= 180
+type EighthsOfDb = Int where -640 <= it <= -1
+type Aims = List<(HalfDegrees, EighthsOfDb?)> where it.size <= 6
+
+test "clients can tell their beams and refusals apart without their line numbers" (aims: Aims)
+    with scenarios {
+  // Mirror images share their work, and each has to get its own direction back.
+  var asked = List<(F64, F64?)>(), input = ""
+  for (halves, eighths) in aims {
+    for direction in [F64(halves) / 2.0, F64(-halves) / 2.0] {
+      limit = eighths.map(level => F64(level) / 8.0)
+      asked.push((direction, limit))
+      input.add("beam {direction}")
+      input.add(if limit is some(level) { " limit {level}\n" } else { "\n" })
+    }
+  }
+
+  with_tool(() => {
+    replies = run_command("-n 6 --jobs 3", input: input).stdout.lines()
+    expect replies.size == asked.size
+    for text in replies {
+      reply = json.parse(text)
+      (direction, limit) = asked[reply.at("line").int() - 1]
+      expect text.contains("\"direction_deg\":{direction},")
+      match limit {
+        some(level) => expect reply.at("limit_db").decode<F64>() == level
+        none => expect not text.contains("limit_db")
+      }
+    }
+  })
+}
+
 // The line that a new run should write for this beam, on a healthy array.
 fn first_reply(array: Antenna, direction: antenna.Direction) -> Text {
   protocol.encode(1, :served(plain_beam(array, direction, Set()), false))
