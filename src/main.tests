@@ -311,9 +311,9 @@ test "a limit is unmet if it needs too wide a lobe, or a grating lobe is over it
         exit_code: 1,
         stdout: """
           \{"type":"ack","line":1,"failed":[1]}
-          \{"type":"error","line":2,"code":"limit_unmet","message":"the beam can't be held to that limit","failed":[1]}
-          \{"type":"error","line":3,"code":"limit_unmet","message":"the beam can't be held to that limit","failed":[1]}
-          \{"type":"error","line":4,"code":"limit_unmet","message":"the beam can't be held to that limit","failed":[1]}
+          \{"type":"error","line":2,"code":"limit_unmet","message":"the beam can't be held to that limit","failed":[1],"direction_deg":20,"limit_db":-30}
+          \{"type":"error","line":3,"code":"limit_unmet","message":"the beam can't be held to that limit","failed":[1],"direction_deg":55,"limit_db":-30}
+          \{"type":"error","line":4,"code":"limit_unmet","message":"the beam can't be held to that limit","failed":[1],"direction_deg":90,"limit_db":-3}
 
           """,
       }
@@ -326,7 +326,7 @@ test "a limit is unmet if widening would hide a sidelobe" with scenarios {
       exit_code: 1,
       stdout: """
         \{"type":"ack","line":1,"failed":[7]}
-        \{"type":"error","line":2,"code":"limit_unmet","message":"the beam can't be held to that limit","failed":[7]}
+        \{"type":"error","line":2,"code":"limit_unmet","message":"the beam can't be held to that limit","failed":[7],"direction_deg":0,"limit_db":-30}
 
         """,
     }
@@ -376,7 +376,7 @@ test "a lone element meets no limit, and its plain beam is still served" with sc
         exit_code: 1,
         stdout: """
           \{"type":"ack","line":1,"failed":[0,1,3]}
-          \{"type":"error","line":2,"code":"limit_unmet","message":"the beam can't be held to that limit","failed":[0,1,3]}
+          \{"type":"error","line":2,"code":"limit_unmet","message":"the beam can't be held to that limit","failed":[0,1,3],"direction_deg":0,"limit_db":-3}
           \{"type":"beam","line":3,"direction_deg":0,"failed":[0,1,3],"cached":false,"peak_sidelobe_db":0,"gain_db":-6.02,"beamwidth_deg":null,"main_lobe_deg":[-43.38,43.38],"weights":[0,0,1,0],"phases_deg":[0,0,0,0]}
 
           """,
@@ -518,7 +518,7 @@ test "a limit is unmet if switching weak elements off would break it" with scena
     expect run_command("-n 16 --range 10", input: "beam 0 limit -25\n") == CommandResult {
       exit_code: 1,
       stdout: """
-        \{"type":"error","line":1,"code":"limit_unmet","message":"the beam can't be held to that limit","failed":[]}
+        \{"type":"error","line":1,"code":"limit_unmet","message":"the beam can't be held to that limit","failed":[],"direction_deg":0,"limit_db":-25}
 
         """,
     }

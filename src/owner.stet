@@ -40,7 +40,7 @@ fn offer(edit known: State, solved: Solution) -> Answer {
   if not known.accept(solved) { return look_up(edit known, solved.aim) }
   match solved.beam {
     some(found) => :replied(:served(found, false))
-    none => :replied(:unmet(solved.failed, solved.has_stalled))
+    none => :replied(:unmet(solved.aim, solved.failed, solved.has_stalled))
   }
 }
 
@@ -58,7 +58,7 @@ fn answer(edit known: State, question: Question) -> Answer {
 
   // A beam, an unmet limit and an acknowledgment all carry exactly the failures that are known now.
   claim if result is :replied(:served(served, _)) { served.failed == known.failed }
-  claim if result is :replied(:unmet(failed, _)) { failed == known.failed }
+  claim if result is :replied(:unmet(_, failed, _)) { failed == known.failed }
   claim if result is :replied(:acknowledged(failed)) { failed == known.failed }
 
   claim if result is :unsolved(basis) { basis.failed == known.failed }
@@ -87,6 +87,9 @@ fn answer(edit known: State, question: Question) -> Answer {
     served.antenna == known.antenna and identical(aim_asked(question), some(served.aim()))
   }
 
+  // An unmet limit names its own request too.
+  claim if result is :replied(:unmet(aim, _, _)) { identical(aim_asked(question), some(aim)) }
+
   // A beam has a weight for every element, and gives no power to one that's known to be dead.
   claim if result is :replied(:served(served, _)) {
     served.weights.size == known.antenna.elements and every element in 0..known.antenna.elements {
@@ -96,13 +99,13 @@ fn answer(edit known: State, question: Question) -> Answer {
 
   // A question about a beam is never acknowledged, and is refused just when every element is dead.
   claim if aim_asked(question) is not none {
-    result is :unsolved(_) | :replied(:served(_, _) | :unmet(_, _) | :refused(:no_live_elements))
+    result is :unsolved(_) | :replied(:served(_, _) | :unmet(_, _, _) | :refused(:no_live_elements))
       and (result is :replied(:refused(_)))
         == every element in 0..known.antenna.elements { known.failed.has(element) }
   }
 
   // A limit is only called unmet if the request has one, and its search found no beam.
-  claim if result is :replied(:unmet(_, has_stalled)) {
+  claim if result is :replied(:unmet(_, _, has_stalled)) {
     question is :offer(solved)
       and solved.aim.limit is not none
       and solved.beam is none

@@ -132,14 +132,16 @@ fn fits(edit is_dead: [Bool; 3], call: Call<Step, Reply>) -> Bool {
 
   if is_dead.all(flag => flag) { return call.result is some(:refused(:no_live_elements)) }
 
+  direction = if call.request is :left(_) { -20.0 } else { 20.0 }
   is_limited = call.request is :left(true) | :right(true)
   if is_limited and is_dead.any(flag => flag) {
-    return call.result is some(:unmet(failed, false))
+    return call.result is some(:unmet(aim, failed, false))
+      and aim == Aim { direction, limit: strict }
       and [0, 1, 2].all(i => failed.has(i) == is_dead[i])
   }
 
   some(:served(served, _)) = call.result else return false
-  served.direction == (if call.request is :left(_) { -20.0 } else { 20.0 })
+  served.direction == direction
     and (served.limit is not none) == is_limited
     and [0, 1, 2].all(
       i => served.failed.has(i) == is_dead[i] and (served.weights[i] == 0.0) == is_dead[i]
@@ -160,7 +162,7 @@ test "concurrent beams match some order of the reports" (callers: [Steps; 3]) {
   var acknowledged = Set<Int>()
   for (_, reply) in published {
     if reply is :acknowledged(failed) { acknowledged = failed }
-    if reply is :unmet(failed, _) { expect failed == acknowledged }
+    if reply is :unmet(_, failed, _) { expect failed == acknowledged }
     if reply is :served(served, _) {
       expect served.failed == acknowledged
 

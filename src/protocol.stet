@@ -19,11 +19,11 @@ pub table Problem  | message: Str {
 }
 
 // An acknowledgment holds all of the known failures, with its report applied. An unmet limit holds
-// those that it was tried against.
+// its request, and the failures that it was tried against.
 pub type Reply =
   | acknowledged(Set<Int>)
   | served(beam: Frozen<Beam>, is_cached: Bool)
-  | unmet(failed: Set<Int>, has_stalled: Bool)
+  | unmet(aim: Aim, failed: Set<Int>, has_stalled: Bool)
   | refused(Problem)
 
 // Returns none for a blank line.
@@ -79,7 +79,16 @@ fn parse_direction(word: [u8]) -> Direction? {
 type Output = ack(AckOutput) | beam(BeamOutput) | error(ErrorOutput)
 
 data AckOutput { line: Int, failed: List<Int> }
-data ErrorOutput { line: Int, code: Problem, message: Text, failed: List<Int>? = none }
+
+// Only an unmet limit has the last three.
+data ErrorOutput {
+  line: Int,
+  code: Problem,
+  message: Text,
+  failed: List<Int>? = none,
+  direction_deg: F64? = none,
+  limit_db: F64? = none,
+}
 
 // A plain beam leaves these out.
 data LimitOutput { limit_db: F64?, widened_pct: Int? }
@@ -133,12 +142,14 @@ fn output_for(line: Int, reply: Reply) -> Output {
     }
   }
 
-  claim if reply is :unmet(failed, _) {
+  claim if reply is :unmet(aim, failed, _) {
     result is :error(output)
       and output.line == line
       and output.code is :limit_unmet
       and output.failed is some(listed)
       and lists_exactly(listed, failed)
+      and identical(output.direction_deg, some(aim.direction))
+      and if aim.limit is some(limit) { identical(output.limit_db, some(limit.level_db)) }
   }
 
   claim if reply is :acknowledged(failed) {
@@ -152,11 +163,13 @@ fn output_for(line: Int, reply: Reply) -> Output {
   match reply {
     :acknowledged(failed) => :ack(AckOutput { line, failed: failed.keys().sorted() })
     :refused(problem) => :error(ErrorOutput { line, code: problem, message: problem.message })
-    :unmet(failed, _) => :error(ErrorOutput {
+    :unmet(aim, failed, _) => :error(ErrorOutput {
       line,
       code: :limit_unmet,
       message: Problem.limit_unmet.message,
       failed: failed.keys().sorted(),
+      direction_deg: aim.direction,
+      limit_db: aim.limit?.level_db,
     })
     :served(served, is_cached) => :beam(BeamOutput {
       line,

@@ -138,17 +138,17 @@ fn write_replies(antenna: Antenna) -> Bool {
 
   // So does a limit that such a search didn't meet.
   claim if succeeds {
-    after owner.answer returned :replied(:unmet(_, true)) { warn_of_stall called }
+    after owner.answer returned :replied(:unmet(_, _, true)) { warn_of_stall called }
   }
 
   var has_refused = false
   owner.serve(antenna, (line, reply) => {
-    if reply is :refused(_) | :unmet(_, _) { has_refused = true }
+    if reply is :refused(_) | :unmet(_, _, _) { has_refused = true }
     if reply is :served(served, false) and served.has_stalled {
       warn_of_stall(line, "this taper may not be the best")
     }
 
-    if reply is :unmet(_, true) { warn_of_stall(line, "this limit may be within reach") }
+    if reply is :unmet(_, _, true) { warn_of_stall(line, "this limit may be within reach") }
     io.write_stdout(protocol.encode(line, reply))
   })
 

@@ -34,6 +34,7 @@ def check_rules(lines, replies, options=()):
         kind, *words = lines[reply["line"] - 1].split()
         if reply["type"] == "error":
             assert reply["code"] == "limit_unmet" and "limit" in words
+            assert (reply["direction_deg"], reply["limit_db"]) == (float(words[0]), float(words[2]))
         elif kind == "beam":
             weights = reply["weights"]
             assert reply["direction_deg"] == float(words[0])
