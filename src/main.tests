@@ -298,6 +298,26 @@ test "a main lobe that fills the view meets any limit" with scenarios {
   })
 }
 
+test "a peak under -120 dB reads -120" with scenarios {
+  with_tool(() => {
+    expect run_command("-n 2 --sidelobe -6.0205999 -j 1", input: "beam 0 limit -50\n")
+      == CommandResult {
+        stdout: """
+          \{"type":"beam","line":1,"direction_deg":0,"failed":[],"cached":false,"peak_sidelobe_db":-120,"gain_db":0,"beamwidth_deg":60,"main_lobe_deg":[-90,90],"limit_db":-50,"widened_pct":50,"weights":[0.7071067811865475,0.7071067811865475],"phases_deg":[0,0]}
+
+          """,
+      }
+
+    expect run_command("-n 2 --sidelobe -3.0102999 -j 1", input: "beam 0 limit -50\n")
+      == CommandResult {
+        stdout: """
+          \{"type":"beam","line":1,"direction_deg":0,"failed":[],"cached":false,"peak_sidelobe_db":-120,"gain_db":0,"beamwidth_deg":60,"main_lobe_deg":[-89.99,89.99],"limit_db":-50,"widened_pct":100,"weights":[0.7071067811865475,0.7071067811865475],"phases_deg":[0,0]}
+
+          """,
+      }
+  })
+}
+
 test "a limit is unmet if it needs too wide a lobe, or a grating lobe is over it" with scenarios {
   with_tool(() => {
     expect run_command("-n 16 -j 1", input: """
