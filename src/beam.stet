@@ -48,6 +48,9 @@ pub type Beam {
     beamwidth_deg(@antenna, @direction, pattern.half_power_offset(@weights)),
   )
 
+  // No peak is lower than can be measured.
+  claim if @peak_sidelobe_db is some(peak) { not (peak < -120.0) }
+
   claim keeps_to(@limit, @widened_pct, @peak_sidelobe_db)
 
 // A beam is never over its limit, even once its peak is rounded, or wider than was allowed. A plain

@@ -138,6 +138,24 @@ test "a sweep of the sky finds a limited beam's predicted sidelobe, and nothing 
   expect_true_costs(array, beam)
 }
 
+type Depth = Int where 60 <= it <= 240
+type PairWidening = Int where 1 <= it <= 100
+
+test "a peak beside a null is true down to -120 dB, and reads that if it's lower" (
+  depth: Depth,
+  percent: PairWidening,
+) {
+  // A pair's field is cos(offset / 2), so its widened main lobe ends `depth` dB down.
+  end = 2.0 * F64(10).pow(-F64(depth) / 20.0).acos()
+  sidelobe_db = 20.0 * (end / (1.0 + F64(percent) / 100.0) / 2.0).cos().log10()
+  pair = Antenna { elements: 2, spacing: 0.5, sidelobe_db }
+  aim = Aim { direction: 0.0, limit: Limit { level_db: -50.0, widest: 100 } }
+  expect solve(pair, aim, Set()).beam is some(beam)
+    and beam.widened_pct == percent
+    and beam.peak_sidelobe_db is some(peak)
+    and peak.is_near(-F64(min(depth, 120)), 0.001)
+}
+
 type RangeTenths = Int where 1 <= it <= 400
 
 // The ticket's rule, in its own words.
