@@ -12,7 +12,7 @@
 3. A beam that's served after a report was acknowledged reflects that report, even if it was
    requested earlier or comes from the cache.
 4. The squares of a beam's weights add up to one.
-5. The predicted peak sidelobe is what those weights really give.
+5. The predicted peak sidelobe is null, or a number that those weights really give, down to -120 dB.
 6. Every request gets exactly one reply, however fast the reports come.
 7. A report doesn't wait behind the backlog of beams, while there's room in the queue.
 8. A beam or a `limit_unmet` depends only on the options, its request and the failures in its reply,

@@ -12,6 +12,10 @@ const max_gain_loss = 1.0
 // Peaks that are within this many dB of each other are a tie, which leaves the taper as it is.
 const min_improvement = 0.01
 
+// A lower peak reads as this many dB. Near a null, rounding swamps the field, or leaves none at
+// all.
+const lowest_peak_db = -120.0
+
 // `failed` is the set of failures that it was solved against. `view` is the offsets outside the
 // main lobe, or none if that fills the view. `has_stalled` means that its taper may not be the
 // best. `is_trimmed` means that weak elements were switched off, so it's only fit to be served, and
@@ -43,7 +47,9 @@ pub type Weighting {
   claim if @is_trimmed { attenuator.can_set(@weights, @antenna.range_db) }
 
 pub fn peak_sidelobe_db(weights: [F64], view: Offsets?) -> F64? {
-  pattern.peak_level_db(weights, try view)
+  claim if result is some(peak) { not (peak < -120.0) }
+
+  max(pattern.peak_level_db(weights, try view), lowest_peak_db)
 }
 
 // Directions pose the same problem if their views have the same bits.
