@@ -243,6 +243,63 @@ test "equal weights are served if the main lobe fills the view" with scenarios {
   })
 }
 
+test "a plain beam's peak counts a lobe inside the main lobe's width" with scenarios {
+  with_tool(() => {
+    expect run_command("-n 16 --sidelobe -60", input: "fail 7\nbeam 0\n").stdout
+      .contains(`"peak_sidelobe_db":-5.36,"gain_db":-2.2,`)
+    expect run_command("-n 32 --sidelobe -40", input: "fail 10 15 17 23\nbeam 0\n").stdout
+      .contains(`"peak_sidelobe_db":-16.26,"gain_db":-1.33,`)
+  })
+}
+
+test "a lobe counts even if the main lobe fills the view" with scenarios {
+  with_tool(() => {
+    expect run_command(
+      "-n 4 --spacing 0.4 --sidelobe -80 -j 1",
+      input: "beam 0\nbeam 0 limit -10\nbeam 0\n",
+    )
+      == CommandResult {
+        stdout: """
+          \{"type":"beam","line":1,"direction_deg":0,"failed":[],"cached":false,"peak_sidelobe_db":-11.3,"gain_db":0,"beamwidth_deg":33.07,"main_lobe_deg":[-90,90],"weights":[0.5,0.5,0.5,0.5],"phases_deg":[0,0,0,0]}
+          \{"type":"beam","line":2,"direction_deg":0,"failed":[],"cached":false,"peak_sidelobe_db":-11.3,"gain_db":0,"beamwidth_deg":33.07,"main_lobe_deg":[-90,90],"limit_db":-10,"widened_pct":0,"weights":[0.5,0.5,0.5,0.5],"phases_deg":[0,0,0,0]}
+          \{"type":"beam","line":3,"direction_deg":0,"failed":[],"cached":true,"peak_sidelobe_db":-11.3,"gain_db":0,"beamwidth_deg":33.07,"main_lobe_deg":[-90,90],"weights":[0.5,0.5,0.5,0.5],"phases_deg":[0,0,0,0]}
+
+          """,
+      }
+
+    expect run_command(
+      "-n 6 --spacing 0.3 --sidelobe -80 --range 31.5 -j 1",
+      input: "fail 2 3\nbeam 0\n",
+    )
+      == CommandResult {
+        stdout: """
+          \{"type":"ack","line":1,"failed":[2,3]}
+          \{"type":"beam","line":2,"direction_deg":0,"failed":[2,3],"cached":false,"peak_sidelobe_db":-2.77,"gain_db":-1.76,"beamwidth_deg":23.46,"main_lobe_deg":[-90,90],"weights":[0.5,0.5,0,0,0.5,0.5],"phases_deg":[0,0,0,0,0,0]}
+
+          """,
+      }
+  })
+}
+
+test "directions that share equal weights each count just the lobes in their own view"
+    with scenarios {
+  with_tool(() => {
+    expect run_command(
+      "-n 4 --spacing 0.2 --sidelobe -80 -j 1",
+      input: "beam 0\nbeam 30\nbeam 10\nbeam -30\n",
+    )
+      == CommandResult {
+        stdout: """
+          \{"type":"beam","line":1,"direction_deg":0,"failed":[],"cached":false,"peak_sidelobe_db":null,"gain_db":0,"beamwidth_deg":69.39,"main_lobe_deg":[-90,90],"weights":[0.5,0.5,0.5,0.5],"phases_deg":[0,0,0,0]}
+          \{"type":"beam","line":2,"direction_deg":30,"failed":[],"cached":false,"peak_sidelobe_db":-14.82,"gain_db":0,"beamwidth_deg":null,"main_lobe_deg":[-90,90],"weights":[0.5,0.5,0.5,0.5],"phases_deg":[0,-36,-72,-108]}
+          \{"type":"beam","line":3,"direction_deg":10,"failed":[],"cached":false,"peak_sidelobe_db":null,"gain_db":0,"beamwidth_deg":71.28,"main_lobe_deg":[-90,90],"weights":[0.5,0.5,0.5,0.5],"phases_deg":[0,-12.502669,-25.005338,-37.508006]}
+          \{"type":"beam","line":4,"direction_deg":-30,"failed":[],"cached":false,"peak_sidelobe_db":-14.82,"gain_db":0,"beamwidth_deg":null,"main_lobe_deg":[-90,90],"weights":[0.5,0.5,0.5,0.5],"phases_deg":[0,36,72,108]}
+
+          """,
+      }
+  })
+}
+
 test "a limit that the plain weights meet widens nothing, and each request is cached apart"
     with scenarios {
   with_tool(() => {
