@@ -19,7 +19,7 @@ fn half_width_of(array: Antenna, beam: Beam) -> F64 {
 }
 
 // Sweeps the sky from each edge of the main lobe to the horizon.
-fn swept_peak_sidelobe(array: Antenna, beam: Beam) -> F64? {
+fn swept_peak_outside(array: Antenna, beam: Beam) -> F64? {
   (center, half_width) = (beam.direction.to_radians().sin(), half_width_of(array, beam))
   var levels = List<F64>()
   for side in [-1.0, 1.0] {
@@ -38,11 +38,13 @@ fn swept_peak_with_hidden(array: Antenna, beam: Beam) -> F64? {
   (center, half_width) = (beam.direction.to_radians().sin(), half_width_of(array, beam))
   peak = level_toward(array, beam, center)
   var levels = List<F64>()
-  if swept_peak_sidelobe(array, beam) is some(outside) { levels.push(outside) }
+  if swept_peak_outside(array, beam) is some(outside) { levels.push(outside) }
   for end in [max(center - half_width, -1.0), min(center + half_width, 1.0)] {
     var last = 0.0, has_risen = false
-    for step in 1..=1000 {
-      level = level_toward(array, beam, center + (end - center) * F64(step) / 1000.0) - peak
+
+    // The last step is tiny, to catch a dip that's only just in view.
+    for share in List.filled_by(999, i => F64(i + 1) / 1000.0) + [1.0 - 1e-6, 1.0] {
+      level = level_toward(array, beam, center + (end - center) * share) - peak
       if level > last + 1e-9 { has_risen = true }
       if has_risen { levels.push(level) }
       last = level
@@ -50,6 +52,14 @@ fn swept_peak_with_hidden(array: Antenna, beam: Beam) -> F64? {
   }
 
   levels.max()
+}
+
+fn expect_true_peak(array: Antenna, beam: Beam) {
+  match swept_peak_with_hidden(array, beam) {
+    some(swept) => expect beam.peak_sidelobe_db is some(predicted)
+      and predicted.is_near(max(swept, -120.0), 0.005)
+    none => expect beam.peak_sidelobe_db is none
+  }
 }
 
 // Sweeps the sky from the beam toward one horizon, and returns the angle at which half is lost.
@@ -98,13 +108,23 @@ test "a beam keeps its rules, and a sweep of the sky finds the predicted sidelob
   }
 
   expect math.exact_dot(beam.weights, beam.weights).is_near(1.0, 1e-14)
-  match swept_peak_sidelobe(array, beam) {
-    some(swept) =>
-      expect beam.peak_sidelobe_db is some(predicted) and predicted.is_near(swept, 0.005)
-    none => expect beam.peak_sidelobe_db is none
-  }
-
+  expect_true_peak(array, beam)
   expect_true_costs(array, beam)
+}
+
+type DesignLevel = Int where -80 <= it <= -30
+
+// A low design level makes the main lobe wide enough to hide lobes, or to fill the view.
+test "a sweep of the sky finds a wide plain beam's predicted sidelobe, wherever that is" (
+  failures: List<Element>,
+  degrees: Degrees,
+  spacing: Tenths,
+  level: DesignLevel,
+  range: RangeTenths?,
+) {
+  range_db = range.map(tenths => F64(tenths) / 10.0)
+  array = Antenna { elements: 10, spacing: F64(spacing) / 20.0, sidelobe_db: F64(level), range_db }
+  expect_true_peak(array, plain_beam(array, F64(degrees), Set.of(failures.first_items(4))))
 }
 
 type Thousandths = Int where -50_000 <= it <= -1
@@ -206,13 +226,8 @@ test "a range only switches off weak weights, and refuses a beam that this takes
   expect beam.failed == failed and beam.widened_pct == start.widened_pct
   expect beam.main_lobe_deg == start.main_lobe_deg and beam.phases == start.phases
   expect_true_costs(array, beam)
-  swept = if limit is none {
-    swept_peak_sidelobe(array, beam)
-  } else {
-    swept_peak_with_hidden(array, beam)
-  }
-
-  peak = swept else panic("with no sidelobe in view the weights are equal, so none is weak")
+  peak = swept_peak_with_hidden(array, beam)
+    else panic("with no sidelobe in view the weights are equal, so none is weak")
   expect beam.peak_sidelobe_db is some(predicted) and predicted.is_near(peak, 0.005)
   if limit is some(asked) { expect peak <= asked.level_db }
 }
