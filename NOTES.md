@@ -56,11 +56,13 @@ doesn't meet a limit of -27.212.
 - Where any taper can hold the sidelobes at or under the design level, a plain beam's is at most
   0.06 dB over that level, and no taper at or under it has over 0.1 dB more gain. Equal weights are
   served if they're under it. Elsewhere the lowest sidelobe wins.
-- While part of a grating lobe is in view but its peak isn't, a plain beam makes `peak_sidelobe_db`
-  itself lowest, to within 0.06 dB. But if that taper has over 1 dB less gain than the one that
+- While part of a grating lobe is in view but its peak isn't, a plain beam makes the peak outside its
+  main lobe lowest, to within 0.06 dB. But if that taper has over 1 dB less gain than the one that
   ignores the grating lobe, the latter is served. Within 0.2 dB of that limit, either will do. The latter
-  is also served if giving way would lower the peak by 0.01 dB or less. If several tapers tie for the
+  is also served if giving way would lower that peak by 0.01 dB or less. If several tapers tie for the
   lowest peak, the one that the search ends on is judged.
+- A plain beam's `peak_sidelobe_db` counts what's beyond a dip, as in step 4 above. That has no say in
+  which taper it gets, so giving way can raise it.
 - Directions that pose the same problem, for the same failures, cost about one solve between them, or
   one for each job if they arrive together. Each has its own phases and prediction. That holds under
   a limit too, even if it's refused.

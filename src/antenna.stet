@@ -80,6 +80,12 @@ pub fn Antenna.offsets_outside_main_lobe(self, direction: Direction) -> Offsets?
   Offsets { ..sidelobes, low: min(sidelobes.low, @gap_to_grating_lobe(direction)) }
 }
 
+// The same, but if the main lobe fills the view, it's empty and at the farther horizon.
+pub fn Antenna.measured_offsets(self, direction: Direction) -> Offsets {
+  @offsets_outside_main_lobe(direction)
+    else Offsets { low: @last_offset(direction), high: @last_offset(direction) }
+}
+
 // The sines of the two directions that are this offset from the beam's, lowest first. One that's
 // past 1 or -1 is out of view.
 fn Antenna.sines_at(self, offset: F64, direction: Direction) -> (F64, F64) {

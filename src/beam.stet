@@ -8,8 +8,8 @@ import ./weighting { Weighting }
 import ./widening { Goal, Widening }
 
 // `failed` is the set of failures that it was solved against. `peak_sidelobe_db` is none if the
-// main lobe fills the view, and `beamwidth_deg` unless both half-power points are in it.
-// `has_stalled` means that its taper may not be the best.
+// main lobe fills the view with no dip, and `beamwidth_deg` unless both half-power points are in
+// it. `has_stalled` means that its taper may not be the best.
 pub type Beam {
   pub readonly antenna: Antenna,
   pub readonly direction: Direction,
@@ -282,16 +282,15 @@ pub fn solve(
 
   claim if result.beam is some(beam) {
     identical(beam.peak_sidelobe_db, weighting.peak_sidelobe_db(beam.weights, match aim.limit {
-      some(limit) => Goal.new(antenna, aim.direction, limit)
-        .counted_view(antenna, beam.widened_pct, beam.weights)
-      none => whole_view
+      some(limit) => Goal.new(antenna, aim.direction, limit).view(antenna, beam.widened_pct)
+      none => antenna.measured_offsets(aim.direction)
     }))
   }
 
   var weightings = List<Frozen<Weighting>>()
   limit = aim.limit else {
     plain = plain_weighting(antenna, aim.direction, failed, known, steps, edit weightings)
-    own = within_range(plain, edit weightings)
+    own = within_range(plain, edit weightings).seen_in(antenna.measured_offsets(aim.direction))
     beam = Frozen.of(Beam.new(antenna, aim, failed, 0, own, plain.has_stalled))
     return Solution { antenna, aim, failed, beam, has_stalled: plain.has_stalled, weightings }
   }

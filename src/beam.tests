@@ -285,7 +285,10 @@ test "a sliver of sidelobe at the horizon gives a beam" {
   healthy = Antenna { elements: each(2, 3, 16), spacing: 0.5, sidelobe_db: each(-13.0, -80.0) }
   edge = healthy.main_lobe_edge()
   spacing = (edge + (math.pi - edge) * each(1e-11, 1e-9, 1e-3)) / math.tau
-  beam = plain_beam(Antenna { ..healthy, spacing }, 0.0, Set())
+  array = Antenna { ..healthy, spacing }
+  beam = plain_beam(array, 0.0, Set())
   expect beam.peak_sidelobe_db is some(level) and level.is_finite()
-  expect beam.peak_sidelobe_db is some(level) and level <= healthy.sidelobe_db + 0.01
+  expect array.offsets_outside_main_lobe(0.0) is some(sliver)
+    and pattern.peak_level_db(beam.weights, sliver) <= healthy.sidelobe_db + 0.01
+  expect_true_peak(array, beam)
 }

@@ -98,6 +98,9 @@ const main_lobe_intervals = 4096
 
 // The first offset up to `end` at which the pattern is rising, which is just past its first dip.
 pub fn first_rise(weights: [F64], end: F64) -> F64? {
+  // Each pair of elements adds a cosine to the power, and none of those has turned up yet.
+  if end * F64(weights.size - 1) <= math.pi { return none }
+
   offsets = List.filled_by(main_lobe_intervals + 1, point => {
     end * (F64(point) / F64(main_lobe_intervals))
   })

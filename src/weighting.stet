@@ -17,9 +17,10 @@ const min_improvement = 0.01
 const lowest_peak_db = -120.0
 
 // `failed` is the set of failures that it was solved against. `view` is the offsets outside the
-// main lobe, or none if that fills the view. `has_stalled` means that its taper may not be the
-// best. `is_trimmed` means that weak elements were switched off, so it's only fit to be served, and
-// no search may start from it.
+// main lobe. Directions whose main lobe fills the view share a weighting with none, which has no
+// peak until it's `seen_in` one of theirs. `has_stalled` means that its taper may not be the best.
+// `is_trimmed` means that weak elements were switched off, so it's only fit to be served, and no
+// search may start from it.
 pub type Weighting {
   pub readonly antenna: Antenna,
   pub readonly view: Offsets?,
@@ -46,10 +47,16 @@ pub type Weighting {
 
   claim if @is_trimmed { attenuator.can_set(@weights, @antenna.range_db) }
 
+// What counts toward a peak: all that's in view outside the main lobe, or beyond a dip inside it.
+fn counted_offsets(weights: [F64], view: Offsets) -> Offsets? {
+  if pattern.first_rise(weights, view.low) is some(low) { return Offsets { ..view, low } }
+  if view.low < view.high { view } else { none }
+}
+
 pub fn peak_sidelobe_db(weights: [F64], view: Offsets?) -> F64? {
   claim if result is some(peak) { not (peak < -120.0) }
 
-  max(pattern.peak_level_db(weights, try view), lowest_peak_db)
+  max(pattern.peak_level_db(weights, try counted_offsets(weights, try view)), lowest_peak_db)
 }
 
 // Directions pose the same problem if their views have the same bits.
@@ -161,6 +168,7 @@ pub fn Weighting.seen_in(self, view: Offsets?) -> Weighting {
   claim identical(result.view, view) and identical(result.weights, @weights)
   claim result.has_stalled == @has_stalled and result.is_trimmed == @is_trimmed
 
+  if @is_for(view) { return self }
   Weighting { ..self, view, peak_sidelobe_db: peak_sidelobe_db(@weights, view) }
 }
 
@@ -193,10 +201,11 @@ pub fn gain_db(weights: [F64]) -> F64 {
   10.0 * (math.sum(weights).powi(2) / F64(weights.size)).log10()
 }
 
-fn Weighting.gives_way_to(self, other: Weighting) -> Bool {
-  (some(peak), some(other_peak)) = (@peak_sidelobe_db, other.peak_sidelobe_db) else return false
-  other_peak < peak - min_improvement
-    and gain_db(@weights) - gain_db(other.weights) <= max_gain_loss
+// Only what's outside the main lobe is compared, and not what's beyond a dip inside it.
+fn Weighting.gives_way_to(self, other: Weighting, view: Offsets) -> Bool {
+  gain_db(@weights) - gain_db(other.weights) <= max_gain_loss
+    and pattern.peak_level_db(other.weights, view)
+      < pattern.peak_level_db(@weights, view) - min_improvement
 }
 
 // Takes a weighting for the ordinary sidelobes to a view that has some of a grating lobe too.
@@ -211,20 +220,15 @@ pub fn Weighting.with_grating_lobe(self, view: Offsets, steps: Size) -> Weightin
     result.has_stalled == (@has_stalled or any solve returned found { found.has_stalled })
   }
 
-  // Giving way never raises the peak, and never costs over 1 dB of gain.
-  claim if peak_sidelobe_db(@weights, view) returns ignoring {
-    identical(result.weights, @weights)
-      or (result.peak_sidelobe_db is some(peak) and ignoring is some(other) and peak < other)
-  }
-
+  // Giving way never raises the level outside the main lobe, and never costs over 1 dB of gain.
+  claim identical(result.weights, @weights)
+    or pattern.peak_level_db(result.weights, view) < pattern.peak_level_db(@weights, view)
   claim identical(result.weights, @weights) or gain_db(@weights) - gain_db(result.weights) <= 1.0
 
-  kept = @seen_in(view)
-
   // No taper can lower the grating lobe's peak.
-  if view.low == 0.0 { return kept }
+  if view.low == 0.0 { return @seen_in(view) }
 
   lowered = solve(@antenna, view, @failed, steps)
   has_stalled = @has_stalled or lowered.has_stalled
-  Weighting { ..if kept.gives_way_to(lowered) { lowered } else { kept }, has_stalled }
+  Weighting { ..if @gives_way_to(lowered, view) { lowered } else { @seen_in(view) }, has_stalled }
 }

@@ -1,7 +1,6 @@
 // Holds a beam to a sidelobe limit, by widening its main lobe as little as it can.
 import ./antenna { Antenna, Direction, Limit, Offsets, Percent, SidelobeLevel, widened }
 import ./attenuator
-import ./pattern
 import ./weighting { Weighting }
 
 // All that a limit and a direction bring to the problem, so those with the same goal share a
@@ -32,17 +31,9 @@ pub fn Goal.bits(self) -> (u64, Int, u64, u64) {
   (@level_db.bits(), @widest, @outside.low.bits(), @outside.high.bits())
 }
 
-// The offset at which the main lobe's width ends, unless the horizon or the gap comes first.
-fn Goal.edge(self, antenna: Antenna, percent: Int) -> F64 {
-  min(widened(antenna.main_lobe_edge(), percent), @outside.low)
-}
-
-// What counts against the limit: all that's in view outside the main lobe or beyond a dip inside
-// it.
-pub fn Goal.counted_view(self, antenna: Antenna, percent: Percent, weights: [F64]) -> Offsets? {
-  edge = @edge(antenna, percent)
-  if pattern.first_rise(weights, edge) is some(low) { return Offsets { ..@outside, low } }
-  if edge < @outside.high { Offsets { ..@outside, low: edge } } else { none }
+// What's outside the main lobe at this width. It starts at the horizon or the gap if that's nearer.
+pub fn Goal.view(self, antenna: Antenna, percent: Int) -> Offsets {
+  Offsets { ..@outside, low: min(widened(antenna.main_lobe_edge(), percent), @outside.low) }
 }
 
 // A measured peak may be this many dB under the real one.
@@ -74,15 +65,13 @@ pub type Widening {
 
   // All that counts is predicted, and is under the limit.
   claim if @held is some(held) {
-    identical(
-      held.weighting.view,
-      @goal.counted_view(@antenna, held.percent, held.weighting.weights),
-    ) and is_under(held.weighting.peak_sidelobe_db, @goal.level_db)
+    identical(held.weighting.view, some(@goal.view(@antenna, held.percent)))
+      and is_under(held.weighting.peak_sidelobe_db, @goal.level_db)
   }
 
 // Returns none if these weights are over the limit anywhere that counts.
 fn Goal.check(self, candidate: Weighting, percent: Percent) -> Held? {
-  counted = candidate.seen_in(@counted_view(candidate.antenna, percent, candidate.weights))
+  counted = candidate.seen_in(@view(candidate.antenna, percent))
   if is_under(counted.peak_sidelobe_db, @level_db) {
     Held { percent, weighting: counted }
   } else {
@@ -142,10 +131,7 @@ pub fn solve(plain: Weighting, goal: Goal, steps: Size) -> Widening {
   // weights are equal, so a search for gain would only find them again.
   if not (0.0 < goal.outside.low < goal.outside.high) { return unwidened }
 
-  views = List.filled_by(goal.widest + 1, percent => {
-    Offsets { ..goal.outside, low: goal.edge(antenna, percent) }
-  })
-
+  views = List.filled_by(goal.widest + 1, percent => goal.view(antenna, percent))
   choice = weighting.first_under_limit(antenna, views, failed, goal.level_db, steps)
   held = match choice.found {
     some((percent, found)) => goal.trim(goal.check(found, percent))

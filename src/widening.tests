@@ -1,4 +1,5 @@
 import math
+import ./pattern
 import ./taper
 
 fn half_wave(elements: antenna.ElementCount) -> Antenna {
@@ -79,7 +80,8 @@ test "widening mustn't hide a sidelobe" {
   // A lobe that's 79% wider does reach the limit outside.
   view = Offsets { low: 1.79 * array.main_lobe_edge(), high: math.pi }
   choice = weighting.first_under_limit(array, [view], Set.of([7]), -30.0, taper.max_steps)
-  expect choice.found is some((_, found)) and is_under(found.peak_sidelobe_db, -30.0)
+  expect choice.found is some((_, found))
+    and is_under(pattern.peak_level_db(found.weights, view), -30.0)
 }
 
 test "a sidelobe inside the plain main lobe counts too, even if that fills the view" {
