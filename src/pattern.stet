@@ -32,18 +32,20 @@ pub fn Phasors.peak_power(self) -> F64 {
 // A set of offsets, each held as the unit phasor at that angle.
 pub type Grid { turns: Phasors }
 
+fn chebyshev_nodes(first: F64, last: F64, intervals: Int) -> List<F64> {
+  List.filled_by(intervals + 1, point => {
+    share = (1.0 - (math.pi * F64(point) / F64(intervals)).cos()) / 2.0
+    first + share * (last - first)
+  })
+}
+
 // An array's power is a polynomial of degree `elements - 1` in the offset's cosine, so the points
 // are that interval's Chebyshev nodes. Between them, the power can then exceed its highest sample
 // by only a factor of (1 + 1 / cos(pi / (2 * density))) / 2 (Ehlich and Zeller, 1964).
 pub fn Grid.new(offsets: Offsets, elements: Size, density: Size) -> Grid {
   require elements >= 2, density >= 2
 
-  intervals = density * (elements - 1)
-  (first, last) = (offsets.low.cos(), offsets.high.cos())
-  real = List.filled_by(intervals + 1, point => {
-    share = (1.0 - (math.pi * F64(point) / F64(intervals)).cos()) / 2.0
-    first + share * (last - first)
-  })
+  real = chebyshev_nodes(offsets.low.cos(), offsets.high.cos(), density * (elements - 1))
 
   // Rounding can take a cosine just past 1 or -1.
   imaginary = real.map(cosine => max((1.0 - cosine) * (1.0 + cosine), 0.0).sqrt())
@@ -86,11 +88,48 @@ pub fn Grid.moments(self, take values: Phasors, count: Size) -> List<F64> {
 // At this density, a peak between two points is under 0.001 dB above them.
 const measuring_density = 64
 
+// Over a span of offsets up to `short_span / elements`, the power is a polynomial of this degree in
+// the offset, to within rounding. So it takes no more points to measure on a larger array.
+const short_span = 32.0
+const short_span_degree = 64
+
+fn Grid.to_measure(offsets: Offsets, elements: Size) -> Grid {
+  if elements - 1 <= short_span_degree
+      or (offsets.high - offsets.low) * F64(elements) > short_span {
+    return Grid.new(offsets, elements, measuring_density)
+  }
+
+  nodes = chebyshev_nodes(offsets.low, offsets.high, measuring_density * short_span_degree)
+  Grid { turns: Phasors { real: nodes.map(at => at.cos()), imaginary: nodes.map(at => at.sin()) } }
+}
+
 // The highest level within the offsets, in dB relative to the beam's peak. No weight is negative,
 // so that peak is their sum.
 pub fn peak_level_db(weights: [F64], offsets: Offsets) -> F64 {
-  peak_power = Grid.new(offsets, weights.size, measuring_density).field(weights).peak_power()
+  peak_power = Grid.to_measure(offsets, weights.size).field(weights).peak_power()
   20.0 * (peak_power.sqrt() / math.sum(weights)).log10()
+}
+
+// The variance of the elements' positions, each counted by its weight. As a share of the beam's
+// peak, the power bends no faster than twice this.
+fn position_variance(weights: [F64]) -> F64 {
+  total = math.sum(weights)
+  var center = 0.0, variance = 0.0
+  for element, weight in weights { center += weight / total * F64(element) }
+  for element, weight in weights { variance += weight / total * (F64(element) - center).powi(2) }
+  variance
+}
+
+// Half of the power's slope at one offset.
+fn half_slope(weights: [F64], offset: F64) -> F64 {
+  (cosine, sine) = (offset.cos(), offset.sin())
+  var x = 0.0, y = 0.0, u = 0.0, v = 0.0
+  for element, weight in reverse weights {
+    (x, y) = (x * cosine - y * sine + weight, x * sine + y * cosine)
+    (u, v) = (u * cosine - v * sine + F64(element) * weight, u * sine + v * cosine)
+  }
+
+  y * u - x * v
 }
 
 // The widest main lobe spans about 13 of the pattern's lobes, however many elements there are.
@@ -101,20 +140,18 @@ pub fn first_rise(weights: [F64], end: F64) -> F64? {
   // Each pair of elements adds a cosine to the power, and none of those has turned up yet.
   if end * F64(weights.size - 1) <= math.pi { return none }
 
-  offsets = List.filled_by(main_lobe_intervals + 1, point => {
-    end * (F64(point) / F64(main_lobe_intervals))
-  })
-
-  turns = Phasors { real: offsets.map(at => at.cos()), imaginary: offsets.map(at => at.sin()) }
-  grid = Grid { turns }
-  field = grid.field(weights)
-  change = grid.field(List.filled_by(weights.size, element => F64(element) * weights[element]))
-
   // A flat pattern or an exact null has a slope of rounding errors, which are smaller than this.
-  least_slope = 1e-12 * F64(weights.size) * math.sum(weights).powi(2)
-  for point, offset in offsets {
-    ((x, y), (u, v)) = (field.parts(point), change.parts(point))
-    if y * u - x * v > least_slope { return offset }
+  peak_power = math.sum(weights).powi(2)
+  least_slope = 1e-12 * F64(weights.size) * peak_power
+  most_change = position_variance(weights) * peak_power * end / F64(main_lobe_intervals)
+  var point = 0
+  while point <= main_lobe_intervals {
+    offset = end * (F64(point) / F64(main_lobe_intervals))
+    slope = half_slope(weights, offset)
+    if slope > least_slope { return offset }
+
+    // This skips the points that a falling pattern can't have leveled off by.
+    point += (-slope / most_change).to_int_clamped(1, main_lobe_intervals)
   }
 
   none
@@ -139,8 +176,8 @@ const half_power = 0.5 + 1e-12
 
 // The first offset at which the power falls to half of the beam's peak, or none if it never does.
 //
-// The power bends no faster than twice the variance of the weights' positions. So it stays above a
-// parabola, and a step to where that reaches a half can't pass the first point.
+// The power can only bend so fast. So it stays above a parabola, and a step to where that reaches a
+// half can't pass the first point.
 pub fn half_power_offset(weights: [F64]) -> F64? {
   total = math.sum(weights)
   var sources = List<(F64, F64)>()
@@ -148,8 +185,7 @@ pub fn half_power_offset(weights: [F64]) -> F64? {
     if weight > 0.0 { sources.push((F64(element), weight / total)) }
   }
 
-  center = math.sum_of(sources, ((position, share)) => share * position)
-  variance = math.sum_of(sources, ((position, share)) => share * (position - center).powi(2))
+  variance = position_variance(weights)
   var offset = 0.0
   while offset <= math.pi {
     (power, slope) = power_and_slope(sources, offset)

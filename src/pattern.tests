@@ -76,3 +76,28 @@ test "a lone element's pattern never rises" {
   weights[weights.size - 1] = 1.0
   expect first_rise(weights, each(1e-9, 1e-4, 3.0)) is none
 }
+
+type Hundredths = Int where 1 <= it <= 314
+
+test "skipping ahead finds the same rise as trying every point" (
+  samples: [u8; 9],
+  hundredths: Hundredths,
+) {
+  weights = samples.map(sample => F64(sample).powi(3))
+  end = F64(hundredths) / 100.0
+  offsets = List.filled_by(4097, point => end * (F64(point) / 4096.0))
+  least_slope = 9e-12 * math.sum(weights).powi(2)
+  expect first_rise(weights, end)
+    == offsets.first_where(offset => half_slope(weights, offset) > least_slope)
+}
+
+test "a short span of a large array's pattern is measured as well as on a full grid" (
+  samples: [u8; 9],
+  hundredths: Hundredths,
+) {
+  weights = List.filled_by(180, element => 1.0 + F64(samples[element / 20]).powi(2))
+  span = Offsets { low: F64(hundredths) / 2000.0, high: 0.177 }
+  full = Grid.new(span, 180, measuring_density).field(weights).peak_power()
+  expect peak_level_db(weights, span)
+    .is_near(10.0 * (full / math.sum(weights).powi(2)).log10(), 0.001)
+}

@@ -180,6 +180,13 @@ def test_weak_elements_are_switched_off_on_a_large_array():
     assert abs(beam["peak_sidelobe_db"] - swept_peak_sidelobe(beam, -30)) < 0.01
 
 
+def test_the_largest_array_finds_a_lobe_inside_a_main_lobe_that_fills_the_view():
+    """A full grid would take minutes for each of these."""
+    options = ["-n", "65535", "--spacing", "0.0000125", "--sidelobe", "-80", "-j", "1"]
+    beams = run(["beam 0", "beam 60", "beam 15"], *options)
+    assert [beam["peak_sidelobe_db"] for beam in beams] == [None, -13.26, -30.4]
+
+
 def test_a_large_array_converges():
     [healthy] = run(["beam 0"], "-n", "512", "--sidelobe", "-80")
     assert healthy["peak_sidelobe_db"] == -80
@@ -254,6 +261,7 @@ test_a_full_queue_drains_while_reports_overtake_the_solves()
 test_prediction_matches_a_sweep()
 test_a_limit_holds_on_a_large_array()
 test_weak_elements_are_switched_off_on_a_large_array()
+test_the_largest_array_finds_a_lobe_inside_a_main_lobe_that_fills_the_view()
 test_a_large_array_converges()
 test_one_dead_element_gets_the_best_taper()
 test_a_beam_just_short_of_a_grating_lobes_peak()
