@@ -576,15 +576,42 @@ test "a beam's costs are those of the weights that are left" with scenarios {
     ] {
       ended = run_command(arguments, input: input)
       reply = json.parse(ended.stdout.lines().last() else panic("there's a reply"))
-      var found = List<Text>()
-      for element, weight in reply.at("weights").decode<List<F64>>() {
-        if weight == 0.0 { found.push("{element}") }
-      }
-
-      expect ended.exit_code == 0 and found.join(" ") == zeros
+      expect ended.exit_code == 0
+      expect elements_at(reply.at("weights").decode<List<F64>>(), 0.0) == zeros
       expect ended.stdout.contains(
         "\"peak_sidelobe_db\":{peak},\"gain_db\":{gain},\"beamwidth_deg\":{width},"
       )
+    }
+  })
+}
+
+// The numbers of the elements that have this weight.
+fn elements_at(weights: [F64], wanted: F64) -> Text {
+  var found = List<Text>()
+  for element, weight in weights {
+    if weight == wanted { found.push("{element}") }
+  }
+
+  found.join(" ")
+}
+
+test "a range turns strong elements down, where that keeps more of the beam" with scenarios {
+  with_tool(() => {
+    for (arguments, input, zeros, turned_down, peak, gain) in [
+      ("-n 16 --range 10", "beam 0 limit -25", "", "6 7 8 9", -25.96, -0.59),
+      ("-n 3 --range 5", "beam 0", "", "1", -24.63, -0.35),
+      ("-n 6 --range 1", "fail 0\nbeam -10", "0 1 5", "3", -7.8, -3.02),
+      ("-n 4 --range 3", "fail 0\nbeam 20", "0", "2", -15.28, -1.37),
+    ] {
+      ended = run_command(arguments, input: input)
+      expect ended.exit_code == 0
+      expect ended.stdout.contains("\"peak_sidelobe_db\":{peak},\"gain_db\":{gain},")
+      expect ended.stdout.contains(`"widened_pct":0,`) == input.contains("limit")
+
+      reply = json.parse(ended.stdout.lines().last() else panic("there's a reply"))
+      weights = reply.at("weights").decode<List<F64>>()
+      expect elements_at(weights, 0.0) == zeros
+      expect elements_at(weights, weights.max() else panic("there are weights")) == turned_down
     }
   })
 }

@@ -180,6 +180,18 @@ def test_weak_elements_are_switched_off_on_a_large_array():
     assert abs(beam["peak_sidelobe_db"] - swept_peak_sidelobe(beam, -30)) < 0.01
 
 
+def test_a_range_turns_down_a_large_arrays_end_elements():
+    for options, range_db, peak, gain in [
+        (["-n", "1024", "--sidelobe", "-20"], 31.5, -14.96, -2.13),
+        (["-n", "256"], 15.5, -27.27, -0.63),
+    ]:
+        [beam] = run(["beam 0"], *options, "--range", str(range_db))
+        weights = beam["weights"]
+        assert (beam["peak_sidelobe_db"], beam["gain_db"]) == (peak, gain) and 0 not in weights
+        assert weights[0] == weights[-1] > max(weights[1:-1])
+        assert abs(20 * math.log10(weights[0] / min(weights)) - range_db) < 1e-12
+
+
 def test_the_largest_array_finds_a_lobe_inside_a_main_lobe_that_fills_the_view():
     """A full grid would take minutes for each of these."""
     options = ["-n", "65535", "--spacing", "0.0000125", "--sidelobe", "-80", "-j", "1"]
@@ -261,6 +273,7 @@ test_a_full_queue_drains_while_reports_overtake_the_solves()
 test_prediction_matches_a_sweep()
 test_a_limit_holds_on_a_large_array()
 test_weak_elements_are_switched_off_on_a_large_array()
+test_a_range_turns_down_a_large_arrays_end_elements()
 test_the_largest_array_finds_a_lobe_inside_a_main_lobe_that_fills_the_view()
 test_a_large_array_converges()
 test_one_dead_element_gets_the_best_taper()
