@@ -232,6 +232,22 @@ test "a range only switches off weak weights, and refuses a beam that this takes
   if limit is some(asked) { expect peak <= asked.level_db }
 }
 
+type EverydayCount = Int where 16 <= it <= 64
+
+// From about -6 dB up, the two end elements are over half of the taper's sum.
+type UsefulLevel = Int where -80 <= it <= -7
+
+// A narrow range leaves a flat block of elements, which costs a bell-shaped taper 2.5 dB.
+test "no range costs a healthy array 3 dB of its gain" (
+  elements: EverydayCount,
+  level: UsefulLevel,
+  range: RangeTenths,
+) {
+  ideal = Antenna { elements, spacing: 0.5, sidelobe_db: F64(level) }
+  fitted = plain_beam(Antenna { ..ideal, range_db: F64(range) / 10.0 }, 0.0, Set())
+  expect fitted.gain_db > plain_beam(ideal, 0.0, Set()).gain_db - 3.0
+}
+
 test "the ends of every range give a beam under its limit, or none" {
   array = Antenna {
     elements: each(2, 9),
