@@ -1,10 +1,12 @@
 # Notes
 
 ## Open questions about the spec
-- **What if switching weights off for `--range` takes a beam over its limit?** Rule 9 outranks the
-  ticket, so the error is `limit_unmet`. No other taper or width is tried, since the ticket starts from
-  the one that's served without the option, though another might meet both. With 16 elements and
-  `--range 10`, `beam 0 limit -25` is refused, as it would be at -22.99 dB.
+- **What if fitting the range takes a beam over its limit?** Rule 9 outranks the ticket, so the error is
+  `limit_unmet`. No other taper or width is tried, though another might meet both.
+- **Should a range be able to keep just the two end elements?** The floor with the largest sum still does
+  that where they're over half of the taper's sum and the range is narrow. A healthy array needs a
+  `--sidelobe` of about -6 or more for that. With `-n 64 --sidelobe -6 --range 0.1`, `beam 0` is served
+  with a peak of 0 dB, as the rule asks.
 
 ## Rules that must always hold
 1. A beam is solved against one set of known failures, never a mix of two.
@@ -39,13 +41,16 @@ They all cover limited beams too.
 A peak is over its limit even if only its rounding is. A plain beam at -27.214 dB, which reads -27.21,
 doesn't meet a limit of -27.212.
 
-## Switching off weak elements
+## Fitting the range
 - With `--range DB`, the taper and its width are chosen just as they are without it. The other rules on
   gain, sidelobes and grating lobes are about that taper.
-- Each weight that's more than DB under the largest then becomes exactly 0, and the rest are scaled in
-  proportion. One that's exactly DB under stays, so levels get up to 1e-12 dB of room for rounding.
-- If none is switched off, the reply is just as it is without the option. Otherwise its peak, gain and
-  beamwidth are those of the new weights, and its main lobe and phases stay.
+- A weight above 0 is too weak if it's more than DB under the largest. One that's exactly DB under isn't,
+  so levels get up to 1e-12 dB of room for rounding. If none is, the reply is as without the option.
+- Otherwise one of the weights above 0 becomes the floor. Those under it become exactly 0, those more than
+  DB over it are turned down to DB over it, and then all are scaled in proportion.
+- The floor is the one that leaves the largest sum of weights, before they're scaled. If floors tie, the
+  highest wins. Sums within one part in 1e12 are a tie.
+- The beam's peak, gain and beamwidth are those of the new weights, and its main lobe and phases stay.
 - A limited beam's new weights have to meet the limit too, with any dip of their own.
 - An element that's switched off hasn't failed, and another beam may use it.
 

@@ -19,6 +19,6 @@ printf 'fail 5 40\nbeam 20 limit -35\n' | "$PROGRAM" --elements 1024 |
   grep -E -o '"peak_sidelobe_db":-35(\.0[0-9])?,.*"widened_pct":15,'
 printf 'fail 5 40\nbeam 20 limit -80\n' | "$PROGRAM" --elements 1024 | grep -o limit_unmet
 
-# This one is measured again once its weak elements are off.
+# This one is measured again once it's fitted to the range.
 printf 'fail 5 40\nbeam 20\n' | "$PROGRAM" --elements 1024 --range 31.5 |
-  grep -E -o '"peak_sidelobe_db":-23\.8[0-9]?,"gain_db":-2\.38,'
+  grep -E -o '"peak_sidelobe_db":-28\.2[0-9]?,"gain_db":-1\.31,'

@@ -1,4 +1,5 @@
-// Switches off the elements whose weights are too weak for their attenuators to set.
+// Fits weights to the attenuators' range, by switching weak ones off and turning strong ones down.
+import math
 import ./antenna { Range, ratio_at }
 import ./scaling
 
@@ -17,9 +18,32 @@ pub spec fn can_set(weights: [F64], range_db: Range?) -> Bool {
   }
 }
 
-// The extra hair keeps rounding from switching off a weight that's exactly at the end of the range.
+// The extra hair keeps rounding from counting a weight that's exactly at the end of the range.
 fn is_too_weak(weight: F64, largest: F64, ratio: Ratio) -> Bool {
   weight * ratio * (1.0 + 1e-14) < largest
+}
+
+// The largest weight that goes with a floor. It's a hair low, so that rounding leaves it in range.
+fn ceiling_over(floor: F64, ratio: Ratio) -> F64 { max(floor * ratio * (1.0 - 1e-14), floor) }
+
+// Switches off the weights under the floor, and turns down those that are too far over it.
+fn on_floor(weights: [F64], floor: F64, ratio: Ratio) -> List<F64> {
+  ceiling = ceiling_over(floor, ratio)
+  weights.map(weight => if weight < floor { 0.0 } else { min(weight, ceiling) })
+}
+
+// Sums that are within this factor of each other differ only by rounding, so they're a tie.
+const tie_factor = 1.0 + 1e-12
+
+// The weight that leaves the largest sum as a floor, or the highest of those that tie.
+fn best_floor(weights: [F64], ratio: Ratio) -> F64 {
+  var best = 0.0, best_sum = 0.0
+  for floor in reverse weights.filter(weight => weight > 0.0).sorted() {
+    sum = math.sum(on_floor(weights, floor, ratio))
+    if sum > best_sum * tie_factor { (best, best_sum) = (floor, sum) }
+  }
+
+  best
 }
 
 // Takes weights whose squares add up to one. Returns none if they can all be set as they are.
@@ -43,9 +67,16 @@ pub fn trim(weights: [F64], range_db: Range) -> List<F64>? {
     return none
   }
 
-  kept = weights.map(weight => if is_too_weak(weight, largest, ratio) { 0.0 } else { weight })
+  floor = best_floor(weights, ratio)
+  kept = on_floor(weights, floor, ratio)
   trimmed = scaling.to_unit_power(kept)
-  proof scaling_keeps_range(kept, trimmed, largest, scaling.sum_of_squares(kept).sqrt(), range_db)
+  proof scaling_keeps_range(
+    kept,
+    trimmed,
+    ceiling_over(floor, ratio),
+    scaling.sum_of_squares(kept).sqrt(),
+    range_db,
+  )
   trimmed
 }
 

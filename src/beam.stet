@@ -201,7 +201,7 @@ fn plain_weighting(
   own
 }
 
-// Returns these weights with the weak ones switched off, and adds them to `made` if they're new.
+// Returns these weights fitted to the range, and adds them to `made` if they're new.
 fn within_range(plain: Frozen<Weighting>, edit made: List<Frozen<Weighting>>) -> Frozen<Weighting> {
   proved require every one in made { one.antenna == plain.antenna and one.failed == plain.failed }
 

@@ -178,15 +178,28 @@ test "a peak beside a null is true down to -120 dB, and reads that if it's lower
 
 type RangeTenths = Int where 1 <= it <= 400
 
-// The ticket's rule, in its own words.
-fn switched_off(weights: [F64], range_db: F64) -> List<F64> {
+fn db_over(weight: F64, other: F64) -> F64 { 20.0 * (weight / other).log10() }
+
+// The live elements that are more than the range under the largest.
+fn too_weak(weights: [F64], range_db: F64) -> List<Int> {
   largest = weights.max() else panic("an array has elements")
-  kept =
-    weights.map(weight => if 20.0 * (largest / weight).log10() > range_db { 0.0 } else { weight })
+  List
+    .filled_by(weights.size, element => Int(element))
+    .filter(element => weights[element] > 0.0 and db_over(largest, weights[element]) > range_db)
+}
+
+// The rule in NOTES.md, in its own words.
+fn fitted(weights: [F64], range_db: F64) -> List<F64> {
+  choices = weights.filter(weight => weight > 0.0).map(floor => weights.map(weight => {
+    if weight < floor { return 0.0 }
+    if db_over(weight, floor) > range_db { floor * F64(10).pow(range_db / 20.0) } else { weight }
+  }))
+
+  kept = choices.max_by(choice => math.sum(choice)) else panic("an element is live")
   kept.map(weight => weight / math.exact_dot(kept, kept).sqrt())
 }
 
-test "a range only switches off weak weights, and refuses a beam that this takes over its limit" (
+test "a range only fits the weights, and refuses a beam that this takes over its limit" (
   failures: List<Element>,
   degrees: Degrees,
   spacing: Tenths,
@@ -205,8 +218,8 @@ test "a range only switches off weak weights, and refuses a beam that this takes
     return
   }
 
-  weights = switched_off(start.weights, range_db)
-  if weights.count(weight => weight == 0.0) == failed.size {
+  weights = fitted(start.weights, range_db)
+  if too_weak(start.weights, range_db).is_empty() {
     expect served is some(same) and Frozen.of(Beam { ..same, antenna: ideal }) == start
     return
   }
@@ -219,7 +232,7 @@ test "a range only switches off weak weights, and refuses a beam that this takes
   }
 
   for element, weight in beam.weights {
-    expect weight.is_near(weights[element], 1e-15)
+    expect weight.is_near(weights[element], 1e-14)
       and (weight.bits() == 0) == (weights[element] == 0.0)
   }
 

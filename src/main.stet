@@ -24,7 +24,7 @@ data Options {
   elements: ElementCount,           // how many elements the array has, which are numbered from 0
   spacing: Spacing = 0.5,           // the distance between elements, in wavelengths
   sidelobe: SidelobeLevel = -30.0,  // the healthy array's sidelobe level, in dB
-  range: Range?,                    // switch off weights over DB under the largest (up to 120)
+  range: Range?,                    // keep weights at 0 or within DB of the largest (up to 120)
   jobs: Jobs?,                      // how many beams to solve at once (default: one for each core)
 }
 

@@ -500,37 +500,47 @@ test "a widened beam says what it costs" with scenarios {
   })
 }
 
-test "an element that's switched off hasn't failed, and its beam is cached" with scenarios {
+test "a range leaves a lone element on, and its beam is cached" with scenarios {
   with_tool(() => {
-    expect run_command("-n 3 --range 5 -j 1", input: "beam 0\nbeam 0\n") == CommandResult {
-      stdout: """
-        \{"type":"beam","line":1,"direction_deg":0,"failed":[],"cached":false,"peak_sidelobe_db":0,"gain_db":-4.77,"beamwidth_deg":null,"main_lobe_deg":[-57.22,57.22],"weights":[0,1,0],"phases_deg":[0,0,0]}
-        \{"type":"beam","line":2,"direction_deg":0,"failed":[],"cached":true,"peak_sidelobe_db":0,"gain_db":-4.77,"beamwidth_deg":null,"main_lobe_deg":[-57.22,57.22],"weights":[0,1,0],"phases_deg":[0,0,0]}
-
-        """,
-    }
-  })
-}
-
-test "a narrow range leaves just the strongest live element" with scenarios {
-  with_tool(() => {
-    expect run_command("-n 6 --range 1 -j 1", input: "fail 0\nbeam -10\n") == CommandResult {
-      stdout: """
-        \{"type":"ack","line":1,"failed":[0]}
-        \{"type":"beam","line":2,"direction_deg":-10,"failed":[0],"cached":false,"peak_sidelobe_db":0,"gain_db":-7.78,"beamwidth_deg":null,"main_lobe_deg":[-40.53,17.61],"weights":[0,0,0,1,0,0],"phases_deg":[0,31.256672,62.513344,93.770016,125.026688,156.28336]}
-
-        """,
-    }
-
-    expect run_command("-n 4 --range 3 -j 1", input: "fail 0 3\nrepair 3\nbeam 20\n")
+    expect run_command("-n 3 --range 5 -j 1", input: "fail 0 2\nbeam 0\nbeam 0\n")
       == CommandResult {
         stdout: """
-          \{"type":"ack","line":1,"failed":[0,3]}
-          \{"type":"ack","line":2,"failed":[0]}
-          \{"type":"beam","line":3,"direction_deg":20,"failed":[0],"cached":false,"peak_sidelobe_db":0,"gain_db":-6.02,"beamwidth_deg":null,"main_lobe_deg":[-20.17,90],"weights":[0,0,1,0],"phases_deg":[0,-61.563626,-123.127252,175.309123]}
+          \{"type":"ack","line":1,"failed":[0,2]}
+          \{"type":"beam","line":2,"direction_deg":0,"failed":[0,2],"cached":false,"peak_sidelobe_db":0,"gain_db":-4.77,"beamwidth_deg":null,"main_lobe_deg":[-57.22,57.22],"weights":[0,1,0],"phases_deg":[0,0,0]}
+          \{"type":"beam","line":3,"direction_deg":0,"failed":[0,2],"cached":true,"peak_sidelobe_db":0,"gain_db":-4.77,"beamwidth_deg":null,"main_lobe_deg":[-57.22,57.22],"weights":[0,1,0],"phases_deg":[0,0,0]}
 
           """,
       }
+
+    expect run_command("-n 6 --range 1 -j 1", input: "fail 0 1 2 4 5\nbeam -10\n")
+      == CommandResult {
+        stdout: """
+          \{"type":"ack","line":1,"failed":[0,1,2,4,5]}
+          \{"type":"beam","line":2,"direction_deg":-10,"failed":[0,1,2,4,5],"cached":false,"peak_sidelobe_db":0,"gain_db":-7.78,"beamwidth_deg":null,"main_lobe_deg":[-40.53,17.61],"weights":[0,0,0,1,0,0],"phases_deg":[0,31.256672,62.513344,93.770016,125.026688,156.28336]}
+
+          """,
+      }
+
+    expect run_command("-n 4 --range 3 -j 1", input: "fail 0 1 2 3\nrepair 2\nbeam 20\n")
+      == CommandResult {
+        stdout: """
+          \{"type":"ack","line":1,"failed":[0,1,2,3]}
+          \{"type":"ack","line":2,"failed":[0,1,3]}
+          \{"type":"beam","line":3,"direction_deg":20,"failed":[0,1,3],"cached":false,"peak_sidelobe_db":0,"gain_db":-6.02,"beamwidth_deg":null,"main_lobe_deg":[-20.17,90],"weights":[0,0,1,0],"phases_deg":[0,-61.563626,-123.127252,175.309123]}
+
+          """,
+      }
+  })
+}
+
+test "an element that's switched off hasn't failed, and its beam is cached" with scenarios {
+  with_tool(() => {
+    input = "fail 0\nbeam -10\nbeam -10\n"
+    replies = run_command("-n 6 --range 1 -j 1", input: input).stdout.lines()
+    expect replies[1].contains(`"failed":[0],"cached":false,`)
+      and replies[1].contains(`"weights":[0,0,0.`)
+    expect replies[2]
+      == replies[1].replace(`"line":2`, `"line":3`).replace(`"cached":false`, `"cached":true`)
   })
 }
 
@@ -564,7 +574,7 @@ test "a beam's costs are those of the weights that are left" with scenarios {
       ("-n 16 --range 31.5", "fail 11\nbeam 20", "11 15", -21.3, -1.24, 9.3),
       ("-n 16 --range 31.5", "fail 12\nbeam 20", "12 15", -22.83, -1.08, 9.11),
       ("-n 16 --range 33", "fail 12\nbeam 20", "12", -23.1, -1.06, 9.06),
-      ("-n 16 --range 10", "beam 0", "0 15", -22.99, -1.05, 8.78),
+      ("-n 16 --range 10", "beam 0", "", -25.96, -0.59, 7.89),
       (
         "-n 32 --range 31.5",
         "fail 2 23\nbeam 20 limit -30",
@@ -616,10 +626,10 @@ test "a range turns strong elements down, where that keeps more of the beam" wit
   })
 }
 
-test "a limit is unmet if switching weak elements off would break it" with scenarios {
+test "a limit is unmet if it can't be kept within the range" with scenarios {
   with_tool(() => {
     expect run_command("-n 16", input: "beam 0 limit -25\n").exit_code == 0
-    expect run_command("-n 16 --range 10", input: "beam 0 limit -25\n") == CommandResult {
+    expect run_command("-n 16 --range 3", input: "beam 0 limit -25\n") == CommandResult {
       exit_code: 1,
       stdout: """
         \{"type":"error","line":1,"code":"limit_unmet","message":"the beam can't be held to that limit","failed":[],"direction_deg":0,"limit_db":-25}

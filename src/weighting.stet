@@ -19,8 +19,8 @@ const lowest_peak_db = -120.0
 // `failed` is the set of failures that it was solved against. `view` is the offsets outside the
 // main lobe. Directions whose main lobe fills the view share a weighting with none, which has no
 // peak until it's `seen_in` one of theirs. `has_stalled` means that its taper may not be the best.
-// `is_trimmed` means that weak elements were switched off, so it's only fit to be served, and no
-// search may start from it.
+// `is_trimmed` means that the weights were fitted to the range, so it's only fit to be served, and
+// no search may start from it.
 pub type Weighting {
   pub readonly antenna: Antenna,
   pub readonly view: Offsets?,
@@ -172,8 +172,7 @@ pub fn Weighting.seen_in(self, view: Offsets?) -> Weighting {
   Weighting { ..self, view, peak_sidelobe_db: peak_sidelobe_db(@weights, view) }
 }
 
-// Switches off the elements that are too weak for the attenuators. Returns none if there aren't
-// any.
+// Fits the weights to the attenuators' range. Returns none if none of them is too weak.
 pub fn Weighting.trimmed(self) -> Weighting? {
   claim match result {
     some(made) => made.is_trimmed

@@ -79,7 +79,7 @@ fn Goal.check(self, candidate: Weighting, percent: Percent) -> Held? {
   }
 }
 
-// Switching off weak elements changes the pattern, so the new weights have to pass the check too.
+// Fitting the range changes the pattern, so the new weights have to pass the check too.
 fn Goal.trim(self, take found: Held?) -> Held? {
   claim if result is some(held) {
     attenuator.can_set(held.weighting.weights, held.weighting.antenna.range_db)
@@ -90,7 +90,7 @@ fn Goal.trim(self, take found: Held?) -> Held? {
   @check(trimmed, met.percent)
 }
 
-// `plain` is the weighting of the same beam with no limit, before any element is switched off.
+// `plain` is the weighting of the same beam with no limit, before it's fitted to the range.
 pub fn solve(plain: Weighting, goal: Goal, steps: Size) -> Widening {
   claim identical(result.antenna, plain.antenna) and identical(result.goal, goal)
   claim identical(result.failed, plain.failed)

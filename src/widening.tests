@@ -100,11 +100,11 @@ test "a peak is over its limit if the real one may be, or if its rounding is" {
   expect not is_under(-27.2105, -27.21) and not is_under(-27.214, -27.212)
 }
 
-test "a taper that's over its limit once weak elements are off is refused, and widens no further" {
-  // Without its end elements, the plain taper is at -22.99 dB.
+test "a taper that's over its limit once it's fitted is refused, and widens no further" {
+  // With its middle elements turned down, the plain taper is at -25.96 dB.
   array = Antenna { ..half_wave(16), range_db: 10.0 }
-  expect held(array, [], 0.0, -22.9) is some(found)
+  expect held(array, [], 0.0, -25.9) is some(found)
     and found.percent == 0
-    and found.weighting.weights[0] == 0.0
-  expect held(array, [], 0.0, each(-23.0, -25.0, -40.0), 300) is none
+    and not found.weighting.weights.has(0.0)
+  expect held(array, [], 0.0, each(-26.0, -28.0, -40.0), 300) is none
 }

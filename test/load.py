@@ -166,15 +166,16 @@ def test_a_limit_holds_on_a_large_array():
         assert abs(beam["peak_sidelobe_db"] - swept) < 0.01
 
 
-def test_weak_elements_are_switched_off_on_a_large_array():
+def test_a_large_damaged_array_is_fitted_to_the_range():
     lines = ["fail 7 40", "beam 25", "beam 25 limit -20", "beam 25 limit -60 widen 300"]
     options = ["-n", "300", "-j", "1"]
     _, start, _, strict = run(lines, *options)
     _, beam, loose, refused = run(lines, *options, "--range", "20")
     assert strict["type"] == "beam" and refused["code"] == "limit_unmet"
 
-    floor = max(start["weights"]) * 10 ** (-20 / 20)
-    kept = [weight if weight >= floor else 0 for weight in start["weights"]]
+    weights = start["weights"]
+    choices = [[min(w, 10 * floor) if w >= floor else 0 for w in weights] for floor in weights]
+    kept = max(choices, key=math.fsum)
     assert kept.count(0) > 2 and loose["weights"] == beam["weights"]
     assert math.dist(beam["weights"], [weight / math.hypot(*kept) for weight in kept]) < 1e-14
     assert abs(beam["peak_sidelobe_db"] - swept_peak_sidelobe(beam, -30)) < 0.01
@@ -272,7 +273,7 @@ test_a_backlog_longer_than_the_queue()
 test_a_full_queue_drains_while_reports_overtake_the_solves()
 test_prediction_matches_a_sweep()
 test_a_limit_holds_on_a_large_array()
-test_weak_elements_are_switched_off_on_a_large_array()
+test_a_large_damaged_array_is_fitted_to_the_range()
 test_a_range_turns_down_a_large_arrays_end_elements()
 test_the_largest_array_finds_a_lobe_inside_a_main_lobe_that_fills_the_view()
 test_a_large_array_converges()
