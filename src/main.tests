@@ -626,6 +626,26 @@ test "a range turns strong elements down, where that keeps more of the beam" wit
   })
 }
 
+test "a beam that a range takes over its limit is tried again without its weak elements"
+    with scenarios {
+  with_tool(() => {
+    for (arguments, dead, limit, zeros, peak, gain) in [
+      ("-n 16 --range 31.5", 4, -30, "0 1 2 4", -30.04, -2.27),
+      ("-n 32 --range 15.5", 12, -28, "0 1 2 3 4 5 6 7 8 9 12", -28.05, -2.37),
+    ] {
+      ended = run_command(arguments, input: "fail {dead}\nbeam 20 limit {limit}\n")
+      expect ended.exit_code == 0
+      expect ended.stdout.contains(
+        "\"failed\":[{dead}],\"cached\":false,\"peak_sidelobe_db\":{peak},\"gain_db\":{gain},"
+      )
+
+      reply = json.parse(ended.stdout.lines()[1])
+      expect reply.at("widened_pct").int() == 48
+      expect elements_at(reply.at("weights").decode<List<F64>>(), 0.0) == zeros
+    }
+  })
+}
+
 test "a limit is unmet if it can't be kept within the range" with scenarios {
   with_tool(() => {
     expect run_command("-n 16", input: "beam 0 limit -25\n").exit_code == 0
