@@ -199,50 +199,104 @@ fn fitted(weights: [F64], range_db: F64) -> List<F64> {
   kept.map(weight => weight / math.exact_dot(kept, kept).sqrt())
 }
 
-test "a range only fits the weights, and refuses a beam that this takes over its limit" (
+fn has_weights(beam: Beam, weights: [F64]) -> Bool {
+  for element, weight in beam.weights {
+    if (weight.bits() == 0) != (weights[element] == 0.0) { return false }
+    if not weight.is_near(weights[element], 1e-14) { return false }
+  }
+
+  true
+}
+
+// A beam has to come from the first of `tries` that's under its limit once it's fitted. Each is
+// what an array with no range would serve, if the weak elements of the tries before it had failed.
+fn expect_first_fit(
+  array: Antenna,
+  aim: Aim,
+  failed: Set<Int>,
+  served: Frozen<Beam>?,
+  tries: Int = 3,
+) {
+  range_db = array.range_db else panic("there's a range")
+  ideal = Antenna { ..array, range_db: none }
+  start = solve(ideal, aim, failed).beam else {
+    expect served is none
+    return
+  }
+
+  weak = too_weak(start.weights, range_db)
+  if weak.is_empty() {
+    expect served is some(same) and Frozen.of(Beam { ..same, antenna: ideal, failed }) == start
+    return
+  }
+
+  weights = fitted(start.weights, range_db)
+  peak = swept_peak_with_hidden(array, Beam { ..start, weights })
+    else panic("with no sidelobe in view the weights are equal, so none is weak")
+  if served is some(beam) and has_weights(beam, weights) {
+    expect beam.widened_pct == start.widened_pct
+    expect beam.main_lobe_deg == start.main_lobe_deg and beam.phases == start.phases
+    expect_true_costs(array, beam)
+    expect_true_peak(array, beam)
+    if aim.limit is some(asked) { expect peak <= asked.level_db }
+    return
+  }
+
+  expect aim.limit is some(asked) and peak > asked.level_db - 0.01
+  if tries == 1 {
+    expect served is none
+  } else {
+    expect_first_fit(array, aim, failed.union(Set.of(weak)), served, tries - 1)
+  }
+}
+
+fn expect_fitted(array: Antenna, aim: Aim, failed: Set<Int>) {
+  served = solve(array, aim, failed).beam
+  if served is some(beam) { expect beam.failed == failed }
+  expect_first_fit(array, aim, failed, served)
+}
+
+test "a range only fits the weights, and refuses a limit only when its tries run out" (
   failures: List<Element>,
   degrees: Degrees,
   spacing: Tenths,
   thousandths: Thousandths?,
   range: RangeTenths,
 ) {
-  ideal = Antenna { elements: 10, spacing: F64(spacing) / 15.0, sidelobe_db: -25.0 }
   range_db = F64(range) / 10.0
-  array = Antenna { ..ideal, range_db }
-  failed = Set<Int>.of(failures.first_items(3))
+  array = Antenna { elements: 10, spacing: F64(spacing) / 15.0, sidelobe_db: -25.0, range_db }
   limit = thousandths.map(level => Limit { level_db: F64(level) / 1000.0, widest: 100 })
-  aim = Aim { direction: F64(degrees), limit }
-  served = solve(array, aim, failed).beam
-  start = solve(ideal, aim, failed).beam else {
-    expect served is none
-    return
+  expect_fitted(array, Aim { direction: F64(degrees), limit }, Set.of(failures.first_items(3)))
+}
+
+type SmallCount = Int where 12 <= it <= 24
+type UsualLimit = Int where -35 <= it <= -20
+type UsualRange = Int where 10 <= it <= 32
+
+test "a usual range refuses a usual limit only when its tries run out" (
+  elements: SmallCount,
+  failures: [u8; 2],
+  degrees: Degrees,
+  level: UsualLimit,
+  range: UsualRange,
+) {
+  array = Antenna { elements, spacing: 0.5, sidelobe_db: -30.0, range_db: F64(range) }
+  aim = Aim { direction: F64(degrees) / 2.0, limit: Limit { level_db: F64(level), widest: 100 } }
+  expect_fitted(array, aim, Set.of(failures.map(failure => Int(failure) % (elements / 2))))
+}
+
+test "a lightly damaged array gets the first try that a range leaves under its limit" {
+  array = Antenna {
+    elements: 16,
+    spacing: 0.5,
+    sidelobe_db: -30.0,
+    range_db: each(8.0, 15.5, 31.5),
   }
 
-  weights = fitted(start.weights, range_db)
-  if too_weak(start.weights, range_db).is_empty() {
-    expect served is some(same) and Frozen.of(Beam { ..same, antenna: ideal }) == start
-    return
-  }
-
-  beam = served else {
-    expect limit is some(asked)
-      and swept_peak_with_hidden(array, Beam { ..start, weights }) is some(swept)
-      and swept > asked.level_db - 0.01
-    return
-  }
-
-  for element, weight in beam.weights {
-    expect weight.is_near(weights[element], 1e-14)
-      and (weight.bits() == 0) == (weights[element] == 0.0)
-  }
-
-  expect beam.failed == failed and beam.widened_pct == start.widened_pct
-  expect beam.main_lobe_deg == start.main_lobe_deg and beam.phases == start.phases
-  expect_true_costs(array, beam)
-  peak = swept_peak_with_hidden(array, beam)
-    else panic("with no sidelobe in view the weights are equal, so none is weak")
-  expect beam.peak_sidelobe_db is some(predicted) and predicted.is_near(peak, 0.005)
-  if limit is some(asked) { expect peak <= asked.level_db }
+  // At 60 degrees, each try has a grating lobe's edge to weigh.
+  (direction, level_db) = each((20.0, -22.0), (20.0, -26.0), (20.0, -30.0), (60.0, -15.0))
+  aim = Aim { direction, limit: Limit { level_db, widest: 100 } }
+  expect_fitted(array, aim, Set.of([each(0..8)]))
 }
 
 type EverydayCount = Int where 16 <= it <= 64
