@@ -1,8 +1,6 @@
 # Notes
 
 ## Open questions about the spec
-- **What if fitting the range takes a beam over its limit?** Rule 9 outranks the ticket, so the error is
-  `limit_unmet`. No other taper or width is tried, though another might meet both.
 - **Should a range be able to keep just the two end elements?** The floor with the largest sum still does
   that where they're over half of the taper's sum and the range is narrow. A healthy array needs a
   `--sidelobe` of about -6 or more for that. With `-n 64 --sidelobe -6 --range 0.1`, `beam 0` is served
@@ -51,8 +49,12 @@ doesn't meet a limit of -27.212.
 - The floor is the one that leaves the largest sum of weights, before they're scaled. If floors tie, the
   highest wins. Sums within one part in 1e12 are a tie.
 - The beam's peak, gain and beamwidth are those of the new weights, and its main lobe and phases stay.
-- A limited beam's new weights have to meet the limit too, with any dip of their own.
-- An element that's switched off hasn't failed, and another beam may use it.
+- A limited beam's new weights have to meet the limit too, with any dip of their own. If they don't, the
+  same request is tried as if all that were too weak had failed too, even those that the floor kept on.
+  If fitting takes that one over as well, its weak elements are left out too, for a third try.
+- The first try that meets the limit is served, with its own width. The error is `limit_unmet` if the
+  third doesn't, or if any try would be refused even without the range.
+- An element that's switched off or left out isn't listed in `failed`, and another beam may use it.
 
 ## Other rules
 - The array is one line of evenly spaced, isotropic elements with no coupling.
@@ -70,7 +72,7 @@ doesn't meet a limit of -27.212.
   which taper it gets, so giving way can raise it.
 - Directions that pose the same problem, for the same failures, cost about one solve between them, or
   one for each job if they arrive together. Each has its own phases and prediction. That holds under
-  a limit too, even if it's refused.
+  a limit too, even if it's refused or takes more tries.
 - `cached` is true only if the same direction, limit and allowed widening were served since the
   failures last changed. A plain beam is a different request.
 - A last line with no newline counts.
@@ -82,7 +84,7 @@ doesn't meet a limit of -27.212.
 - A report doesn't wait for a solve, and a beam that it overtakes is solved again. Once a beam has
   been overtaken twice, reports wait for its third solve, so that it's sure to be served. Such solves
   run side by side, and take turns with the reports, whose turn covers all that have been read. A
-  whole search for a width counts as one solve.
+  whole search for a width counts as one solve, with all of its tries.
 - Reading pauses while 65,536 beams are waiting, or while a report waits for its reply. A cached beam
   waits its turn for a job like any other.
 - From half a wavelength up, every ordinary sidelobe is in view. So the amplitudes are the same in

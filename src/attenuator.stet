@@ -23,6 +23,18 @@ fn is_too_weak(weight: F64, largest: F64, ratio: Ratio) -> Bool {
   weight * ratio * (1.0 + 1e-14) < largest
 }
 
+// The elements whose weights are more than the range under the largest, including those at zero.
+pub fn weak_elements(weights: [F64], range_db: Range) -> Set<Int> {
+  ratio = ratio_of(range_db)
+  largest = weights.max() else panic("an array has elements")
+  var weak = Set<Int>()
+  for element, weight in weights {
+    if is_too_weak(weight, largest, ratio) { weak.add(element) }
+  }
+
+  weak
+}
+
 // The largest weight that goes with a floor. It's a hair low, so that rounding leaves it in range.
 fn ceiling_over(floor: F64, ratio: Ratio) -> F64 { max(floor * ratio * (1.0 - 1e-14), floor) }
 

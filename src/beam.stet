@@ -87,7 +87,9 @@ fn Beam.new(
   own: Weighting,
   has_stalled: Bool,
 ) -> Beam {
-  proved require has_live_element(antenna, failed), own.antenna == antenna, own.failed == failed
+  proved require has_live_element(antenna, failed),
+    own.antenna == antenna,
+    own.failed.has_all(failed)
   proved require keeps_to(aim.limit, widened_pct, own.peak_sidelobe_db)
   proved require attenuator.can_set(own.weights, antenna.range_db)
 
@@ -236,15 +238,17 @@ pub fn solve(
   spec whole_view = antenna.offsets_outside_main_lobe(aim.direction)
 
   // A plain taper is only solved for this array, these failures and one of this direction's two
-  // views.
+  // views. This and the next two leave out a limit's later tries, which have their own claims.
   claim before weighting.solve(solved_antenna, view, solved_failed, _) {
     solved_antenna == antenna
       and solved_failed == failed
       and (identical(view, sidelobes) or identical(view, whole_view))
-  }
+  } except [Weighting.solved_around]
 
   // A grating lobe's edge is weighed against the taper that ignores it, and against no other.
-  claim before Weighting.with_grating_lobe(plain, _, _) { identical(plain.view, sidelobes) }
+  claim before Weighting.with_grating_lobe(plain, _, _) {
+    identical(plain.view, sidelobes)
+  } except [Weighting.solved_around]
 
   // It takes at most one solve for the ordinary sidelobes and one for a grating lobe's edge, and
   // repeats none that's known.
@@ -252,7 +256,10 @@ pub fn solve(
     :nothing => if identical(sidelobes, whole_view) { 1 } else { 2 }
     :weighting(start) => if start.is_for(whole_view) { 0 } else { 1 }
     :widening(_) => 0
-  }
+  } except [Weighting.solved_around]
+
+  // Only a search for a width makes more tries.
+  claim Weighting.solved_around never called except [widening.solve]
 
   // Only a limit takes a search for a width, and only if its end isn't known. The search is for
   // this request, and starts from its plain beam.
@@ -306,7 +313,7 @@ pub fn solve(
   made = if known is :widening(_) { none } else { some(searched) }
   unmet = Solution { antenna, aim, failed, beam: none, has_stalled, weightings, widening: made }
   held = searched.held else return unmet
-  prove searched.failed == failed and held.weighting.failed == searched.failed
+  prove searched.failed == failed and held.weighting.failed.has_all(searched.failed)
   beam = Frozen.of(Beam.new(antenna, aim, failed, held.percent, held.weighting, has_stalled))
   Solution { ..unmet, beam }
 }

@@ -123,6 +123,22 @@ test "directions share their trimmed weights, and no search starts from those" {
   }
 }
 
+test "directions share all of a request's tries, and other beams may use what those left out" {
+  ranged = Antenna { elements: 16, spacing: 0.5, sidelobe_db: -30.0, range_db: 31.5 }
+  var state = State.new(ranged)
+  state.apply(Report { health: :failed, elements: [4] })
+
+  limit = Limit { level_db: -30.0, widest: 100 }
+  for (direction, work) in [(20.0, 2), (-20.0, 0), (5.0, 0)] {
+    (served, done) = state.serve(direction, limit)
+    expect done == work and served is some(retried) and retried.weights[..3] == [0.0, 0.0, 0.0]
+    state.expect_as_if_first(direction, limit)
+  }
+
+  expect state.serve(20.0).0 is some(plain) and plain.weights[2] > 0.0
+  state.expect_as_if_first(20.0, none)
+}
+
 type Element = Int where 0 <= it < 4
 type Fifteens = Int where -6 <= it <= 6
 type Twentieths = Int where 1 <= it <= 16

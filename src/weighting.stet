@@ -16,11 +16,11 @@ const min_improvement = 0.01
 // all.
 const lowest_peak_db = -120.0
 
-// `failed` is the set of failures that it was solved against. `view` is the offsets outside the
-// main lobe. Directions whose main lobe fills the view share a weighting with none, which has no
-// peak until it's `seen_in` one of theirs. `has_stalled` means that its taper may not be the best.
-// `is_trimmed` means that the weights were fitted to the range, so it's only fit to be served, and
-// no search may start from it.
+// `failed` is the set of failures that it was solved against, with any elements that were left out
+// as too weak. `view` is the offsets outside the main lobe. Directions whose main lobe fills the
+// view share a weighting with none, which has no peak until it's `seen_in` one of theirs.
+// `has_stalled` means that its taper may not be the best. `is_trimmed` means that the weights were
+// fitted to the range, so it's only fit to be served, and no search may start from it.
 pub type Weighting {
   pub readonly antenna: Antenna,
   pub readonly view: Offsets?,
@@ -230,4 +230,22 @@ pub fn Weighting.with_grating_lobe(self, view: Offsets, steps: Size) -> Weightin
   lowered = solve(@antenna, view, @failed, steps)
   has_stalled = @has_stalled or lowered.has_stalled
   Weighting { ..if @gives_way_to(lowered, view) { lowered } else { @seen_in(view) }, has_stalled }
+}
+
+// Takes a plain beam's weighting, and returns the one that it would have with these failures.
+pub fn Weighting.solved_around(self, failed: Set<Int>, steps: Size) -> Weighting {
+  claim identical(result.antenna, @antenna) and identical(result.view, @view)
+  claim identical(result.failed, failed) and not result.is_trimmed
+
+  // It takes at most one solve for the ordinary sidelobes and one for a grating lobe's edge, and a
+  // stall in either is passed on.
+  claim taper.solve.calls.size <= 2
+  claim if succeeds {
+    result.has_stalled == any solve returned found { found.has_stalled }
+  }
+
+  sidelobes = @view.map(whole => Offsets { ..whole, low: @antenna.main_lobe_edge() })
+  start = solve(@antenna, sidelobes, failed, steps)
+  view = @view else return start
+  if start.is_for(view) { start } else { start.with_grating_lobe(view, steps) }
 }

@@ -1,7 +1,11 @@
 // Holds a beam to a sidelobe limit, by widening its main lobe as little as it can.
 import ./antenna { Antenna, Direction, Limit, Offsets, Percent, SidelobeLevel, widened }
 import ./attenuator
+import ./taper
 import ./weighting { Weighting }
+
+// How often a request is tried, if fitting the range keeps taking it over its limit.
+const max_tries = 3
 
 // All that a limit and a direction bring to the problem, so those with the same goal share a
 // search. `widest` is the most widening that's allowed and of any use, and `outside` is what's then
@@ -58,7 +62,7 @@ pub type Widening {
 }
   claim if @held is some(held) {
     held.weighting.antenna == @antenna
-      and held.weighting.failed == @failed
+      and held.weighting.failed.has_all(@failed)
       and held.percent <= @goal.widest
       and attenuator.can_set(held.weighting.weights, @antenna.range_db)
   }
@@ -79,15 +83,41 @@ fn Goal.check(self, candidate: Weighting, percent: Percent) -> Held? {
   }
 }
 
-// Fitting the range changes the pattern, so the new weights have to pass the check too.
-fn Goal.trim(self, take found: Held?) -> Held? {
-  claim if result is some(held) {
-    attenuator.can_set(held.weighting.weights, held.weighting.antenna.range_db)
+// One try at a goal, before its weights are fitted to the range.
+data Try { held: Held?, has_stalled: Bool }
+
+fn Goal.search(self, plain: Weighting, steps: Size) -> Try {
+  claim if result.held is some(held) {
+    identical(held.weighting.antenna, plain.antenna)
+      and held.weighting.failed == plain.failed
+      and held.percent <= @widest
+      and identical(held.weighting.view, some(@view(plain.antenna, held.percent)))
+      and is_under(held.weighting.peak_sidelobe_db, @level_db)
   }
 
-  met = try found
-  trimmed = met.weighting.trimmed() else return met
-  @check(trimmed, met.percent)
+  // There's at most one search, and a stall in it or in the plain beam's is passed on.
+  claim weighting.first_under_limit.calls.size <= 1
+  claim if succeeds {
+    result.has_stalled
+      == (plain.has_stalled
+        or any weighting.first_under_limit returned choice { choice.has_stalled })
+  }
+
+  unwidened = Try { held: @check(plain, 0), has_stalled: plain.has_stalled }
+  if unwidened.held is not none { return unwidened }
+
+  // No taper can lower a grating lobe's peak. And if the main lobe fills the view, the plain
+  // weights are equal, so a search for gain would only find them again.
+  if not (0.0 < @outside.low < @outside.high) { return unwidened }
+
+  views = List.filled_by(@widest + 1, percent => @view(plain.antenna, percent))
+  choice = weighting.first_under_limit(plain.antenna, views, plain.failed, @level_db, steps)
+  held = match choice.found {
+    some((percent, found)) => @check(found, percent)
+    none => none
+  }
+
+  Try { held, has_stalled: plain.has_stalled or choice.has_stalled }
 }
 
 // `plain` is the weighting of the same beam with no limit, before it's fitted to the range.
@@ -107,36 +137,46 @@ pub fn solve(plain: Weighting, goal: Goal, steps: Size) -> Widening {
     }
   }
 
-  // There's at most one search, and a stall in it or in the plain beam's is passed on.
-  claim weighting.first_under_limit.calls.size <= 1
+  // There are at most three tries, with a search for each and a new plain beam for the last two.
+  claim weighting.first_under_limit.calls.size <= 3
+  claim taper.solve never called except [Weighting.solved_around]
+  claim Weighting.solved_around.calls.size <= 2
+  claim before weighting.first_under_limit(_, _, _, _, _) {
+    weighting.first_under_limit.calls.size <= Weighting.solved_around.calls.size
+  }
+
+  // Another try is only made if fitting the range took the last one over the limit.
+  claim before Weighting.solved_around(start, _, _) {
+    identical(start, plain)
+      and last Weighting.trimmed returned some(fitted)
+      and not is_under(fitted.peak_sidelobe_db, goal.level_db)
+  }
+
+  // A stall in any try is passed on.
   claim if succeeds {
     result.has_stalled
       == (plain.has_stalled
+        or any weighting.solve returned found { found.has_stalled }
         or any weighting.first_under_limit returned choice { choice.has_stalled })
   }
 
   (antenna, failed) = (plain.antenna, plain.failed)
-  plain_held = goal.check(plain, 0)
-  unwidened = Widening {
-    antenna,
-    goal,
-    failed,
-    held: goal.trim(plain_held),
-    has_stalled: plain.has_stalled,
+  var start = plain, has_stalled = false
+  for tries in 1..=max_tries {
+    found = goal.search(start, steps)
+    has_stalled = has_stalled or found.has_stalled
+    met = found.held else break
+    fitted = met.weighting.trimmed() else met.weighting
+    if is_under(fitted.peak_sidelobe_db, goal.level_db) {
+      held = Held { ..met, weighting: fitted }
+      return Widening { antenna, goal, failed, held, has_stalled }
+    }
+
+    if tries == max_tries { break }
+    range_db = antenna.range_db else panic("only a range changes the weights")
+    weak = attenuator.weak_elements(met.weighting.weights, range_db)
+    start = plain.solved_around(start.failed.union(weak), steps)
   }
 
-  if plain_held is not none { return unwidened }
-
-  // No taper can lower a grating lobe's peak. And if the main lobe fills the view, the plain
-  // weights are equal, so a search for gain would only find them again.
-  if not (0.0 < goal.outside.low < goal.outside.high) { return unwidened }
-
-  views = List.filled_by(goal.widest + 1, percent => goal.view(antenna, percent))
-  choice = weighting.first_under_limit(antenna, views, failed, goal.level_db, steps)
-  held = match choice.found {
-    some((percent, found)) => goal.trim(goal.check(found, percent))
-    none => none
-  }
-
-  Widening { antenna, goal, failed, held, has_stalled: plain.has_stalled or choice.has_stalled }
+  Widening { antenna, goal, failed, held: none, has_stalled }
 }

@@ -100,11 +100,34 @@ test "a peak is over its limit if the real one may be, or if its rounding is" {
   expect not is_under(-27.2105, -27.21) and not is_under(-27.214, -27.212)
 }
 
-test "a taper that's over its limit once it's fitted is refused, and widens no further" {
+test "weak elements are only left out if fitting the range takes a taper over its limit" {
   // With its middle elements turned down, the plain taper is at -25.96 dB.
   array = Antenna { ..half_wave(16), range_db: 10.0 }
-  expect held(array, [], 0.0, -25.9) is some(found)
-    and found.percent == 0
-    and not found.weighting.weights.has(0.0)
-  expect held(array, [], 0.0, each(-26.0, -28.0, -40.0), 300) is none
+  expect held(array, [], 0.0, -25.9) is some(first)
+    and first.percent == 0
+    and not first.weighting.weights.has(0.0)
+  expect held(array, [], 0.0, -26.0) is some(second)
+    and second.percent == 3
+    and second.weighting.failed == Set.of([0, 15])
+
+  // A later try may widen no more than the first.
+  expect held(array, [], 0.0, -26.0, 2) is none
+}
+
+test "there's no fourth try, even if it would meet the limit" {
+  array = Antenna { ..half_wave(24), range_db: 10.0 }
+  expect held(array, [3], 0.0, -28.0) is none
+
+  // With the first try's weak elements already dead, the fourth is the third.
+  first = held(half_wave(24), [3], 0.0, -28.0) else panic("it can be met")
+  weak = attenuator.weak_elements(first.weighting.weights, 10.0)
+  expect held(array, weak.keys(), 0.0, -28.0) is not none
+}
+
+test "a stall in a later try is passed on" {
+  // The first try is the plain taper, which takes no more steps.
+  array = Antenna { ..half_wave(16), range_db: 10.0 }
+  (level_db, has_stalled) = each((-25.9, false), (-26.0, true))
+  goal = Goal.new(array, 0.0, Limit { level_db, widest: 100 })
+  expect solve(plain(array, [], 0.0), goal, 2).has_stalled == has_stalled
 }

@@ -239,8 +239,8 @@ def test_a_scan_costs_about_one_solve_for_each_job(jobs, *more_options):
     assert all(beam["weights"] == alone["weights"] and not beam["cached"] for beam in beams)
 
 
-def test_a_scan_under_a_limit_costs_about_one_search_for_each_job(jobs, limit, kind):
-    options = ["-n", "256", "-j", str(jobs)]
+def test_a_scan_under_a_limit_costs_about_one_search_for_each_job(jobs, limit, kind, *more_options):
+    options = ["-n", "256", "-j", str(jobs), *more_options]
     one_search, [_, alone] = processor_seconds(["fail 5 40", f"beam 0 limit {limit}"], *options)
     scan = ["fail 5 40"] + [f"beam {degrees} limit {limit}" for degrees in range(-45, 46)]
     seconds, [_, *replies] = processor_seconds(scan, *options)
@@ -284,4 +284,5 @@ test_a_scan_costs_about_one_solve_for_each_job(4)
 test_a_scan_costs_about_one_solve_for_each_job(1, "--range", "10")
 test_a_scan_under_a_limit_costs_about_one_search_for_each_job(4, -35, "beam")
 test_a_scan_under_a_limit_costs_about_one_search_for_each_job(1, -80, "error")
+test_a_scan_under_a_limit_costs_about_one_search_for_each_job(1, -40, "beam", "--range", "20")
 test_requests_before_a_failed_read_get_their_replies()
