@@ -47,8 +47,11 @@ fn on_floor(weights: [F64], floor: F64, ratio: Ratio) -> List<F64> {
 // Sums that are within this factor of each other differ only by rounding, so they're a tie.
 const tie_factor = 1.0 + 1e-12
 
+// The best floor leaves at least the largest weight's sum, so it's never this far down.
+type Floor = F64 where 1e-15 <= it <= 1.001
+
 // The weight that leaves the largest sum as a floor, or the highest of those that tie.
-fn best_floor(weights: [F64], ratio: Ratio) -> F64 {
+fn best_floor(weights: [F64], ratio: Ratio) -> Floor {
   var best = 0.0, best_sum = 0.0
   for floor in reverse weights.filter(weight => weight > 0.0).sorted() {
     sum = math.sum(on_floor(weights, floor, ratio))
@@ -93,14 +96,14 @@ pub fn trim(weights: [F64], range_db: Range) -> List<F64>? {
 }
 
 proof fn pair_stays_in_range(weight: F64, other: F64, largest: F64, norm: F64, ratio: Ratio) {
-  require 0.0 <= weight <= 1.001, 0.0 <= other <= largest, 1e-3 <= largest <= 1.001
+  require 0.0 <= weight <= largest, 0.0 <= other <= largest, 1e-15 <= largest <= 2e6
   require 1e-11 <= norm <= 1e11, not is_too_weak(weight, largest, ratio)
   claim other / norm <= weight / norm * ratio * (1.0 + 1e-13)
 }
 
 // Dividing every weight by the same number rounds away less than the slack in `can_set`.
 proof fn scaling_keeps_range(kept: [F64], scaled: [F64], largest: F64, norm: F64, range_db: Range) {
-  require 1e-3 <= largest <= 1.001, 1e-11 <= norm <= 1e11, scaled.size == kept.size
+  require 1e-15 <= largest <= 2e6, 1e-11 <= norm <= 1e11, scaled.size == kept.size
   require every i in 0..kept.size {
     0.0 <= kept[i] <= largest
       and scaled[i] == kept[i] / norm

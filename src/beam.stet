@@ -180,12 +180,35 @@ fn plain_weighting(
   proved require if known is :weighting(start) {
     start.antenna == antenna
       and start.failed == failed
-      and if start.is_trimmed { start.is_for(antenna.offsets_outside_main_lobe(direction)) }
+      and (start.is_for(antenna.offsets_outside_main_lobe(direction))
+        or (not start.is_trimmed and start.is_for(antenna.sidelobe_offsets(direction))))
   }
 
   claim result.antenna == antenna and result.failed == failed
   claim result.is_trimmed == (known is :weighting(given) and given.is_trimmed)
   claim every one in made { one.antenna == antenna and one.failed == failed }
+
+  spec sidelobes = antenna.sidelobe_offsets(direction)
+  spec whole_view = antenna.offsets_outside_main_lobe(direction)
+  claim identical(result.view, whole_view)
+
+  // A plain taper is only solved for this array, these failures and one of this direction's two
+  // views.
+  claim before weighting.solve(solved_antenna, solved_view, solved_failed, _) {
+    solved_antenna == antenna
+      and solved_failed == failed
+      and (identical(solved_view, sidelobes) or identical(solved_view, whole_view))
+  }
+
+  // A grating lobe's edge is weighed against the taper that ignores it, and against no other.
+  claim before Weighting.with_grating_lobe(plain, _, _) { identical(plain.view, sidelobes) }
+
+  // It takes at most one solve for the ordinary sidelobes and one for a grating lobe's edge, and
+  // repeats none that's known.
+  claim taper.solve.calls.size <= match known {
+    :weighting(given) => if given.is_for(whole_view) { 0 } else { 1 }
+    else => if identical(sidelobes, whole_view) { 1 } else { 2 }
+  }
 
   start = if known is :weighting(found) {
     found
@@ -234,32 +257,16 @@ pub fn solve(
   claim identical(result.antenna, antenna) and identical(result.aim, aim)
   claim result.failed == failed
 
-  spec sidelobes = antenna.sidelobe_offsets(aim.direction)
-  spec whole_view = antenna.offsets_outside_main_lobe(aim.direction)
-
-  // A plain taper is only solved for this array, these failures and one of this direction's two
-  // views. This and the next two leave out a limit's later tries, which have their own claims.
-  claim before weighting.solve(solved_antenna, view, solved_failed, _) {
-    solved_antenna == antenna
-      and solved_failed == failed
-      and (identical(view, sidelobes) or identical(view, whole_view))
-  } except [Weighting.solved_around]
-
-  // A grating lobe's edge is weighed against the taper that ignores it, and against no other.
-  claim before Weighting.with_grating_lobe(plain, _, _) {
-    identical(plain.view, sidelobes)
-  } except [Weighting.solved_around]
-
-  // It takes at most one solve for the ordinary sidelobes and one for a grating lobe's edge, and
-  // repeats none that's known.
-  claim taper.solve.calls.size <= match known {
-    :nothing => if identical(sidelobes, whole_view) { 1 } else { 2 }
-    :weighting(start) => if start.is_for(whole_view) { 0 } else { 1 }
-    :widening(_) => 0
-  } except [Weighting.solved_around]
-
-  // Only a search for a width makes more tries.
-  claim Weighting.solved_around never called except [widening.solve]
+  // A plain beam is worked out at most once for this request, and not if its search is known. Only
+  // a search's later tries solve any other.
+  claim never uses taper.solve except [plain_weighting, widening.solve]
+  claim plain_weighting.calls.size <= if known is :widening(_) { 0 } else { 1 }
+  claim before plain_weighting(array, direction, dead, given, _, _) {
+    identical(array, antenna)
+      and identical(direction, aim.direction)
+      and identical(dead, failed)
+      and identical(given, known)
+  }
 
   // Only a limit takes a search for a width, and only if its end isn't known. The search is for
   // this request, and starts from its plain beam.
@@ -267,7 +274,7 @@ pub fn solve(
   claim before widening.solve(plain, goal, _) {
     plain.antenna == antenna
       and plain.failed == failed
-      and identical(plain.view, whole_view)
+      and identical(plain.view, antenna.offsets_outside_main_lobe(aim.direction))
       and not plain.is_trimmed
       and aim.limit is some(limit)
       and identical(goal, Goal.new(antenna, aim.direction, limit))

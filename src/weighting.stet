@@ -139,7 +139,7 @@ pub fn first_under_limit(
   steps: Size,
 ) -> Choice {
   claim if result.found is some((position, found)) {
-    position < views.size and identical(found.antenna, antenna) and found.failed == failed
+    position < views.size and identical(found.antenna, antenna) and identical(found.failed, failed)
   }
 
   // The search is for these views and this limit, and with just the live elements.

@@ -89,11 +89,14 @@ data Try { held: Held?, has_stalled: Bool }
 fn Goal.search(self, plain: Weighting, steps: Size) -> Try {
   claim if result.held is some(held) {
     identical(held.weighting.antenna, plain.antenna)
-      and held.weighting.failed == plain.failed
+      and identical(held.weighting.failed, plain.failed)
       and held.percent <= @widest
       and identical(held.weighting.view, some(@view(plain.antenna, held.percent)))
       and is_under(held.weighting.peak_sidelobe_db, @level_db)
   }
+
+  // The plain weights are kept if they meet the limit.
+  claim if @check(plain, 0) returns some(met) { identical(result.held, some(met)) }
 
   // There's at most one search, and a stall in it or in the plain beam's is passed on.
   claim weighting.first_under_limit.calls.size <= 1
@@ -139,7 +142,7 @@ pub fn solve(plain: Weighting, goal: Goal, steps: Size) -> Widening {
 
   // There are at most three tries, with a search for each and a new plain beam for the last two.
   claim weighting.first_under_limit.calls.size <= 3
-  claim taper.solve never called except [Weighting.solved_around]
+  claim never uses taper.solve except [Weighting.solved_around]
   claim Weighting.solved_around.calls.size <= 2
   claim before weighting.first_under_limit(_, _, _, _, _) {
     weighting.first_under_limit.calls.size <= Weighting.solved_around.calls.size
@@ -163,10 +166,18 @@ pub fn solve(plain: Weighting, goal: Goal, steps: Size) -> Widening {
   (antenna, failed) = (plain.antenna, plain.failed)
   var start = plain, has_stalled = false
   for tries in 1..=max_tries {
+    invariant identical(start.antenna, antenna) and start.failed.has_all(failed)
+    invariant if tries == 1 {
+      identical(start, plain)
+    } else if goal.check(plain, 0) returns some(first) {
+      if first.weighting.trimmed() returns trimmed { trimmed is not none }
+    }
+
     found = goal.search(start, steps)
     has_stalled = has_stalled or found.has_stalled
     met = found.held else break
     fitted = met.weighting.trimmed() else met.weighting
+    prove attenuator.can_set(fitted.weights, antenna.range_db)
     if is_under(fitted.peak_sidelobe_db, goal.level_db) {
       held = Held { ..met, weighting: fitted }
       return Widening { antenna, goal, failed, held, has_stalled }
