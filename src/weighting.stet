@@ -202,6 +202,10 @@ pub fn gain_db(weights: [F64]) -> F64 {
 
 // Only what's outside the main lobe is compared, and not what's beyond a dip inside it.
 fn Weighting.gives_way_to(self, other: Weighting, view: Offsets) -> Bool {
+  claim if result {
+    pattern.peak_level_db(other.weights, view) < pattern.peak_level_db(@weights, view)
+  }
+
   gain_db(@weights) - gain_db(other.weights) <= max_gain_loss
     and pattern.peak_level_db(other.weights, view)
       < pattern.peak_level_db(@weights, view) - min_improvement
