@@ -22,3 +22,7 @@ printf 'fail 5 40\nbeam 20 limit -80\n' | "$PROGRAM" --elements 1024 | grep -o l
 # This one is measured again once it's fitted to the range.
 printf 'fail 5 40\nbeam 20\n' | "$PROGRAM" --elements 1024 --range 31.5 |
   grep -E -o '"peak_sidelobe_db":-28\.2[0-9]?,"gain_db":-1\.31,'
+
+# This one takes more tries, each with a whole search.
+printf 'fail 5 40\nbeam 20 limit -40\n' | "$PROGRAM" --elements 1024 --range 20 |
+  grep -E -o '"peak_sidelobe_db":-40(\.0[0-9])?,.*"widened_pct":56,'
