@@ -68,8 +68,8 @@ doesn't meet a limit of -27.212.
   ignores the grating lobe, the latter is served. Within 0.2 dB of that limit, either will do. The latter
   is also served if giving way would lower that peak by 0.01 dB or less. If several tapers tie for the
   lowest peak, the one that the search ends on is judged.
-- A plain beam's `peak_sidelobe_db` counts what's beyond a dip, as in step 4 above. That has no say in
-  which taper it gets, so giving way can raise it.
+- The last two rules go by what's outside the main lobe's width. A plain beam's `peak_sidelobe_db` also
+  counts what's beyond a dip, as in step 4 above, so it can be higher, and giving way can raise it.
 - Directions that pose the same problem, for the same failures, cost about one solve between them, or
   one for each job if they arrive together. Each has its own phases and prediction. That holds under
   a limit too, even if it's refused or takes more tries.
