@@ -1,11 +1,5 @@
 # Notes
 
-## Open questions about the spec
-- **Should a range be able to keep just the two end elements?** The floor with the largest sum still does
-  that where they're over half of the taper's sum and the range is narrow. A healthy array needs a
-  `--sidelobe` of about -6 or more for that. With `-n 64 --sidelobe -6 --range 0.1`, `beam 0` is served
-  with a peak of 0 dB, as the rule asks.
-
 ## Rules that must always hold
 1. A beam is solved against one set of known failures, never a mix of two.
 2. Every element in that set gets a weight of exactly zero.
@@ -20,21 +14,22 @@
 9. A beam that's served with a limit is never over it, by any margin.
 10. With `--range`, each weight in a beam is either exactly 0 or within DB of the largest.
 
-They all cover limited beams too.
+## What counts toward a peak
+All that's in view outside the main lobe counts, including any part of a grating lobe. If the pattern dips
+and rises again inside the main lobe's width, so does all that's in view beyond the dip. A rise that's too
+slight to tell from rounding is no dip. This holds for `peak_sidelobe_db` and against a limit alike, and
+for whichever weights are being judged.
 
 ## Which beam is served under a limit
 1. The plain beam's weights, widened by 0%, if they meet the limit. They have to be 0.001 dB under it,
-   which is how closely a peak is measured. Step 4 counts against them too.
+   which is how closely a peak is measured.
 2. Otherwise the main lobe's width, in sines, grows by the least whole percent, from 0, at which some
    taper holds everything in view outside it at or under the limit. Grating lobes count, whatever that
    costs in gain. A width whose lowest peak is within 0.1 dB of the limit may be passed over. Widening
    stops short of the farther horizon, and of halfway to a grating lobe.
 3. At that width, no taper that's 0.1 dB under the limit has over 0.1 dB more gain.
-4. If the pattern dips and rises again inside the main lobe's width, all that's in view beyond the dip
-   counts too, both against the limit and in `peak_sidelobe_db`. A rise that's too slight to tell from
-   rounding doesn't count.
-5. If no allowed width will do, or the taper from step 3 fails step 4, the error is `limit_unmet`. With
-   every element dead, it's `no_live_elements`.
+4. If no allowed width will do, or that taper is over the limit beyond a dip, the error is `limit_unmet`.
+   With every element dead, it's `no_live_elements`.
 
 A peak is over its limit even if only its rounding is. A plain beam at -27.214 dB, which reads -27.21,
 doesn't meet a limit of -27.212.
@@ -47,7 +42,7 @@ doesn't meet a limit of -27.212.
 - Otherwise one of the weights above 0 becomes the floor. Those under it become exactly 0, those more than
   DB over it are turned down to DB over it, and then all are scaled in proportion.
 - The floor is the one that leaves the largest sum of weights, before they're scaled. If floors tie, the
-  highest wins. Sums within one part in 1e12 are a tie.
+  highest wins. Sums within one part in 1e12 are a tie. That holds even if just the two end elements stay on.
 - The beam's peak, gain and beamwidth are those of the new weights, and its main lobe and phases stay.
 - A limited beam's new weights have to meet the limit too, with any dip of their own. If they don't, the
   same request is tried as if all that were too weak had failed too, even those that the floor kept on.
@@ -68,8 +63,8 @@ doesn't meet a limit of -27.212.
   ignores the grating lobe, the latter is served. Within 0.2 dB of that limit, either will do. The latter
   is also served if giving way would lower that peak by 0.01 dB or less. If several tapers tie for the
   lowest peak, the one that the search ends on is judged.
-- The last two rules go by what's outside the main lobe's width. A plain beam's `peak_sidelobe_db` also
-  counts what's beyond a dip, as in step 4 above, so it can be higher, and giving way can raise it.
+- The last two rules go by what's outside the main lobe's width alone, so giving way can raise
+  `peak_sidelobe_db`.
 - Directions that pose the same problem, for the same failures, cost about one solve between them, or
   one for each job if they arrive together. Each has its own phases and prediction. That holds under
   a limit too, even if it's refused or takes more tries.
@@ -81,12 +76,12 @@ doesn't meet a limit of -27.212.
 - A report that changes nothing is acknowledged, and keeps the cache. Any other empties it.
 - The cache holds about 64 MB of beams and shared tapers together, and then drops the least recently
   used.
-- A report doesn't wait for a solve, and a beam that it overtakes is solved again. Once a beam has
-  been overtaken twice, reports wait for its third solve, so that it's sure to be served. Such solves
-  run side by side, and take turns with the reports, whose turn covers all that have been read. A
-  whole search for a width counts as one solve, with all of its tries.
-- Reading pauses while 65,536 beams are waiting, or while a report waits for its reply. A cached beam
-  waits its turn for a job like any other.
+- A report waits in just two cases. Otherwise a beam that it overtakes is solved again.
+  - Once a beam has been overtaken twice, reports wait for its third solve, so that it's sure to be served.
+    A whole search for a width counts as one solve, with all of its tries. Such solves run side by side, and
+    take turns with the reports, whose turn covers all that have been read.
+  - Reading pauses while 65,536 beams are waiting, or while an earlier report waits for its reply. A cached
+    beam waits its turn for a job like any other.
 - From half a wavelength up, every ordinary sidelobe is in view. So the amplitudes are the same in
   every direction, except where they give way to a grating lobe's edge.
 - If the main lobe fills the view, the live elements get equal weights.
