@@ -299,6 +299,18 @@ test "a lightly damaged array gets the first try that a range leaves under its l
   expect_fitted(array, aim, Set.of([each(0..8)]))
 }
 
+test "a later try's taper gives way to a grating lobe's edge, just as the first's does" {
+  array = Antenna { elements: 16, spacing: 0.5, sidelobe_db: -30.0, range_db: 10.0 }
+  aim = Aim { direction: 58.0, limit: Limit { level_db: -20.0, widest: 100 } }
+  expect_fitted(array, aim, Set.of([3]))
+
+  beam = solve(array, aim, Set.of([3])).beam else panic("the second try meets the limit")
+  for element, weight in beam.weights { expect (weight == 0.0) == (element is 0 | 3) }
+  expect beam.failed == Set.of([3]) and beam.widened_pct == 0
+  expect beam.peak_sidelobe_db is some(peak) and peak.round_to(2) == -20.95
+  expect beam.gain_db.round_to(2) == -0.84
+}
+
 type EverydayCount = Int where 16 <= it <= 64
 
 // From about -6 dB up, the two end elements are over half of the taper's sum.
