@@ -40,6 +40,10 @@ pub data Aim { direction: Direction, limit: Limit? = none }
 
 pub data Offsets { low: F64, high: F64 }
 
+pub fn Offsets.is_empty(self) -> Bool { not (@low < @high) }
+
+pub fn Offsets.bits(self) -> (u64, u64) { (@low.bits(), @high.bits()) }
+
 // The ratio of the beam's peak field to that of a sidelobe at this level.
 pub fn ratio_at(level_db: F64) -> F64 { F64(10).pow(-level_db / 20.0) }
 
@@ -66,24 +70,17 @@ pub fn Antenna.gap_to_grating_lobe(self, direction: Direction) -> F64 {
   max(tau - @horizon(direction), 0.0)
 }
 
-// The visible offsets of the ordinary sidelobes, or none if the main lobe fills the view. They
-// leave out grating lobes, which are copies of the main lobe that no taper can remove.
-pub fn Antenna.sidelobe_offsets(self, direction: Direction) -> Offsets? {
-  low = @main_lobe_edge()
-  if @horizon(direction) <= low { return none }
-  Offsets { low, high: @last_offset(direction) }
+// All that's visible outside a main lobe that's widened by this much, including any part of a
+// grating lobe. If the main lobe fills the view, it's empty and at the farther horizon.
+pub fn Antenna.view(self, direction: Direction, percent: Percent = 0) -> Offsets {
+  (edge, high) = (widened(@main_lobe_edge(), percent), @last_offset(direction))
+  Offsets { low: min(edge, min(@gap_to_grating_lobe(direction), high)), high }
 }
 
-// All that's visible outside the main lobe, including any part of a grating lobe.
-pub fn Antenna.offsets_outside_main_lobe(self, direction: Direction) -> Offsets? {
-  sidelobes = try @sidelobe_offsets(direction)
-  Offsets { ..sidelobes, low: min(sidelobes.low, @gap_to_grating_lobe(direction)) }
-}
-
-// The same, but if the main lobe fills the view, it's empty and at the farther horizon.
-pub fn Antenna.measured_offsets(self, direction: Direction) -> Offsets {
-  @offsets_outside_main_lobe(direction)
-    else Offsets { low: @last_offset(direction), high: @last_offset(direction) }
+// The ordinary sidelobes in a plain beam's view. They leave out grating lobes, which are copies of
+// the main lobe that no taper can remove.
+pub fn Antenna.sidelobes_in(self, view: Offsets) -> Offsets {
+  Offsets { ..view, low: min(@main_lobe_edge(), view.high) }
 }
 
 // The sines of the two directions that are this offset from the beam's, lowest first. One that's

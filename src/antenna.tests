@@ -6,19 +6,23 @@ test "two elements have the pattern cos(offset / 2), which is at half its peak a
 }
 
 test "steering brings more offsets into view" {
-  expect spaced(0.25).sidelobe_offsets(0.0) is some(ahead) and ahead.high.is_near(pi / 2.0, 1e-12)
-  expect spaced(0.25).sidelobe_offsets(-90.0) is some(along) and along.high.is_near(pi, 1e-12)
+  array = spaced(0.25)
+  expect array.sidelobes_in(array.view(0.0)).high.is_near(pi / 2.0, 1e-12)
+  expect array.sidelobes_in(array.view(-90.0)).high.is_near(pi, 1e-12)
 }
 
 test "a grating lobe is outside the main lobe, but isn't the taper's job" {
   wide = spaced(0.7)
-  expect wide.sidelobe_offsets(60.0) == Offsets { low: wide.main_lobe_edge(), high: pi }
-  expect wide.offsets_outside_main_lobe(60.0) == Offsets { low: 0.0, high: pi }
-  expect wide.offsets_outside_main_lobe(0.0) == wide.sidelobe_offsets(0.0)
+  expect wide.sidelobes_in(wide.view(60.0)) == Offsets { low: wide.main_lobe_edge(), high: pi }
+  expect wide.view(60.0) == Offsets { low: 0.0, high: pi }
+  expect wide.view(0.0) == wide.sidelobes_in(wide.view(0.0))
 }
 
 test "a very short array has no sidelobes in view" {
-  expect spaced(0.01).offsets_outside_main_lobe(0.0) is none
+  short = spaced(0.01)
+  view = short.view(0.0)
+  expect view.is_empty() and view.high.is_near(tau / 100.0, 1e-12)
+  expect short.sidelobes_in(view) == view
 }
 
 test "each element lags the one before it, toward a positive direction" {

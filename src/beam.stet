@@ -155,10 +155,10 @@ pub fn can_start_from(known: Known, antenna: Antenna, aim: Aim, failed: Set<Int>
     :weighting(start) => start.antenna == antenna
       and start.failed == failed
       and if start.is_trimmed {
-        aim.limit is none and start.is_for(antenna.offsets_outside_main_lobe(aim.direction))
+        aim.limit is none and start.is_solved_for(antenna.view(aim.direction))
       } else {
-        start.is_for(antenna.offsets_outside_main_lobe(aim.direction))
-          or start.is_for(antenna.sidelobe_offsets(aim.direction))
+        start.is_solved_for(antenna.view(aim.direction))
+          or start.is_solved_for(antenna.sidelobes_in(antenna.view(aim.direction)))
       }
     :widening(found) => found.antenna == antenna
       and found.failed == failed
@@ -180,16 +180,17 @@ fn plain_weighting(
   proved require if known is :weighting(start) {
     start.antenna == antenna
       and start.failed == failed
-      and (start.is_for(antenna.offsets_outside_main_lobe(direction))
-        or (not start.is_trimmed and start.is_for(antenna.sidelobe_offsets(direction))))
+      and (start.is_solved_for(antenna.view(direction))
+        or (not start.is_trimmed
+          and start.is_solved_for(antenna.sidelobes_in(antenna.view(direction)))))
   }
 
   claim result.antenna == antenna and result.failed == failed
   claim result.is_trimmed == (known is :weighting(given) and given.is_trimmed)
   claim every one in made { one.antenna == antenna and one.failed == failed }
 
-  spec sidelobes = antenna.sidelobe_offsets(direction)
-  spec whole_view = antenna.offsets_outside_main_lobe(direction)
+  spec sidelobes = antenna.sidelobes_in(antenna.view(direction))
+  spec whole_view = antenna.view(direction)
   claim identical(result.view, whole_view)
 
   // A plain taper is only solved for this array, these failures and one of this direction's two
@@ -206,20 +207,22 @@ fn plain_weighting(
   // It takes at most one solve for the ordinary sidelobes and one for a grating lobe's edge, and
   // repeats none that's known.
   claim taper.solve.calls.size <= match known {
-    :weighting(given) => if given.is_for(whole_view) { 0 } else { 1 }
+    :weighting(given) => if given.is_solved_for(whole_view) { 0 } else { 1 }
     else => if identical(sidelobes, whole_view) { 1 } else { 2 }
   }
 
   start = if known is :weighting(found) {
     found
   } else {
-    solved = Frozen.of(weighting.solve(antenna, antenna.sidelobe_offsets(direction), failed, steps))
+    solved = Frozen.of(
+      weighting.solve(antenna, antenna.sidelobes_in(antenna.view(direction)), failed, steps)
+    )
     made.push(solved)
     solved
   }
 
-  view = antenna.offsets_outside_main_lobe(direction) else return start
-  if start.is_for(view) { return start }
+  view = antenna.view(direction)
+  if start.is_solved_for(view) { return Frozen.of(start.seen_in(view)) }
 
   own = Frozen.of(start.with_grating_lobe(view, steps))
   made.push(own)
@@ -274,7 +277,7 @@ pub fn solve(
   claim before widening.solve(plain, goal, _) {
     plain.antenna == antenna
       and plain.failed == failed
-      and identical(plain.view, antenna.offsets_outside_main_lobe(aim.direction))
+      and identical(plain.view, antenna.view(aim.direction))
       and not plain.is_trimmed
       and aim.limit is some(limit)
       and identical(goal, Goal.new(antenna, aim.direction, limit))
@@ -297,14 +300,14 @@ pub fn solve(
   claim if result.beam is some(beam) {
     identical(beam.peak_sidelobe_db, weighting.peak_sidelobe_db(beam.weights, match aim.limit {
       some(limit) => Goal.new(antenna, aim.direction, limit).view(antenna, beam.widened_pct)
-      none => antenna.measured_offsets(aim.direction)
+      none => antenna.view(aim.direction)
     }))
   }
 
   var weightings = List<Frozen<Weighting>>()
   limit = aim.limit else {
     plain = plain_weighting(antenna, aim.direction, failed, known, steps, edit weightings)
-    own = within_range(plain, edit weightings).seen_in(antenna.measured_offsets(aim.direction))
+    own = within_range(plain, edit weightings)
     beam = Frozen.of(Beam.new(antenna, aim, failed, 0, own, plain.has_stalled))
     return Solution { antenna, aim, failed, beam, has_stalled: plain.has_stalled, weightings }
   }

@@ -383,7 +383,8 @@ test "a sliver of sidelobe at the horizon gives a beam" {
   array = Antenna { ..healthy, spacing }
   beam = plain_beam(array, 0.0, Set())
   expect beam.peak_sidelobe_db is some(level) and level.is_finite()
-  expect array.offsets_outside_main_lobe(0.0) is some(sliver)
-    and pattern.peak_level_db(beam.weights, sliver) <= healthy.sidelobe_db + 0.01
+  sliver = array.view(0.0)
+  expect not sliver.is_empty()
+  expect pattern.peak_level_db(beam.weights, sliver) <= healthy.sidelobe_db + 0.01
   expect_true_peak(array, beam)
 }

@@ -44,7 +44,7 @@ pub type State {
         found.antenna == @antenna and found.failed == @failed and entry.key == key_of(found.aim())
       :weighting(found) => found.antenna == @antenna
         and found.failed == @failed
-        and entry.key == :view(weighting.view_bits(found.view), found.is_trimmed)
+        and entry.key == :view(weighting.problem_key(found.view), found.is_trimmed)
       :widening(found) => found.antenna == @antenna
         and found.failed == @failed
         and entry.key == :goal(found.goal.bits())
@@ -81,17 +81,17 @@ pub fn State.apply(edit self, report: Report) {
   }
 }
 
-fn State.weighting_for(edit self, view: Offsets?, is_trimmed: Bool = false) -> Frozen<Weighting>? {
+fn State.weighting_for(edit self, view: Offsets, is_trimmed: Bool = false) -> Frozen<Weighting>? {
   claim @failed == old @failed
   claim if result is some(found) {
     found.antenna == @antenna
       and found.failed == @failed
-      and found.is_for(view)
+      and found.is_solved_for(view)
       and found.is_trimmed == is_trimmed
   }
 
   some(:weighting(found)) =
-    @cache.get(:view(weighting.view_bits(view), is_trimmed)) else return none
+    @cache.get(:view(weighting.problem_key(view), is_trimmed)) else return none
   found
 }
 
@@ -106,8 +106,9 @@ fn State.known_for(edit self, aim: Aim) -> Known {
   }
 
   // This is looked up even if it's been trimmed, so that it stays in the cache for other requests.
-  whole_view = @antenna.offsets_outside_main_lobe(aim.direction)
-  start = @weighting_for(whole_view) else @weighting_for(@antenna.sidelobe_offsets(aim.direction))
+  whole_view = @antenna.view(aim.direction)
+  start = @weighting_for(whole_view)
+    else @weighting_for(@antenna.sidelobes_in(@antenna.view(aim.direction)))
   if aim.limit is none and @weighting_for(whole_view, is_trimmed: true) is some(trimmed) {
     return :weighting(trimmed)
   }
@@ -148,7 +149,7 @@ pub fn State.accept(edit self, solution: Solution) -> Bool {
   for made in solution.weightings {
     bytes = entry_bytes(made.weights.size, made.failed.size)
     _ = @cache.put(
-      :view(weighting.view_bits(made.view), made.is_trimmed),
+      :view(weighting.problem_key(made.view), made.is_trimmed),
       :weighting(made),
       weight: bytes,
     )

@@ -312,12 +312,15 @@ fn finished_search(antenna: Antenna, offsets: Offsets, live: [Size], steps: Size
   if lowest.nearly_reaches(ratio) { lowest.with_most_gain(ratio, steps) } else { lowest }
 }
 
-// `view` is the offsets to suppress, or none if there aren't any.
-pub fn solve(antenna: Antenna, view: Offsets?, live: [Size], steps: Size = max_steps) -> Taper {
+// `view` is the offsets to suppress. If there aren't any, the amplitudes are equal.
+pub fn solve(antenna: Antenna, view: Offsets, live: [Size], steps: Size = max_steps) -> Taper {
   require live.size > 0, live.is_sorted()
 
-  offsets = view else return Taper { amplitudes: List.filled(live.size, 1.0), has_stalled: false }
-  search = finished_search(antenna, offsets, live, steps)
+  if view.is_empty() {
+    return Taper { amplitudes: List.filled(live.size, 1.0), has_stalled: false }
+  }
+
+  search = finished_search(antenna, view, live, steps)
   Taper { amplitudes: search.at.amplitudes, has_stalled: not search.has_converged() }
 }
 

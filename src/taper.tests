@@ -8,7 +8,9 @@ fn half_wave(elements: antenna.ElementCount, sidelobe_db: antenna.SidelobeLevel)
 }
 
 fn level(array: Antenna, weights: [F64]) -> F64 {
-  pattern.peak_level_db(weights, array.sidelobe_offsets(0.0) else panic("sidelobes are in view"))
+  sidelobes = array.sidelobes_in(array.view(0.0))
+  expect not sidelobes.is_empty()
+  pattern.peak_level_db(weights, sidelobes)
 }
 
 // In dB, for weights at any scale.
@@ -28,7 +30,7 @@ fn live_elements(array: Antenna, dead: [Int]) -> List<Size> {
 fn solved_weights(array: Antenna, dead: [Int]) -> List<F64> {
   live = live_elements(array, dead)
   var weights = List.filled(array.elements, 0.0)
-  for i, amplitude in solve(array, array.sidelobe_offsets(0.0), live).amplitudes {
+  for i, amplitude in solve(array, array.sidelobes_in(array.view(0.0)), live).amplitudes {
     weights[live[i]] = amplitude
   }
 
@@ -238,7 +240,12 @@ fn expect_best_taper(array: Antenna, direction: Direction, dead: [Int]) {
   solved = plain_beam(array, direction, Set.of(dead))
   expect not solved.has_stalled
 
-  plain = weighting.solve(array, array.sidelobe_offsets(direction), Set.of(dead), max_steps).weights
+  plain = weighting.solve(
+    array,
+    array.sidelobes_in(array.view(direction)),
+    Set.of(dead),
+    max_steps,
+  ).weights
   expect_best_for_sidelobes(array, direction, dead, plain)
   match view_with_grating_edge(array, direction) {
     some(view) => expect_best_for_edge(array, view, dead, plain, solved.weights)
@@ -314,7 +321,7 @@ test "a lightly damaged array's search ends within 60 steps" (
   for count in 1..=2 {
     expect not solve(
       array,
-      array.sidelobe_offsets(0.0),
+      array.sidelobes_in(array.view(0.0)),
       live_elements(array, dead[..count]),
       steps: 60,
     ).has_stalled
@@ -339,7 +346,7 @@ test "a search for gain that runs out of steps says so, and stays at the design 
 test "a search that runs out of steps says so, and leaves a usable taper" {
   array = half_wave(16, -30.0)
   cut_short =
-    solve(array, array.sidelobe_offsets(0.0), live_elements(array, [4]), steps: each(0, 3))
+    solve(array, array.sidelobes_in(array.view(0.0)), live_elements(array, [4]), steps: each(0, 3))
   expect cut_short.has_stalled and cut_short.amplitudes.all(amplitude => amplitude > 0.0)
 }
 
@@ -375,15 +382,15 @@ test "the taper stays before the edge is in view, and where giving way would cos
   expect solved.weights == plain_beam(array, 0.0, Set.of([1])).weights
 
   // The edge comes into view at 55.7 degrees.
-  expect array.offsets_outside_main_lobe(55.6) == array.sidelobe_offsets(55.6)
-  expect array.offsets_outside_main_lobe(55.8) != array.sidelobe_offsets(55.8)
+  expect array.view(55.6) == array.sidelobes_in(array.view(55.6))
+  expect array.view(55.8) != array.sidelobes_in(array.view(55.8))
 }
 
 test "a stall in either search for a grating lobe's edge is passed on" {
   array = half_wave(16, -30.0)
   (first_steps, second_steps) = each((2, max_steps), (max_steps, 2))
-  plain = weighting.solve(array, array.sidelobe_offsets(60.0), Set.of([1]), first_steps)
-  view = array.offsets_outside_main_lobe(each(60.0, 70.0)) else panic("sidelobes are in view")
+  plain = weighting.solve(array, array.sidelobes_in(array.view(60.0)), Set.of([1]), first_steps)
+  view = array.view(each(60.0, 70.0))
   expect plain.with_grating_lobe(view, second_steps).has_stalled
 }
 

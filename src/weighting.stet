@@ -17,13 +17,13 @@ const min_improvement = 0.01
 const lowest_peak_db = -120.0
 
 // `failed` is the set of failures that it was solved against, with any elements that were left out
-// as too weak. `view` is the offsets outside the main lobe. Directions whose main lobe fills the
-// view share a weighting with none, which has no peak until it's `seen_in` one of theirs.
+// as too weak. `view` is the offsets outside the main lobe. There's no peak just if that's empty
+// and the pattern has no dip before it.
 // `has_stalled` means that its taper may not be the best. `is_trimmed` means that the weights were
 // fitted to the range, so it's only fit to be served, and no search may start from it.
 pub type Weighting {
   pub readonly antenna: Antenna,
-  pub readonly view: Offsets?,
+  pub readonly view: Offsets,
   pub readonly failed: Set<Int>,
   pub readonly weights: List<F64>,
   pub readonly peak_sidelobe_db: F64?,
@@ -50,25 +50,24 @@ pub type Weighting {
 // What counts toward a peak: all that's in view outside the main lobe, or beyond a dip inside it.
 fn counted_offsets(weights: [F64], view: Offsets) -> Offsets? {
   if pattern.first_rise(weights, view.low) is some(low) { return Offsets { ..view, low } }
-  if view.low < view.high { view } else { none }
+  if view.is_empty() { none } else { view }
 }
 
-pub fn peak_sidelobe_db(weights: [F64], view: Offsets?) -> F64? {
+pub fn peak_sidelobe_db(weights: [F64], view: Offsets) -> F64? {
   claim if result is some(peak) { not (peak < -120.0) }
 
-  max(pattern.peak_level_db(weights, try counted_offsets(weights, try view)), lowest_peak_db)
+  max(pattern.peak_level_db(weights, try counted_offsets(weights, view)), lowest_peak_db)
 }
 
-// Directions pose the same problem if their views have the same bits.
-pub fn view_bits(view: Offsets?) -> (u64, u64)? {
-  offsets = try view
-  (offsets.low.bits(), offsets.high.bits())
+// Views with the same key get the same taper. All of the empty ones get equal weights.
+pub fn problem_key(view: Offsets) -> (u64, u64)? {
+  if view.is_empty() { none } else { view.bits() }
 }
 
-pub fn Weighting.is_for(self, view: Offsets?) -> Bool {
-  claim result == identical(@view, view)
+pub fn Weighting.is_solved_for(self, view: Offsets) -> Bool {
+  claim result == (identical(@view, view) or (@view.is_empty() and view.is_empty()))
 
-  view_bits(@view) == view_bits(view)
+  problem_key(@view) == problem_key(view)
 }
 
 fn live_elements(antenna: Antenna, failed: Set<Int>) -> List<Size> {
@@ -84,7 +83,7 @@ fn live_elements(antenna: Antenna, failed: Set<Int>) -> List<Size> {
 
 fn from_taper(
   antenna: Antenna,
-  view: Offsets?,
+  view: Offsets,
   failed: Set<Int>,
   live: [Size],
   solved: Taper,
@@ -107,7 +106,7 @@ fn from_taper(
 }
 
 // Solves the taper that's best for all of these offsets.
-pub fn solve(antenna: Antenna, view: Offsets?, failed: Set<Int>, steps: Size) -> Weighting {
+pub fn solve(antenna: Antenna, view: Offsets, failed: Set<Int>, steps: Size) -> Weighting {
   claim identical(result.antenna, antenna) and identical(result.view, view)
   claim identical(result.failed, failed) and not result.is_trimmed
 
@@ -163,12 +162,12 @@ pub fn first_under_limit(
 }
 
 // The same weights, with the prediction for another view.
-pub fn Weighting.seen_in(self, view: Offsets?) -> Weighting {
+pub fn Weighting.seen_in(self, view: Offsets) -> Weighting {
   claim identical(result.antenna, @antenna) and identical(result.failed, @failed)
   claim identical(result.view, view) and identical(result.weights, @weights)
   claim result.has_stalled == @has_stalled and result.is_trimmed == @is_trimmed
 
-  if @is_for(view) { return self }
+  if @view.bits() == view.bits() { return self }
   Weighting { ..self, view, peak_sidelobe_db: peak_sidelobe_db(@weights, view) }
 }
 
@@ -215,7 +214,7 @@ fn Weighting.gives_way_to(self, other: Weighting, view: Offsets) -> Bool {
 pub fn Weighting.with_grating_lobe(self, view: Offsets, steps: Size) -> Weighting {
   proved require not @is_trimmed
 
-  claim identical(result.antenna, @antenna) and identical(result.view, some(view))
+  claim identical(result.antenna, @antenna) and identical(result.view, view)
   claim identical(result.failed, @failed) and not result.is_trimmed
 
   // The choice rests on both searches, so a stall in either is passed on.
@@ -248,8 +247,6 @@ pub fn Weighting.solved_around(self, failed: Set<Int>, steps: Size) -> Weighting
     result.has_stalled == any solve returned found { found.has_stalled }
   }
 
-  sidelobes = @view.map(whole => Offsets { ..whole, low: @antenna.main_lobe_edge() })
-  start = solve(@antenna, sidelobes, failed, steps)
-  view = @view else return start
-  if start.is_for(view) { start } else { start.with_grating_lobe(view, steps) }
+  start = solve(@antenna, @antenna.sidelobes_in(@view), failed, steps)
+  if start.is_solved_for(@view) { start } else { start.with_grating_lobe(@view, steps) }
 }

@@ -8,8 +8,8 @@ import ./weighting { Weighting }
 const max_tries = 3
 
 // All that a limit and a direction bring to the problem, so those with the same goal share a
-// search. `widest` is the most widening that's allowed and of any use, and `outside` is what's then
-// in view outside the main lobe. That's empty, at the horizon, if the main lobe fills the view.
+// search. `widest` is the most widening that's allowed and of any use, and `outside` is the view at
+// that width.
 pub data Goal { level_db: SidelobeLevel, widest: Percent, outside: Offsets }
 
 pub fn Goal.new(antenna: Antenna, direction: Direction, limit: Limit) -> Goal {
@@ -27,8 +27,7 @@ pub fn Goal.new(antenna: Antenna, direction: Direction, limit: Limit) -> Goal {
     widest += 1
   }
 
-  outside = Offsets { low: min(widened(edge, widest), min(gap, visible)), high: visible }
-  Goal { level_db: limit.level_db, widest, outside }
+  Goal { level_db: limit.level_db, widest, outside: antenna.view(direction, widest) }
 }
 
 pub fn Goal.bits(self) -> (u64, Int, u64, u64) {
@@ -69,7 +68,7 @@ pub type Widening {
 
   // All that counts is predicted, and is under the limit.
   claim if @held is some(held) {
-    identical(held.weighting.view, some(@goal.view(@antenna, held.percent)))
+    identical(held.weighting.view, @goal.view(@antenna, held.percent))
       and is_under(held.weighting.peak_sidelobe_db, @goal.level_db)
   }
 
@@ -91,7 +90,7 @@ fn Goal.search(self, plain: Weighting, steps: Size) -> Try {
     identical(held.weighting.antenna, plain.antenna)
       and identical(held.weighting.failed, plain.failed)
       and held.percent <= @widest
-      and identical(held.weighting.view, some(@view(plain.antenna, held.percent)))
+      and identical(held.weighting.view, @view(plain.antenna, held.percent))
       and is_under(held.weighting.peak_sidelobe_db, @level_db)
   }
 

@@ -8,9 +8,9 @@ fn half_wave(elements: antenna.ElementCount) -> Antenna {
 
 fn plain(array: Antenna, dead: [Int], direction: Direction) -> Weighting {
   sidelobes =
-    weighting.solve(array, array.sidelobe_offsets(direction), Set.of(dead), taper.max_steps)
-  view = array.offsets_outside_main_lobe(direction) else return sidelobes
-  if sidelobes.is_for(view) {
+    weighting.solve(array, array.sidelobes_in(array.view(direction)), Set.of(dead), taper.max_steps)
+  view = array.view(direction)
+  if sidelobes.is_solved_for(view) {
     sidelobes
   } else {
     sidelobes.with_grating_lobe(view, taper.max_steps)
@@ -89,7 +89,8 @@ test "a sidelobe inside the plain main lobe counts too, even if that fills the v
   // / 10.
   array = Antenna { ..half_wave(16), spacing: 0.05 }
   dead = List.filled_by(14, i => i + 1)
-  expect plain(array, dead, 0.0).peak_sidelobe_db is none
+  expect array.view(0.0).is_empty()
+  expect plain(array, dead, 0.0).peak_sidelobe_db is some(level) and level.is_near(-3.0103, 1e-4)
   expect held(array, dead, 0.0, -3.1) is none
   expect held(array, dead, 0.0, -3.0)?.weighting.peak_sidelobe_db is some(peak)
     and peak.is_near(-3.0103, 1e-4)
