@@ -189,44 +189,12 @@ fn plain_weighting(
   claim result.is_trimmed == (known is :weighting(given) and given.is_trimmed)
   claim every one in made { one.antenna == antenna and one.failed == failed }
 
-  spec sidelobes = antenna.sidelobes_in(antenna.view(direction))
-  spec whole_view = antenna.view(direction)
-  claim identical(result.view, whole_view)
+  claim identical(result.view, antenna.view(direction))
 
-  // A plain taper is only solved for this array, these failures and one of this direction's two
-  // views.
-  claim before weighting.solve(solved_antenna, solved_view, solved_failed, _) {
-    solved_antenna == antenna
-      and solved_failed == failed
-      and (identical(solved_view, sidelobes) or identical(solved_view, whole_view))
-  }
-
-  // A grating lobe's edge is weighed against the taper that ignores it, and against no other.
-  claim before Weighting.with_grating_lobe(plain, _, _) { identical(plain.view, sidelobes) }
-
-  // It takes at most one solve for the ordinary sidelobes and one for a grating lobe's edge, and
-  // repeats none that's known.
-  claim taper.solve.calls.size <= match known {
-    :weighting(given) => if given.is_solved_for(whole_view) { 0 } else { 1 }
-    else => if identical(sidelobes, whole_view) { 1 } else { 2 }
-  }
-
-  start = if known is :weighting(found) {
-    found
-  } else {
-    solved = Frozen.of(
-      weighting.solve(antenna, antenna.sidelobes_in(antenna.view(direction)), failed, steps)
-    )
-    made.push(solved)
-    solved
-  }
-
-  view = antenna.view(direction)
-  if start.is_solved_for(view) { return Frozen.of(start.seen_in(view)) }
-
-  own = Frozen.of(start.with_grating_lobe(view, steps))
-  made.push(own)
-  own
+  shared = if known is :weighting(found) { some(found) } else { none }
+  plain = weighting.solve_plain(antenna, antenna.view(direction), failed, steps, shared)
+  made.extend(plain.made)
+  plain.weighting
 }
 
 // Returns these weights fitted to the range, and adds them to `made` if they're new.

@@ -235,18 +235,65 @@ pub fn Weighting.with_grating_lobe(self, view: Offsets, steps: Size) -> Weightin
   Weighting { ..if @gives_way_to(lowered, view) { lowered } else { @seen_in(view) }, has_stalled }
 }
 
-// Takes a plain beam's weighting, and returns the one that it would have with these failures.
-pub fn Weighting.solved_around(self, failed: Set<Int>, steps: Size) -> Weighting {
-  claim identical(result.antenna, @antenna) and identical(result.view, @view)
-  claim identical(result.failed, failed) and not result.is_trimmed
+// A plain beam can start from a weighting for its whole view, or for its ordinary sidelobes.
+pub fn Weighting.can_start(self, antenna: Antenna, view: Offsets, failed: Set<Int>) -> Bool {
+  @antenna == antenna
+    and @failed == failed
+    and (@is_solved_for(view) or (not @is_trimmed and @is_solved_for(antenna.sidelobes_in(view))))
+}
 
-  // It takes at most one solve for the ordinary sidelobes and one for a grating lobe's edge, and a
-  // stall in either is passed on.
-  claim taper.solve.calls.size <= 2
-  claim if succeeds {
-    result.has_stalled == any solve returned found { found.has_stalled }
+// A plain beam's weighting. `made` is those that were worked out for it, which others can share.
+pub data Plain { weighting: Frozen<Weighting>, made: List<Frozen<Weighting>> }
+
+// Solves for the ordinary sidelobes, and then weighs any grating lobe that's in view. `shared`
+// saves the work that it took, and doesn't change the weights.
+pub fn solve_plain(
+  antenna: Antenna,
+  view: Offsets,
+  failed: Set<Int>,
+  steps: Size,
+  shared: Frozen<Weighting>? = none,
+) -> Plain {
+  proved require if shared is some(given) { given.can_start(antenna, view, failed) }
+
+  claim result.weighting.antenna == antenna and result.weighting.failed == failed
+  claim identical(result.weighting.view, view)
+  claim every one in result.made { one.antenna == antenna and one.failed == failed }
+
+  spec sidelobes = antenna.sidelobes_in(view)
+
+  // A plain taper is only solved for this array, these elements, and the view or its sidelobes.
+  claim before solve(solved_antenna, solved_view, solved_failed, _) {
+    solved_antenna == antenna
+      and solved_failed == failed
+      and (identical(solved_view, sidelobes) or identical(solved_view, view))
   }
 
-  start = solve(@antenna, @antenna.sidelobes_in(@view), failed, steps)
-  if start.is_solved_for(@view) { start } else { start.with_grating_lobe(@view, steps) }
+  // A grating lobe's edge is weighed against the taper that ignores it, and against no other.
+  claim before Weighting.with_grating_lobe(plain, _, _) { plain.is_solved_for(sidelobes) }
+
+  // It takes at most one solve for the ordinary sidelobes and one for a grating lobe's edge, and
+  // repeats none that's shared.
+  claim taper.solve.calls.size <= match shared {
+    some(given) => if given.is_solved_for(view) { 0 } else { 1 }
+    none => if problem_key(sidelobes) == problem_key(view) { 1 } else { 2 }
+  }
+
+  // A stall in either is passed on.
+  claim if succeeds {
+    result.weighting.has_stalled
+      == ((shared is some(given) and given.has_stalled)
+        or any solve returned found { found.has_stalled })
+  }
+
+  start = shared else Frozen.of(solve(antenna, antenna.sidelobes_in(view), failed, steps))
+  made: List<Frozen<Weighting>> = if shared is none { [start] } else { [] }
+
+  // Empty views share their weights, but each ends at its own horizon and may have its own dip.
+  if start.is_solved_for(view) {
+    return Plain { weighting: Frozen.of(start.seen_in(view)), made }
+  }
+
+  weighting = Frozen.of(start.with_grating_lobe(view, steps))
+  Plain { weighting, made: made + [weighting] }
 }

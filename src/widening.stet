@@ -141,15 +141,16 @@ pub fn solve(plain: Weighting, goal: Goal, steps: Size) -> Widening {
 
   // There are at most three tries, with a search for each and a new plain beam for the last two.
   claim weighting.first_under_limit.calls.size <= 3
-  claim never uses taper.solve except [Weighting.solved_around]
-  claim Weighting.solved_around.calls.size <= 2
+  claim never uses taper.solve except [weighting.solve_plain]
+  claim weighting.solve_plain.calls.size <= 2
   claim before weighting.first_under_limit(_, _, _, _, _) {
-    weighting.first_under_limit.calls.size <= Weighting.solved_around.calls.size
+    weighting.first_under_limit.calls.size <= weighting.solve_plain.calls.size
   }
 
   // Another try is only made if fitting the range took the last one over the limit.
-  claim before Weighting.solved_around(start, _, _) {
-    identical(start, plain)
+  claim before weighting.solve_plain(array, view, _, _, _) {
+    identical(array, plain.antenna)
+      and identical(view, plain.view)
       and last Weighting.trimmed returned some(fitted)
       and not is_under(fitted.peak_sidelobe_db, goal.level_db)
   }
@@ -165,7 +166,7 @@ pub fn solve(plain: Weighting, goal: Goal, steps: Size) -> Widening {
   (antenna, failed) = (plain.antenna, plain.failed)
   var start = plain, has_stalled = false
   for tries in 1..=max_tries {
-    invariant identical(start.antenna, antenna) and start.failed.has_all(failed)
+    invariant start.antenna == antenna and start.failed.has_all(failed)
     invariant if tries == 1 {
       identical(start, plain)
     } else if goal.check(plain, 0) returns some(first) {
@@ -185,7 +186,7 @@ pub fn solve(plain: Weighting, goal: Goal, steps: Size) -> Widening {
     if tries == max_tries { break }
     range_db = antenna.range_db else panic("only a range changes the weights")
     weak = attenuator.weak_elements(met.weighting.weights, range_db)
-    start = plain.solved_around(start.failed.union(weak), steps)
+    start = weighting.solve_plain(antenna, plain.view, start.failed.union(weak), steps).weighting
   }
 
   Widening { antenna, goal, failed, held: none, has_stalled }

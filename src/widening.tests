@@ -6,15 +6,8 @@ fn half_wave(elements: antenna.ElementCount) -> Antenna {
   Antenna { elements, spacing: 0.5, sidelobe_db: -30.0 }
 }
 
-fn plain(array: Antenna, dead: [Int], direction: Direction) -> Weighting {
-  sidelobes =
-    weighting.solve(array, array.sidelobes_in(array.view(direction)), Set.of(dead), taper.max_steps)
-  view = array.view(direction)
-  if sidelobes.is_solved_for(view) {
-    sidelobes
-  } else {
-    sidelobes.with_grating_lobe(view, taper.max_steps)
-  }
+fn plain(array: Antenna, dead: [Int], direction: Direction) -> Frozen<Weighting> {
+  weighting.solve_plain(array, array.view(direction), Set.of(dead), taper.max_steps).weighting
 }
 
 fn held(
