@@ -62,16 +62,16 @@ fn best_floor(weights: [F64], ratio: Ratio) -> Floor {
 }
 
 // Takes weights whose squares add up to one. Returns none if they can all be set as they are.
-pub fn trim(weights: [F64], range_db: Range) -> List<F64>? {
+pub fn fit(weights: [F64], range_db: Range) -> List<F64>? {
   require every weight in weights { 0.0 <= weight <= 1.001 }
   require weights.any(weight => weight >= 1e-3)
 
   claim can_set(result else weights, range_db)
-  claim if result is some(trimmed) {
-    trimmed.size == weights.size
-      and (scaling.sum_of_squares(trimmed) - 1.0).abs() <= 1e-9
+  claim if result is some(fitted) {
+    fitted.size == weights.size
+      and (scaling.sum_of_squares(fitted) - 1.0).abs() <= 1e-9
       and every i in 0..weights.size {
-        if weights[i] == 0.0 { trimmed[i] == 0.0 }
+        if weights[i] == 0.0 { fitted[i] == 0.0 }
       }
   }
 
@@ -84,15 +84,15 @@ pub fn trim(weights: [F64], range_db: Range) -> List<F64>? {
 
   floor = best_floor(weights, ratio)
   kept = on_floor(weights, floor, ratio)
-  trimmed = scaling.to_unit_power(kept)
+  fitted = scaling.to_unit_power(kept)
   proof scaling_keeps_range(
     kept,
-    trimmed,
+    fitted,
     ceiling_over(floor, ratio),
     scaling.sum_of_squares(kept).sqrt(),
     range_db,
   )
-  trimmed
+  fitted
 }
 
 proof fn pair_stays_in_range(weight: F64, other: F64, largest: F64, norm: F64, ratio: Ratio) {

@@ -1,6 +1,7 @@
 // A solved beam. Only `solve` can make one, and nothing can change it afterward.
 import ./antenna { Aim, Antenna, Direction, Limit, Percent, widened }
 import ./attenuator
+import ./fitting { Fitted }
 import ./pattern
 import ./scaling
 import ./taper
@@ -84,7 +85,7 @@ fn Beam.new(
   aim: Aim,
   failed: Set<Int>,
   widened_pct: Percent,
-  own: Weighting,
+  own: Fitted,
   has_stalled: Bool,
 ) -> Beam {
   proved require has_live_element(antenna, failed),
@@ -120,8 +121,8 @@ fn Beam.new(
   }
 }
 
-// `beam` is none if the limit can't be met. `weightings` and `widening` are what had to be worked
-// out, which other requests can share.
+// `beam` is none if the limit can't be met. `weightings`, `fitted` and `widening` are what had to
+// be worked out, which other requests can share.
 pub type Solution {
   pub readonly antenna: Antenna,
   pub readonly aim: Aim,
@@ -129,6 +130,7 @@ pub type Solution {
   pub readonly beam: Frozen<Beam>?,
   pub readonly has_stalled: Bool,
   pub readonly weightings: List<Frozen<Weighting>>,
+  pub readonly fitted: Frozen<Fitted>? = none,
   pub readonly widening: Frozen<Widening>? = none,
 }
   claim has_live_element(@antenna, @failed)
@@ -141,25 +143,27 @@ pub type Solution {
   }
 
   claim every made in @weightings { made.antenna == @antenna and made.failed == @failed }
+  claim if @fitted is some(made) { made.antenna == @antenna and made.failed == @failed }
   claim if @widening is some(made) { made.antenna == @antenna and made.failed == @failed }
 
 // Work that was done for another request.
-pub type Known = nothing | weighting(Frozen<Weighting>) | widening(Frozen<Widening>)
+pub type Known =
+  | nothing
+  | weighting(Frozen<Weighting>)
+  | fitted(Frozen<Fitted>)
+  | widening(Frozen<Widening>)
 
 // A beam can start from a weighting for its whole view, or from one for its ordinary sidelobes. A
-// plain one can also take the trimmed weighting for its whole view, and a limited one the end of a
+// plain one can also take the fitted weights for its whole view, and a limited one the end of a
 // search for the same goal.
 pub fn can_start_from(known: Known, antenna: Antenna, aim: Aim, failed: Set<Int>) -> Bool {
   match known {
     :nothing => true
-    :weighting(start) => start.antenna == antenna
-      and start.failed == failed
-      and if start.is_trimmed {
-        aim.limit is none and start.is_solved_for(antenna.view(aim.direction))
-      } else {
-        start.is_solved_for(antenna.view(aim.direction))
-          or start.is_solved_for(antenna.sidelobes_in(antenna.view(aim.direction)))
-      }
+    :weighting(start) => start.can_start(antenna, antenna.view(aim.direction), failed)
+    :fitted(found) => found.antenna == antenna
+      and found.failed == failed
+      and aim.limit is none
+      and found.view.bits() == antenna.view(aim.direction).bits()
     :widening(found) => found.antenna == antenna
       and found.failed == failed
       and aim.limit is some(limit)
@@ -178,15 +182,10 @@ fn plain_weighting(
 ) -> Frozen<Weighting> {
   proved require made.is_empty()
   proved require if known is :weighting(start) {
-    start.antenna == antenna
-      and start.failed == failed
-      and (start.is_solved_for(antenna.view(direction))
-        or (not start.is_trimmed
-          and start.is_solved_for(antenna.sidelobes_in(antenna.view(direction)))))
+    start.can_start(antenna, antenna.view(direction), failed)
   }
 
   claim result.antenna == antenna and result.failed == failed
-  claim result.is_trimmed == (known is :weighting(given) and given.is_trimmed)
   claim every one in made { one.antenna == antenna and one.failed == failed }
 
   claim identical(result.view, antenna.view(direction))
@@ -195,22 +194,6 @@ fn plain_weighting(
   plain = weighting.solve_plain(antenna, antenna.view(direction), failed, steps, shared)
   made.extend(plain.made)
   plain.weighting
-}
-
-// Returns these weights fitted to the range, and adds them to `made` if they're new.
-fn within_range(plain: Frozen<Weighting>, edit made: List<Frozen<Weighting>>) -> Frozen<Weighting> {
-  proved require every one in made { one.antenna == plain.antenna and one.failed == plain.failed }
-
-  claim identical(result.antenna, plain.antenna) and identical(result.failed, plain.failed)
-  claim identical(result.view, plain.view)
-  claim attenuator.can_set(result.weights, plain.antenna.range_db)
-  claim every one in made { one.antenna == plain.antenna and one.failed == plain.failed }
-
-  if plain.is_trimmed { return plain }
-
-  own = Frozen.of(plain.trimmed() else return plain)
-  made.push(own)
-  own
 }
 
 // `known` saves the work that it took, and doesn't change the beam. `steps` is how long a search
@@ -246,7 +229,6 @@ pub fn solve(
     plain.antenna == antenna
       and plain.failed == failed
       and identical(plain.view, antenna.view(aim.direction))
-      and not plain.is_trimmed
       and aim.limit is some(limit)
       and identical(goal, Goal.new(antenna, aim.direction, limit))
   }
@@ -255,6 +237,7 @@ pub fn solve(
   claim if succeeds {
     result.has_stalled
       == ((known is :weighting(start) and start.has_stalled)
+        or (known is :fitted(ready) and ready.has_stalled)
         or (known is :widening(shared_end) and shared_end.has_stalled)
         or any weighting.solve returned found { found.has_stalled }
         or any widening.solve returned found { found.has_stalled })
@@ -274,10 +257,16 @@ pub fn solve(
 
   var weightings = List<Frozen<Weighting>>()
   limit = aim.limit else {
+    if known is :fitted(ready) {
+      beam = Frozen.of(Beam.new(antenna, aim, failed, 0, ready, ready.has_stalled))
+      return Solution { antenna, aim, failed, beam, has_stalled: ready.has_stalled, weightings }
+    }
+
     plain = plain_weighting(antenna, aim.direction, failed, known, steps, edit weightings)
-    own = within_range(plain, edit weightings)
-    beam = Frozen.of(Beam.new(antenna, aim, failed, 0, own, plain.has_stalled))
-    return Solution { antenna, aim, failed, beam, has_stalled: plain.has_stalled, weightings }
+    own = Frozen.of(Fitted.new(plain))
+    fitted = if own.weights == plain.weights { none } else { some(own) }
+    beam = Frozen.of(Beam.new(antenna, aim, failed, 0, own, own.has_stalled))
+    return Solution { antenna, aim, failed, beam, has_stalled: own.has_stalled, weightings, fitted }
   }
 
   searched = if known is :widening(found) {
@@ -291,7 +280,7 @@ pub fn solve(
   made = if known is :widening(_) { none } else { some(searched) }
   unmet = Solution { antenna, aim, failed, beam: none, has_stalled, weightings, widening: made }
   held = searched.held else return unmet
-  prove searched.failed == failed and held.weighting.failed.has_all(searched.failed)
-  beam = Frozen.of(Beam.new(antenna, aim, failed, held.percent, held.weighting, has_stalled))
+  prove searched.failed == failed and held.fitted.failed.has_all(searched.failed)
+  beam = Frozen.of(Beam.new(antenna, aim, failed, held.percent, held.fitted, has_stalled))
   Solution { ..unmet, beam }
 }

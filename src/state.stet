@@ -2,6 +2,7 @@
 import lru
 import ./antenna { Aim, Antenna, Offsets }
 import ./beam { Beam, Known, Solution }
+import ./fitting { Fitted }
 import ./weighting { Weighting }
 import ./widening { Goal, Widening }
 
@@ -21,10 +22,15 @@ pub type Lookup = ready(Frozen<Beam>) | unsolved(Basis) | no_live_elements
 // Beams and the work that they share are in one cache, so that they share its limit.
 type CacheKey =
   | aim(u64, (u64, Int)?)
-  | view((u64, u64)?, is_trimmed: Bool)
+  | view((u64, u64)?)
+  | fitted((u64, u64))
   | goal((u64, Int, u64, u64))
 
-type Cached = beam(Frozen<Beam>) | weighting(Frozen<Weighting>) | widening(Frozen<Widening>)
+type Cached =
+  | beam(Frozen<Beam>)
+  | weighting(Frozen<Weighting>)
+  | fitted(Frozen<Fitted>)
+  | widening(Frozen<Widening>)
 
 fn key_of(aim: Aim) -> CacheKey {
   :aim(aim.direction.bits(), aim.limit.map(limit => (limit.level_db.bits(), Int(limit.widest))))
@@ -44,7 +50,10 @@ pub type State {
         found.antenna == @antenna and found.failed == @failed and entry.key == key_of(found.aim())
       :weighting(found) => found.antenna == @antenna
         and found.failed == @failed
-        and entry.key == :view(weighting.problem_key(found.view), found.is_trimmed)
+        and entry.key == :view(weighting.problem_key(found.view))
+      :fitted(found) => found.antenna == @antenna
+        and found.failed == @failed
+        and entry.key == :fitted(found.view.bits())
       :widening(found) => found.antenna == @antenna
         and found.failed == @failed
         and entry.key == :goal(found.goal.bits())
@@ -81,17 +90,13 @@ pub fn State.apply(edit self, report: Report) {
   }
 }
 
-fn State.weighting_for(edit self, view: Offsets, is_trimmed: Bool = false) -> Frozen<Weighting>? {
+fn State.weighting_for(edit self, view: Offsets) -> Frozen<Weighting>? {
   claim @failed == old @failed
   claim if result is some(found) {
-    found.antenna == @antenna
-      and found.failed == @failed
-      and found.is_solved_for(view)
-      and found.is_trimmed == is_trimmed
+    found.antenna == @antenna and found.failed == @failed and found.is_solved_for(view)
   }
 
-  some(:weighting(found)) =
-    @cache.get(:view(weighting.problem_key(view), is_trimmed)) else return none
+  some(:weighting(found)) = @cache.get(:view(weighting.problem_key(view))) else return none
   found
 }
 
@@ -105,12 +110,12 @@ fn State.known_for(edit self, aim: Aim) -> Known {
     if @cache.get(:goal(goal.bits())) is some(:widening(found)) { return :widening(found) }
   }
 
-  // This is looked up even if it's been trimmed, so that it stays in the cache for other requests.
+  // This is looked up even if it's been fitted, so that it stays in the cache for other requests.
   whole_view = @antenna.view(aim.direction)
   start = @weighting_for(whole_view)
     else @weighting_for(@antenna.sidelobes_in(@antenna.view(aim.direction)))
-  if aim.limit is none and @weighting_for(whole_view, is_trimmed: true) is some(trimmed) {
-    return :weighting(trimmed)
+  if aim.limit is none and @cache.get(:fitted(whole_view.bits())) is some(:fitted(ready)) {
+    return :fitted(ready)
   }
 
   if start is some(found) { :weighting(found) } else { :nothing }
@@ -148,17 +153,18 @@ pub fn State.accept(edit self, solution: Solution) -> Bool {
   if solution.failed != @failed { return false }
   for made in solution.weightings {
     bytes = entry_bytes(made.weights.size, made.failed.size)
-    _ = @cache.put(
-      :view(weighting.problem_key(made.view), made.is_trimmed),
-      :weighting(made),
-      weight: bytes,
-    )
+    _ = @cache.put(:view(weighting.problem_key(made.view)), :weighting(made), weight: bytes)
+  }
+
+  if solution.fitted is some(made) {
+    bytes = entry_bytes(made.weights.size, made.failed.size)
+    _ = @cache.put(:fitted(made.view.bits()), :fitted(made), weight: bytes)
   }
 
   if solution.widening is some(made) {
-    // A refusal has just its failures. Otherwise there's a weighting too, with a set of its own.
+    // A refusal has just its failures. Otherwise it has weights too, with a set of their own.
     bytes = entry_bytes(0, made.failed.size) + match made.held {
-      some(held) => entry_bytes(held.weighting.weights.size, held.weighting.failed.size)
+      some(held) => entry_bytes(held.fitted.weights.size, held.fitted.failed.size)
       none => 0
     }
 

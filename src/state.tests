@@ -53,7 +53,12 @@ fn State.serve(edit self, direction: Direction, limit: Limit? = none) -> (Frozen
     :unsolved(basis) => {
       solution = beam.solve(@antenna, Aim { direction, limit }, basis.failed, basis.known)
       expect @accept(solution)
-      (solution.beam, solution.weightings.size + if solution.widening is none { 0 } else { 1 })
+      (
+        solution.beam,
+        solution.weightings.size
+          + (if solution.fitted is none { 0 } else { 1 })
+          + if solution.widening is none { 0 } else { 1 },
+      )
     }
     :no_live_elements => panic("an element is live")
   }
@@ -100,7 +105,7 @@ test "directions share a search under one limit, even one that fails, until the 
   }
 }
 
-test "directions share their trimmed weights, and no search starts from those" {
+test "directions share their fitted weights, and no search starts from those" {
   ranged = Antenna { elements: 16, spacing: 0.5, sidelobe_db: -30.0, range_db: 5.0 }
   var state = State.new(ranged)
   state.apply(Report { health: :failed, elements: [1] })

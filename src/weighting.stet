@@ -1,7 +1,7 @@
 // The part of a beam that depends only on what's in view, and not on which way the beam points.
+// Its weights are the solver's, before they're fitted to any range.
 import math
 import ./antenna { Antenna, Offsets }
-import ./attenuator
 import ./pattern
 import ./scaling
 import ./taper { Taper }
@@ -19,8 +19,7 @@ const lowest_peak_db = -120.0
 // `failed` is the set of failures that it was solved against, with any elements that were left out
 // as too weak. `view` is the offsets outside the main lobe. There's no peak just if that's empty
 // and the pattern has no dip before it.
-// `has_stalled` means that its taper may not be the best. `is_trimmed` means that the weights were
-// fitted to the range, so it's only fit to be served, and no search may start from it.
+// `has_stalled` means that its taper may not be the best.
 pub type Weighting {
   pub readonly antenna: Antenna,
   pub readonly view: Offsets,
@@ -29,7 +28,6 @@ pub type Weighting {
   pub readonly peak_sidelobe_db: F64?,
   pub readonly half_power_offset: F64?,
   pub readonly has_stalled: Bool,
-  pub readonly is_trimmed: Bool = false,
 }
   claim @weights.size == @antenna.elements
 
@@ -44,8 +42,6 @@ pub type Weighting {
   // The prediction is for these weights and this view.
   claim identical(@peak_sidelobe_db, peak_sidelobe_db(@weights, @view))
   claim identical(@half_power_offset, pattern.half_power_offset(@weights))
-
-  claim if @is_trimmed { attenuator.can_set(@weights, @antenna.range_db) }
 
 // What counts toward a peak: all that's in view outside the main lobe, or beyond a dip inside it.
 fn counted_offsets(weights: [F64], view: Offsets) -> Offsets? {
@@ -108,7 +104,7 @@ fn from_taper(
 // Solves the taper that's best for all of these offsets.
 pub fn solve(antenna: Antenna, view: Offsets, failed: Set<Int>, steps: Size) -> Weighting {
   claim identical(result.antenna, antenna) and identical(result.view, view)
-  claim identical(result.failed, failed) and not result.is_trimmed
+  claim identical(result.failed, failed)
 
   // The taper is solved once, for this array and view, and with just the live elements.
   claim if succeeds { taper.solve.calls.size == 1 }
@@ -165,33 +161,10 @@ pub fn first_under_limit(
 pub fn Weighting.seen_in(self, view: Offsets) -> Weighting {
   claim identical(result.antenna, @antenna) and identical(result.failed, @failed)
   claim identical(result.view, view) and identical(result.weights, @weights)
-  claim result.has_stalled == @has_stalled and result.is_trimmed == @is_trimmed
+  claim result.has_stalled == @has_stalled
 
   if @view.bits() == view.bits() { return self }
   Weighting { ..self, view, peak_sidelobe_db: peak_sidelobe_db(@weights, view) }
-}
-
-// Fits the weights to the attenuators' range. Returns none if none of them is too weak.
-pub fn Weighting.trimmed(self) -> Weighting? {
-  claim match result {
-    some(made) => made.is_trimmed
-      and identical(made.antenna, @antenna)
-      and identical(made.failed, @failed)
-      and identical(made.view, @view)
-      and made.has_stalled == @has_stalled
-    none => attenuator.can_set(@weights, @antenna.range_db)
-  }
-
-  claim if @antenna.range_db is none { result is none }
-
-  weights = try attenuator.trim(@weights, try @antenna.range_db)
-  Weighting {
-    ..self,
-    peak_sidelobe_db: peak_sidelobe_db(weights, @view),
-    half_power_offset: pattern.half_power_offset(weights),
-    is_trimmed: true,
-    weights,
-  }
 }
 
 // For weights whose squares add up to one.
@@ -212,10 +185,8 @@ fn Weighting.gives_way_to(self, other: Weighting, view: Offsets) -> Bool {
 
 // Takes a weighting for the ordinary sidelobes to a view that has some of a grating lobe too.
 pub fn Weighting.with_grating_lobe(self, view: Offsets, steps: Size) -> Weighting {
-  proved require not @is_trimmed
-
   claim identical(result.antenna, @antenna) and identical(result.view, view)
-  claim identical(result.failed, @failed) and not result.is_trimmed
+  claim identical(result.failed, @failed)
 
   // The choice rests on both searches, so a stall in either is passed on.
   claim if succeeds {
@@ -239,7 +210,7 @@ pub fn Weighting.with_grating_lobe(self, view: Offsets, steps: Size) -> Weightin
 pub fn Weighting.can_start(self, antenna: Antenna, view: Offsets, failed: Set<Int>) -> Bool {
   @antenna == antenna
     and @failed == failed
-    and (@is_solved_for(view) or (not @is_trimmed and @is_solved_for(antenna.sidelobes_in(view))))
+    and (@is_solved_for(view) or @is_solved_for(antenna.sidelobes_in(view)))
 }
 
 // A plain beam's weighting. `made` is those that were worked out for it, which others can share.

@@ -1,6 +1,7 @@
 // Holds a beam to a sidelobe limit, by widening its main lobe as little as it can.
 import ./antenna { Antenna, Direction, Limit, Offsets, Percent, SidelobeLevel, widened }
 import ./attenuator
+import ./fitting { Fitted }
 import ./taper
 import ./weighting { Weighting }
 
@@ -48,7 +49,8 @@ pub fn is_under(peak_sidelobe_db: F64?, limit_db: F64) -> Bool {
   peak + measuring_error_db <= limit_db and peak.round_to(2) <= limit_db
 }
 
-pub data Held { percent: Percent, weighting: Weighting }
+// Weights that are ready to serve under a limit, and how much their main lobe is widened.
+pub data Held { percent: Percent, fitted: Fitted }
 
 // The end of a search for a goal. `held` is none if the limit can't be met. `has_stalled` means
 // that a better taper may have been missed.
@@ -60,42 +62,45 @@ pub type Widening {
   pub readonly has_stalled: Bool,
 }
   claim if @held is some(held) {
-    held.weighting.antenna == @antenna
-      and held.weighting.failed.has_all(@failed)
+    held.fitted.antenna == @antenna
+      and held.fitted.failed.has_all(@failed)
       and held.percent <= @goal.widest
-      and attenuator.can_set(held.weighting.weights, @antenna.range_db)
+      and attenuator.can_set(held.fitted.weights, @antenna.range_db)
   }
 
   // All that counts is predicted, and is under the limit.
   claim if @held is some(held) {
-    identical(held.weighting.view, @goal.view(@antenna, held.percent))
-      and is_under(held.weighting.peak_sidelobe_db, @goal.level_db)
+    identical(held.fitted.view, @goal.view(@antenna, held.percent))
+      and is_under(held.fitted.peak_sidelobe_db, @goal.level_db)
   }
 
+// Weights that meet a limit, but may not once they're fitted to the range.
+data Candidate { percent: Percent, weighting: Weighting }
+
 // Returns none if these weights are over the limit anywhere that counts.
-fn Goal.check(self, candidate: Weighting, percent: Percent) -> Held? {
-  counted = candidate.seen_in(@view(candidate.antenna, percent))
+fn Goal.check(self, solved: Weighting, percent: Percent) -> Candidate? {
+  counted = solved.seen_in(@view(solved.antenna, percent))
   if is_under(counted.peak_sidelobe_db, @level_db) {
-    Held { percent, weighting: counted }
+    Candidate { percent, weighting: counted }
   } else {
     none
   }
 }
 
 // One try at a goal, before its weights are fitted to the range.
-data Try { held: Held?, has_stalled: Bool }
+data Try { candidate: Candidate?, has_stalled: Bool }
 
 fn Goal.search(self, plain: Weighting, steps: Size) -> Try {
-  claim if result.held is some(held) {
-    identical(held.weighting.antenna, plain.antenna)
-      and identical(held.weighting.failed, plain.failed)
-      and held.percent <= @widest
-      and identical(held.weighting.view, @view(plain.antenna, held.percent))
-      and is_under(held.weighting.peak_sidelobe_db, @level_db)
+  claim if result.candidate is some(met) {
+    identical(met.weighting.antenna, plain.antenna)
+      and identical(met.weighting.failed, plain.failed)
+      and met.percent <= @widest
+      and identical(met.weighting.view, @view(plain.antenna, met.percent))
+      and is_under(met.weighting.peak_sidelobe_db, @level_db)
   }
 
   // The plain weights are kept if they meet the limit.
-  claim if @check(plain, 0) returns some(met) { identical(result.held, some(met)) }
+  claim if @check(plain, 0) returns some(met) { identical(result.candidate, some(met)) }
 
   // There's at most one search, and a stall in it or in the plain beam's is passed on.
   claim weighting.first_under_limit.calls.size <= 1
@@ -105,8 +110,8 @@ fn Goal.search(self, plain: Weighting, steps: Size) -> Try {
         or any weighting.first_under_limit returned choice { choice.has_stalled })
   }
 
-  unwidened = Try { held: @check(plain, 0), has_stalled: plain.has_stalled }
-  if unwidened.held is not none { return unwidened }
+  unwidened = Try { candidate: @check(plain, 0), has_stalled: plain.has_stalled }
+  if unwidened.candidate is not none { return unwidened }
 
   // No taper can lower a grating lobe's peak. And if the main lobe fills the view, the plain
   // weights are equal, so a search for gain would only find them again.
@@ -114,12 +119,12 @@ fn Goal.search(self, plain: Weighting, steps: Size) -> Try {
 
   views = List.filled_by(@widest + 1, percent => @view(plain.antenna, percent))
   choice = weighting.first_under_limit(plain.antenna, views, plain.failed, @level_db, steps)
-  held = match choice.found {
+  candidate = match choice.found {
     some((percent, found)) => @check(found, percent)
     none => none
   }
 
-  Try { held, has_stalled: plain.has_stalled or choice.has_stalled }
+  Try { candidate, has_stalled: plain.has_stalled or choice.has_stalled }
 }
 
 // `plain` is the weighting of the same beam with no limit, before it's fitted to the range.
@@ -130,11 +135,11 @@ pub fn solve(plain: Weighting, goal: Goal, steps: Size) -> Widening {
   // The plain weights are served just as they are, with no search, if they meet the limit and none
   // is too weak.
   claim if goal.check(plain, 0) returns some(met) {
-    if met.weighting.trimmed() returns trimmed {
-      if trimmed is none {
+    if fitting.changed_weights(met.weighting) returns changed {
+      if changed is none {
         result.held is some(held)
           and held.percent == 0
-          and identical(held.weighting.weights, plain.weights)
+          and identical(held.fitted.weights, plain.weights)
       }
     }
   }
@@ -151,7 +156,7 @@ pub fn solve(plain: Weighting, goal: Goal, steps: Size) -> Widening {
   claim before weighting.solve_plain(array, view, _, _, _) {
     identical(array, plain.antenna)
       and identical(view, plain.view)
-      and last Weighting.trimmed returned some(fitted)
+      and last Fitted.new returned fitted
       and not is_under(fitted.peak_sidelobe_db, goal.level_db)
   }
 
@@ -170,16 +175,15 @@ pub fn solve(plain: Weighting, goal: Goal, steps: Size) -> Widening {
     invariant if tries == 1 {
       identical(start, plain)
     } else if goal.check(plain, 0) returns some(first) {
-      if first.weighting.trimmed() returns trimmed { trimmed is not none }
+      if fitting.changed_weights(first.weighting) returns changed { changed is not none }
     }
 
     found = goal.search(start, steps)
     has_stalled = has_stalled or found.has_stalled
-    met = found.held else break
-    fitted = met.weighting.trimmed() else met.weighting
-    prove attenuator.can_set(fitted.weights, antenna.range_db)
+    met = found.candidate else break
+    fitted = Fitted.new(met.weighting)
     if is_under(fitted.peak_sidelobe_db, goal.level_db) {
-      held = Held { ..met, weighting: fitted }
+      held = Held { percent: met.percent, fitted }
       return Widening { antenna, goal, failed, held, has_stalled }
     }
 

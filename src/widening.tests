@@ -34,15 +34,15 @@ test "a beam widens just enough to meet its limit, and keeps its gain" {
     found = held(half_wave(elements), dead.keys(), direction, level_db, widest)
       else panic("it can be met")
     expect percents.0 <= found.percent <= percents.1
-    expect found.weighting.peak_sidelobe_db is some(peak) and peak <= level_db
-    expect weighting.gain_db(found.weighting.weights) >= least_gain
+    expect found.fitted.peak_sidelobe_db is some(peak) and peak <= level_db
+    expect weighting.gain_db(found.fitted.weights) >= least_gain
   }
 }
 
 test "the plain weights are served if they meet the limit" {
   expect held(half_wave(32), [3, 4], 20.0, each(-25.0, -27.2), each(0, 100)) is some(found)
     and found.percent == 0
-    and found.weighting.weights == plain(half_wave(32), [3, 4], 20.0).weights
+    and found.fitted.weights == plain(half_wave(32), [3, 4], 20.0).weights
 }
 
 test "a beam widens by all that's allowed, and no more" {
@@ -85,7 +85,7 @@ test "a sidelobe inside the plain main lobe counts too, even if that fills the v
   expect array.view(0.0).is_empty()
   expect plain(array, dead, 0.0).peak_sidelobe_db is some(level) and level.is_near(-3.0103, 1e-4)
   expect held(array, dead, 0.0, -3.1) is none
-  expect held(array, dead, 0.0, -3.0)?.weighting.peak_sidelobe_db is some(peak)
+  expect held(array, dead, 0.0, -3.0)?.fitted.peak_sidelobe_db is some(peak)
     and peak.is_near(-3.0103, 1e-4)
 }
 
@@ -99,10 +99,10 @@ test "weak elements are only left out if fitting the range takes a taper over it
   array = Antenna { ..half_wave(16), range_db: 10.0 }
   expect held(array, [], 0.0, -25.9) is some(first)
     and first.percent == 0
-    and not first.weighting.weights.has(0.0)
+    and not first.fitted.weights.has(0.0)
   expect held(array, [], 0.0, -26.0) is some(second)
     and second.percent == 3
-    and second.weighting.failed == Set.of([0, 15])
+    and second.fitted.failed == Set.of([0, 15])
 
   // A later try may widen no more than the first.
   expect held(array, [], 0.0, -26.0, 2) is none
@@ -114,7 +114,7 @@ test "there's no fourth try, even if it would meet the limit" {
 
   // With the first try's weak elements already dead, the fourth is the third.
   first = held(half_wave(24), [3], 0.0, -28.0) else panic("it can be met")
-  weak = attenuator.weak_elements(first.weighting.weights, 10.0)
+  weak = attenuator.weak_elements(first.fitted.weights, 10.0)
   expect held(array, weak.keys(), 0.0, -28.0) is not none
 }
 
