@@ -121,17 +121,37 @@ fn Beam.new(
   }
 }
 
-// `beam` is none if the limit can't be met. `weightings`, `fitted` and `widening` are what had to
-// be worked out, which other requests can share.
+// Work that was done for one request, and that others can share.
+pub type Work = weighting(Frozen<Weighting>) | fitted(Frozen<Fitted>) | widening(Frozen<Widening>)
+
+pub fn Work.is_for(self, antenna: Antenna, failed: Set<Int>) -> Bool {
+  match self {
+    :weighting(done) => done.antenna == antenna and done.failed == failed
+    :fitted(done) => done.antenna == antenna and done.failed == failed
+    :widening(done) => done.antenna == antenna and done.failed == failed
+  }
+}
+
+// Any beam can start from a weighting. A plain one can also take the fitted weights for its view,
+// and a limited one the end of a search for the same goal.
+pub fn can_start_from(shared: Work?, antenna: Antenna, aim: Aim, failed: Set<Int>) -> Bool {
+  work = shared else return true
+  work.is_for(antenna, failed) and match work {
+    :weighting(start) => start.leads_to(antenna.view(aim.direction))
+    :fitted(ready) => aim.limit is none and ready.view.bits() == antenna.view(aim.direction).bits()
+    :widening(ended) => aim.limit is some(limit)
+      and ended.goal.bits() == Goal.new(antenna, aim.direction, limit).bits()
+  }
+}
+
+// `beam` is none if the limit can't be met. `made` is the new work that it took.
 pub type Solution {
   pub readonly antenna: Antenna,
   pub readonly aim: Aim,
   pub readonly failed: Set<Int>,
   pub readonly beam: Frozen<Beam>?,
   pub readonly has_stalled: Bool,
-  pub readonly weightings: List<Frozen<Weighting>>,
-  pub readonly fitted: Frozen<Fitted>? = none,
-  pub readonly widening: Frozen<Widening>? = none,
+  pub readonly made: List<Work>,
 }
   claim has_live_element(@antenna, @failed)
   claim match @beam {
@@ -142,89 +162,122 @@ pub type Solution {
     none => @aim.limit is not none
   }
 
-  claim every made in @weightings { made.antenna == @antenna and made.failed == @failed }
-  claim if @fitted is some(made) { made.antenna == @antenna and made.failed == @failed }
-  claim if @widening is some(made) { made.antenna == @antenna and made.failed == @failed }
+  claim every work in @made { work.is_for(@antenna, @failed) }
 
-// Work that was done for another request.
-pub type Known =
-  | nothing
-  | weighting(Frozen<Weighting>)
-  | fitted(Frozen<Fitted>)
-  | widening(Frozen<Widening>)
-
-// A beam can start from a weighting for its whole view, or from one for its ordinary sidelobes. A
-// plain one can also take the fitted weights for its whole view, and a limited one the end of a
-// search for the same goal.
-pub fn can_start_from(known: Known, antenna: Antenna, aim: Aim, failed: Set<Int>) -> Bool {
-  match known {
-    :nothing => true
-    :weighting(start) => start.can_start(antenna, antenna.view(aim.direction), failed)
-    :fitted(found) => found.antenna == antenna
-      and found.failed == failed
-      and aim.limit is none
-      and found.view.bits() == antenna.view(aim.direction).bits()
-    :widening(found) => found.antenna == antenna
-      and found.failed == failed
-      and aim.limit is some(limit)
-      and found.goal.bits() == Goal.new(antenna, aim.direction, limit).bits()
-  }
-}
-
-// Returns the weighting of a beam with no limit, and adds those that it works out to `made`.
-fn plain_weighting(
+// The weighting that this direction has with no limit and no range, which both kinds of beam start
+// from.
+fn first_weighting(
   antenna: Antenna,
-  direction: Direction,
+  aim: Aim,
   failed: Set<Int>,
-  known: Known,
+  shared: Work?,
   steps: Size,
-  edit made: List<Frozen<Weighting>>,
-) -> Frozen<Weighting> {
-  proved require made.is_empty()
-  proved require if known is :weighting(start) {
-    start.can_start(antenna, antenna.view(direction), failed)
+) -> (Frozen<Weighting>, List<Work>) {
+  proved require can_start_from(shared, antenna, aim, failed)
+
+  claim result.0.antenna == antenna and result.0.failed == failed
+  claim identical(result.0.view, antenna.view(aim.direction))
+  claim every work in result.1 { work.is_for(antenna, failed) }
+
+  // It's solved once, for this request, and from any weighting that's shared.
+  claim never uses taper.solve except [weighting.solve_plain]
+  claim weighting.solve_plain.calls.size <= 1
+  claim before weighting.solve_plain(array, view, dead, _, given) {
+    identical(array, antenna)
+      and identical(view, antenna.view(aim.direction))
+      and identical(dead, failed)
+      and if shared is some(:weighting(found)) { identical(given, some(found)) }
   }
 
-  claim result.antenna == antenna and result.failed == failed
-  claim every one in made { one.antenna == antenna and one.failed == failed }
-
-  claim identical(result.view, antenna.view(direction))
-
-  shared = if known is :weighting(found) { some(found) } else { none }
-  plain = weighting.solve_plain(antenna, antenna.view(direction), failed, steps, shared)
-  made.extend(plain.made)
-  plain.weighting
+  start = if shared is some(:weighting(found)) { some(found) } else { none }
+  plain = weighting.solve_plain(antenna, antenna.view(aim.direction), failed, steps, start)
+  (plain.weighting, plain.made.map(one => Work.weighting(one)))
 }
 
-// `known` saves the work that it took, and doesn't change the beam. `steps` is how long a search
+fn plain_solution(
+  antenna: Antenna,
+  aim: Aim,
+  failed: Set<Int>,
+  shared: Work?,
+  steps: Size,
+) -> Solution {
+  proved require has_live_element(antenna, failed), can_start_from(shared, antenna, aim, failed)
+  proved require aim.limit is none
+
+  (fitted, made) = if shared is some(:fitted(ready)) {
+    (ready, List<Work>())
+  } else {
+    (plain, weightings) = first_weighting(antenna, aim, failed, shared, steps)
+    own = Frozen.of(Fitted.new(plain))
+
+    // Weights that the range left alone would take room in the cache, and save no work.
+    (own, if own.weights == plain.weights { weightings } else { weightings + [Work.fitted(own)] })
+  }
+
+  has_stalled = fitted.has_stalled
+  beam = Frozen.of(Beam.new(antenna, aim, failed, 0, fitted, has_stalled))
+  Solution { antenna, aim, failed, beam, has_stalled, made }
+}
+
+fn limited_solution(
+  antenna: Antenna,
+  aim: Aim,
+  failed: Set<Int>,
+  shared: Work?,
+  steps: Size,
+) -> Solution {
+  proved require has_live_element(antenna, failed), can_start_from(shared, antenna, aim, failed)
+  proved require aim.limit is not none
+
+  limit = aim.limit else panic("it has a limit")
+  (searched, made) = if shared is some(:widening(ended)) {
+    (ended, List<Work>())
+  } else {
+    (plain, weightings) = first_weighting(antenna, aim, failed, shared, steps)
+    own = Frozen.of(widening.solve(plain, Goal.new(antenna, aim.direction, limit), steps))
+    (own, weightings + [Work.widening(own)])
+  }
+
+  has_stalled = searched.has_stalled
+  beam = match searched.held {
+    some(held) =>
+      some(Frozen.of(Beam.new(antenna, aim, failed, held.percent, held.fitted, has_stalled)))
+    none => none
+  }
+
+  Solution { antenna, aim, failed, beam, has_stalled, made }
+}
+
+// `shared` saves the work that it took, and doesn't change the beam. `steps` is how long a search
 // may go on before it counts as stalled.
 pub fn solve(
   antenna: Antenna,
   aim: Aim,
   failed: Set<Int>,
-  known: Known = :nothing,
+  shared: Work? = none,
   steps: Size = taper.max_steps,
 ) -> Solution {
   require has_live_element(antenna, failed)
-  require can_start_from(known, antenna, aim, failed)
+  require can_start_from(shared, antenna, aim, failed)
 
   claim identical(result.antenna, antenna) and identical(result.aim, aim)
   claim result.failed == failed
 
-  // A plain beam is worked out at most once for this request, and not if its search is known. Only
-  // a search's later tries solve any other.
-  claim never uses taper.solve except [plain_weighting, widening.solve]
-  claim plain_weighting.calls.size <= if known is :widening(_) { 0 } else { 1 }
-  claim before plain_weighting(array, direction, dead, given, _, _) {
+  // A first weighting is worked out at most once for this request, and not if what follows from it
+  // is shared. Only a search's later tries solve any other.
+  claim never uses taper.solve except [first_weighting, widening.solve]
+  claim first_weighting.calls.size <= if shared is some(:fitted(_) | :widening(_)) { 0 } else { 1 }
+  claim before first_weighting(array, asked, dead, given, _) {
     identical(array, antenna)
-      and identical(direction, aim.direction)
+      and identical(asked, aim)
       and identical(dead, failed)
-      and identical(given, known)
+      and identical(given, shared)
   }
 
-  // Only a limit takes a search for a width, and only if its end isn't known. The search is for
+  // Only a limit takes a search for a width, and only if its end isn't shared. The search is for
   // this request, and starts from its plain beam.
-  claim widening.solve.calls.size <= if aim.limit is none or known is :widening(_) { 0 } else { 1 }
+  claim widening.solve.calls.size
+    <= if aim.limit is none or shared is some(:widening(_)) { 0 } else { 1 }
   claim before widening.solve(plain, goal, _) {
     plain.antenna == antenna
       and plain.failed == failed
@@ -236,9 +289,9 @@ pub fn solve(
   // A beam has stalled just if one of its searches has, even one that was for another direction.
   claim if succeeds {
     result.has_stalled
-      == ((known is :weighting(start) and start.has_stalled)
-        or (known is :fitted(ready) and ready.has_stalled)
-        or (known is :widening(shared_end) and shared_end.has_stalled)
+      == ((shared is some(:weighting(start)) and start.has_stalled)
+        or (shared is some(:fitted(ready)) and ready.has_stalled)
+        or (shared is some(:widening(ended)) and ended.has_stalled)
         or any weighting.solve returned found { found.has_stalled }
         or any widening.solve returned found { found.has_stalled })
   }
@@ -255,32 +308,9 @@ pub fn solve(
     }))
   }
 
-  var weightings = List<Frozen<Weighting>>()
-  limit = aim.limit else {
-    if known is :fitted(ready) {
-      beam = Frozen.of(Beam.new(antenna, aim, failed, 0, ready, ready.has_stalled))
-      return Solution { antenna, aim, failed, beam, has_stalled: ready.has_stalled, weightings }
-    }
-
-    plain = plain_weighting(antenna, aim.direction, failed, known, steps, edit weightings)
-    own = Frozen.of(Fitted.new(plain))
-    fitted = if own.weights == plain.weights { none } else { some(own) }
-    beam = Frozen.of(Beam.new(antenna, aim, failed, 0, own, own.has_stalled))
-    return Solution { antenna, aim, failed, beam, has_stalled: own.has_stalled, weightings, fitted }
-  }
-
-  searched = if known is :widening(found) {
-    found
+  if aim.limit is none {
+    plain_solution(antenna, aim, failed, shared, steps)
   } else {
-    plain = plain_weighting(antenna, aim.direction, failed, known, steps, edit weightings)
-    Frozen.of(widening.solve(plain, Goal.new(antenna, aim.direction, limit), steps))
+    limited_solution(antenna, aim, failed, shared, steps)
   }
-
-  has_stalled = searched.has_stalled
-  made = if known is :widening(_) { none } else { some(searched) }
-  unmet = Solution { antenna, aim, failed, beam: none, has_stalled, weightings, widening: made }
-  held = searched.held else return unmet
-  prove searched.failed == failed and held.fitted.failed.has_all(searched.failed)
-  beam = Frozen.of(Beam.new(antenna, aim, failed, held.percent, held.fitted, has_stalled))
-  Solution { ..unmet, beam }
 }

@@ -25,7 +25,7 @@ pub data Canceled {}
 
 // Solves on a helper thread, while the other tasks keep running.
 pub fn solve_aside(antenna: Antenna, aim: Aim, basis: Basis) -> Solution {
-  cores.compute(() => beam.solve(antenna, aim, basis.failed, basis.known)) else fail Canceled {}
+  cores.compute(() => beam.solve(antenna, aim, basis.failed, basis.shared)) else fail Canceled {}
 }
 
 fn look_up(edit known: State, aim: Aim) -> Answer {

@@ -1,10 +1,9 @@
-// The known failures, and the beams, weightings and widenings that have been solved against them.
+// The known failures, and the beams and the shared work that have been solved against them.
 import lru
 import ./antenna { Aim, Antenna, Offsets }
-import ./beam { Beam, Known, Solution }
-import ./fitting { Fitted }
-import ./weighting { Weighting }
-import ./widening { Goal, Widening }
+import ./beam { Beam, Solution, Work }
+import ./weighting
+import ./widening { Goal }
 
 // Roughly the memory that the cache may use. Past that, it drops the least recently used.
 const cache_bytes = 64 << 20
@@ -15,25 +14,29 @@ pub type Health = failed | repaired
 pub data Report { health: Health, elements: List<Int> }
 
 // The failures that a beam should be solved against, and any work that it can start from.
-pub data Basis { failed: Set<Int>, known: Known }
+pub data Basis { failed: Set<Int>, shared: Work? }
 
 pub type Lookup = ready(Frozen<Beam>) | unsolved(Basis) | no_live_elements
 
 // Beams and the work that they share are in one cache, so that they share its limit.
 type CacheKey =
-  | aim(u64, (u64, Int)?)
-  | view((u64, u64)?)
+  | beam(u64, (u64, Int)?)
+  | weighting((u64, u64)?)
   | fitted((u64, u64))
-  | goal((u64, Int, u64, u64))
+  | widening((u64, Int, u64, u64))
 
-type Cached =
-  | beam(Frozen<Beam>)
-  | weighting(Frozen<Weighting>)
-  | fitted(Frozen<Fitted>)
-  | widening(Frozen<Widening>)
+type Cached = beam(Frozen<Beam>) | work(Work)
 
-fn key_of(aim: Aim) -> CacheKey {
-  :aim(aim.direction.bits(), aim.limit.map(limit => (limit.level_db.bits(), Int(limit.widest))))
+fn beam_key(aim: Aim) -> CacheKey {
+  :beam(aim.direction.bits(), aim.limit.map(limit => (limit.level_db.bits(), Int(limit.widest))))
+}
+
+fn work_key(work: Work) -> CacheKey {
+  match work {
+    :weighting(done) => :weighting(weighting.problem_key(done.view))
+    :fitted(done) => :fitted(done.view.bits())
+    :widening(done) => :widening(done.goal.bits())
+  }
 }
 
 pub type State {
@@ -47,16 +50,8 @@ pub type State {
   claim every entry in @cache.entries {
     match entry.value {
       :beam(found) =>
-        found.antenna == @antenna and found.failed == @failed and entry.key == key_of(found.aim())
-      :weighting(found) => found.antenna == @antenna
-        and found.failed == @failed
-        and entry.key == :view(weighting.problem_key(found.view))
-      :fitted(found) => found.antenna == @antenna
-        and found.failed == @failed
-        and entry.key == :fitted(found.view.bits())
-      :widening(found) => found.antenna == @antenna
-        and found.failed == @failed
-        and entry.key == :goal(found.goal.bits())
+        found.antenna == @antenna and found.failed == @failed and entry.key == beam_key(found.aim())
+      :work(found) => found.is_for(@antenna, @failed) and entry.key == work_key(found)
     }
   }
 
@@ -90,35 +85,29 @@ pub fn State.apply(edit self, report: Report) {
   }
 }
 
-fn State.weighting_for(edit self, view: Offsets) -> Frozen<Weighting>? {
+fn State.work_at(edit self, key: CacheKey) -> Work? {
   claim @failed == old @failed
-  claim if result is some(found) {
-    found.antenna == @antenna and found.failed == @failed and found.is_solved_for(view)
-  }
+  claim if result is some(found) { found.is_for(@antenna, @failed) and work_key(found) == key }
 
-  some(:weighting(found)) = @cache.get(:view(weighting.problem_key(view))) else return none
+  some(:work(found)) = @cache.get(key) else return none
   found
 }
 
 // The most work that's been done toward this beam.
-fn State.known_for(edit self, aim: Aim) -> Known {
+fn State.work_toward(edit self, aim: Aim) -> Work? {
   claim @failed == old @failed
   claim beam.can_start_from(result, @antenna, aim, @failed)
 
   if aim.limit is some(limit) {
     goal = Goal.new(@antenna, aim.direction, limit)
-    if @cache.get(:goal(goal.bits())) is some(:widening(found)) { return :widening(found) }
+    if @work_at(:widening(goal.bits())) is some(ended) { return ended }
   }
 
   // This is looked up even if it's been fitted, so that it stays in the cache for other requests.
-  whole_view = @antenna.view(aim.direction)
-  start = @weighting_for(whole_view)
-    else @weighting_for(@antenna.sidelobes_in(@antenna.view(aim.direction)))
-  if aim.limit is none and @cache.get(:fitted(whole_view.bits())) is some(:fitted(ready)) {
-    return :fitted(ready)
-  }
-
-  if start is some(found) { :weighting(found) } else { :nothing }
+  view = @antenna.view(aim.direction)
+  start = @work_at(:weighting(weighting.problem_key(view)))
+    else @work_at(:weighting(weighting.problem_key(@antenna.sidelobes_in(view))))
+  if aim.limit is none { @work_at(:fitted(view.bits())) else start } else { start }
 }
 
 pub fn State.look_up(edit self, aim: Aim) -> Lookup {
@@ -128,20 +117,33 @@ pub fn State.look_up(edit self, aim: Aim) -> Lookup {
   }
 
   claim if result is :unsolved(basis) { basis.failed == @failed }
-  claim if result is :unsolved(basis) { beam.can_start_from(basis.known, @antenna, aim, @failed) }
+  claim if result is :unsolved(basis) { beam.can_start_from(basis.shared, @antenna, aim, @failed) }
 
   claim (result is :no_live_elements)
     == every element in 0..@antenna.elements { @failed.has(element) }
 
   if not beam.has_live_element(@antenna, @failed) { return :no_live_elements }
-  if @cache.get(key_of(aim)) is some(:beam(found)) { return :ready(found) }
+  if @cache.get(beam_key(aim)) is some(:beam(found)) { return :ready(found) }
 
-  known = @known_for(aim)
-  :unsolved(Basis { failed: @failed, known })
+  shared = @work_toward(aim)
+  :unsolved(Basis { failed: @failed, shared })
 }
 
 // Estimates the memory of an entry that holds this many numbers and failures.
 fn entry_bytes(numbers: Int, failures: Size) -> Int { 384 + 8 * numbers + 32 * failures }
+
+fn work_bytes(work: Work) -> Int {
+  match work {
+    :weighting(done) => entry_bytes(done.weights.size, done.failed.size)
+    :fitted(done) => entry_bytes(done.weights.size, done.failed.size)
+
+    // A refusal has just its failures. Otherwise it has weights too, with a set of their own.
+    :widening(done) => entry_bytes(0, done.failed.size) + match done.held {
+      some(held) => entry_bytes(held.fitted.weights.size, held.fitted.failed.size)
+      none => 0
+    }
+  }
+}
 
 // Caches a solution and returns true, unless the failures have changed since it was looked up.
 pub fn State.accept(edit self, solution: Solution) -> Bool {
@@ -151,29 +153,13 @@ pub fn State.accept(edit self, solution: Solution) -> Bool {
   claim result == (solution.failed == @failed)
 
   if solution.failed != @failed { return false }
-  for made in solution.weightings {
-    bytes = entry_bytes(made.weights.size, made.failed.size)
-    _ = @cache.put(:view(weighting.problem_key(made.view)), :weighting(made), weight: bytes)
-  }
-
-  if solution.fitted is some(made) {
-    bytes = entry_bytes(made.weights.size, made.failed.size)
-    _ = @cache.put(:fitted(made.view.bits()), :fitted(made), weight: bytes)
-  }
-
-  if solution.widening is some(made) {
-    // A refusal has just its failures. Otherwise it has weights too, with a set of their own.
-    bytes = entry_bytes(0, made.failed.size) + match made.held {
-      some(held) => entry_bytes(held.fitted.weights.size, held.fitted.failed.size)
-      none => 0
-    }
-
-    _ = @cache.put(:goal(made.goal.bits()), :widening(made), weight: bytes)
+  for work in solution.made {
+    _ = @cache.put(work_key(work), :work(work), weight: work_bytes(work))
   }
 
   if solution.beam is some(solved) {
     bytes = entry_bytes(solved.weights.size + solved.phases.size, solved.failed.size)
-    _ = @cache.put(key_of(solution.aim), :beam(solved), weight: bytes)
+    _ = @cache.put(beam_key(solution.aim), :beam(solved), weight: bytes)
   }
 
   true

@@ -45,20 +45,14 @@ test "there's no beam while every element is dead" {
     and basis.failed == Set.of([1, 2])
 }
 
-// Serves a beam as a lone job does, and returns it with the number of weightings and widenings that
-// it worked out.
+// Serves a beam as a lone job does, and returns it with how many pieces of work it made.
 fn State.serve(edit self, direction: Direction, limit: Limit? = none) -> (Frozen<Beam>?, Size) {
   match @look_up(Aim { direction, limit }) {
     :ready(found) => (found, 0)
     :unsolved(basis) => {
-      solution = beam.solve(@antenna, Aim { direction, limit }, basis.failed, basis.known)
+      solution = beam.solve(@antenna, Aim { direction, limit }, basis.failed, basis.shared)
       expect @accept(solution)
-      (
-        solution.beam,
-        solution.weightings.size
-          + (if solution.fitted is none { 0 } else { 1 })
-          + if solution.widening is none { 0 } else { 1 },
-      )
+      (solution.beam, solution.made.size)
     }
     :no_live_elements => panic("an element is live")
   }

@@ -207,10 +207,8 @@ pub fn Weighting.with_grating_lobe(self, view: Offsets, steps: Size) -> Weightin
 }
 
 // A plain beam can start from a weighting for its whole view, or for its ordinary sidelobes.
-pub fn Weighting.can_start(self, antenna: Antenna, view: Offsets, failed: Set<Int>) -> Bool {
-  @antenna == antenna
-    and @failed == failed
-    and (@is_solved_for(view) or @is_solved_for(antenna.sidelobes_in(view)))
+pub fn Weighting.leads_to(self, view: Offsets) -> Bool {
+  @is_solved_for(view) or @is_solved_for(@antenna.sidelobes_in(view))
 }
 
 // A plain beam's weighting. `made` is those that were worked out for it, which others can share.
@@ -225,7 +223,9 @@ pub fn solve_plain(
   steps: Size,
   shared: Frozen<Weighting>? = none,
 ) -> Plain {
-  proved require if shared is some(given) { given.can_start(antenna, view, failed) }
+  proved require if shared is some(given) {
+    given.antenna == antenna and given.failed == failed and given.leads_to(view)
+  }
 
   claim result.weighting.antenna == antenna and result.weighting.failed == failed
   claim identical(result.weighting.view, view)

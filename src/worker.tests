@@ -12,7 +12,7 @@ fn serve_with_step_limits(requests: [(Int, Aim, Size)]) -> u8 {
       () => {
         for (line, aim, steps) in requests {
           _ = owner.steer(line, aim, basis => {
-            beam.solve(array, aim, basis.failed, basis.known, steps)
+            beam.solve(array, aim, basis.failed, basis.shared, steps)
           })
         }
 
