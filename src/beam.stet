@@ -90,7 +90,7 @@ fn Beam.new(
 ) -> Beam {
   proved require has_live_element(antenna, failed),
     own.antenna == antenna,
-    own.failed.has_all(failed)
+    own.excluded.has_all(failed)
   proved require keeps_to(aim.limit, widened_pct, own.peak_sidelobe_db)
   proved require attenuator.can_set(own.weights, antenna.range_db)
 
@@ -126,8 +126,8 @@ pub type Work = weighting(Frozen<Weighting>) | fitted(Frozen<Fitted>) | widening
 
 pub fn Work.is_for(self, antenna: Antenna, failed: Set<Int>) -> Bool {
   match self {
-    :weighting(done) => done.antenna == antenna and done.failed == failed
-    :fitted(done) => done.antenna == antenna and done.failed == failed
+    :weighting(done) => done.antenna == antenna and done.excluded == failed
+    :fitted(done) => done.antenna == antenna and done.excluded == failed
     :widening(done) => done.antenna == antenna and done.failed == failed
   }
 }
@@ -175,7 +175,7 @@ fn first_weighting(
 ) -> (Frozen<Weighting>, List<Work>) {
   proved require can_start_from(shared, antenna, aim, failed)
 
-  claim result.0.antenna == antenna and result.0.failed == failed
+  claim result.0.antenna == antenna and result.0.excluded == failed
   claim identical(result.0.view, antenna.view(aim.direction))
   claim every work in result.1 { work.is_for(antenna, failed) }
 
@@ -280,7 +280,7 @@ pub fn solve(
     <= if aim.limit is none or shared is some(:widening(_)) { 0 } else { 1 }
   claim before widening.solve(plain, goal, _) {
     plain.antenna == antenna
-      and plain.failed == failed
+      and plain.excluded == failed
       and identical(plain.view, antenna.view(aim.direction))
       and aim.limit is some(limit)
       and identical(goal, Goal.new(antenna, aim.direction, limit))

@@ -10,7 +10,7 @@ import ./weighting { Weighting }
 pub type Fitted {
   pub readonly antenna: Antenna,
   pub readonly view: Offsets,
-  pub readonly failed: Set<Int>,
+  pub readonly excluded: Set<Int>,
   pub readonly weights: List<F64>,
   pub readonly peak_sidelobe_db: F64?,
   pub readonly half_power_offset: F64?,
@@ -18,9 +18,9 @@ pub type Fitted {
 }
   claim @weights.size == @antenna.elements
 
-  // Every failed element has a weight of exactly zero.
+  // Every excluded element has a weight of exactly zero.
   claim every element in 0..@weights.size {
-    if @failed.has(element) { @weights[element] == 0.0 }
+    if @excluded.has(element) { @weights[element] == 0.0 }
   }
 
   // The squares of the weights add up to one.
@@ -40,7 +40,7 @@ pub fn changed_weights(solved: Weighting) -> List<F64>? {
 
 pub fn Fitted.new(solved: Weighting) -> Fitted {
   claim identical(result.antenna, solved.antenna) and identical(result.view, solved.view)
-  claim identical(result.failed, solved.failed) and result.has_stalled == solved.has_stalled
+  claim identical(result.excluded, solved.excluded) and result.has_stalled == solved.has_stalled
 
   // The weights only change if there's a range, and one of them is too weak for it.
   claim if solved.antenna.range_db is none { identical(result.weights, solved.weights) }
@@ -60,7 +60,7 @@ pub fn Fitted.new(solved: Weighting) -> Fitted {
   Fitted {
     antenna: solved.antenna,
     view: solved.view,
-    failed: solved.failed,
+    excluded: solved.excluded,
     weights,
     peak_sidelobe_db,
     half_power_offset,

@@ -28,16 +28,16 @@ pub fn solve_aside(antenna: Antenna, aim: Aim, basis: Basis) -> Solution {
   cores.compute(() => beam.solve(antenna, aim, basis.failed, basis.shared)) else fail Canceled {}
 }
 
-fn look_up(edit known: State, aim: Aim) -> Answer {
-  match known.look_up(aim) {
+fn look_up(edit state: State, aim: Aim) -> Answer {
+  match state.look_up(aim) {
     :ready(found) => :replied(:served(found, true))
     :no_live_elements => :replied(:refused(:no_live_elements))
     :unsolved(basis) => :unsolved(basis)
   }
 }
 
-fn offer(edit known: State, solved: Solution) -> Answer {
-  if not known.accept(solved) { return look_up(edit known, solved.aim) }
+fn offer(edit state: State, solved: Solution) -> Answer {
+  if not state.accept(solved) { return look_up(edit state, solved.aim) }
   match solved.beam {
     some(found) => :replied(:served(found, false))
     none => :replied(:unmet(solved.aim, solved.failed, solved.has_stalled))
@@ -53,38 +53,38 @@ spec fn aim_asked(question: Question) -> Aim? {
   }
 }
 
-fn answer(edit known: State, question: Question) -> Answer {
-  claim known.antenna == (old known).antenna
+fn answer(edit state: State, question: Question) -> Answer {
+  claim state.antenna == (old state).antenna
 
   // A beam, an unmet limit and an acknowledgment all carry exactly the failures that are known now.
-  claim if result is :replied(:served(served, _)) { served.failed == known.failed }
-  claim if result is :replied(:unmet(_, failed, _)) { failed == known.failed }
-  claim if result is :replied(:acknowledged(failed)) { failed == known.failed }
+  claim if result is :replied(:served(served, _)) { served.failed == state.failed }
+  claim if result is :replied(:unmet(_, failed, _)) { failed == state.failed }
+  claim if result is :replied(:acknowledged(failed)) { failed == state.failed }
 
-  claim if result is :unsolved(basis) { basis.failed == known.failed }
+  claim if result is :unsolved(basis) { basis.failed == state.failed }
 
   // Every report is acknowledged, and nothing else changes the failures.
   claim if question is :report(_) {
     result is :replied(:acknowledged(_))
   } else {
-    known.failed == (old known).failed
+    state.failed == (old state).failed
   }
 
   // By the time a report is acknowledged, it has taken effect.
   claim if question is :report(report) {
-    every element in report.elements { known.failed.has(element) == (report.health is :failed) }
+    every element in report.elements { state.failed.has(element) == (report.health is :failed) }
   }
 
   // A report changes only the elements that it names.
   claim if question is :report(report) {
     every element: Int {
-      report.elements.has(element) or known.failed.has(element) == (old known).failed.has(element)
+      report.elements.has(element) or state.failed.has(element) == (old state).failed.has(element)
     }
   }
 
   // A beam is for this array, and for the direction and the limit that were asked for.
   claim if result is :replied(:served(served, _)) {
-    served.antenna == known.antenna and identical(aim_asked(question), some(served.aim()))
+    served.antenna == state.antenna and identical(aim_asked(question), some(served.aim()))
   }
 
   // An unmet limit names its own request too.
@@ -92,8 +92,8 @@ fn answer(edit known: State, question: Question) -> Answer {
 
   // A beam has a weight for every element, and gives no power to one that's known to be dead.
   claim if result is :replied(:served(served, _)) {
-    served.weights.size == known.antenna.elements and every element in 0..known.antenna.elements {
-      if known.failed.has(element) { served.weights[element] == 0.0 }
+    served.weights.size == state.antenna.elements and every element in 0..state.antenna.elements {
+      if state.failed.has(element) { served.weights[element] == 0.0 }
     }
   }
 
@@ -101,7 +101,7 @@ fn answer(edit known: State, question: Question) -> Answer {
   claim if aim_asked(question) is not none {
     result is :unsolved(_) | :replied(:served(_, _) | :unmet(_, _, _) | :refused(:no_live_elements))
       and (result is :replied(:refused(_)))
-        == every element in 0..known.antenna.elements { known.failed.has(element) }
+        == every element in 0..state.antenna.elements { state.failed.has(element) }
   }
 
   // A limit is only called unmet if the request has one, and its search found no beam.
@@ -114,7 +114,7 @@ fn answer(edit known: State, question: Question) -> Answer {
 
   // Only a look-up, or an offer that a report overtook, is left without a reply.
   claim if result is :unsolved(_) {
-    question is :look_up(_) or (question is :offer(solved) and solved.failed != known.failed)
+    question is :look_up(_) or (question is :offer(solved) and solved.failed != state.failed)
   }
 
   claim if question is :refuse(problem) { result is :replied(:refused(given)) and given == problem }
@@ -124,20 +124,20 @@ fn answer(edit known: State, question: Question) -> Answer {
 
   match question {
     :report(report) => {
-      known.apply(report)
-      :replied(:acknowledged(known.failed))
+      state.apply(report)
+      :replied(:acknowledged(state.failed))
     }
     :refuse(problem) => :replied(:refused(problem))
-    :look_up(aim) => look_up(edit known, aim)
-    :offer(solved) => offer(edit known, solved)
+    :look_up(aim) => look_up(edit state, aim)
+    :offer(solved) => offer(edit state, solved)
   }
 }
 
 // Runs the owner until its mailbox is closed or `publish` fails.
 pub fn serve<E>(antenna: Antenna, publish: fn(Int, Reply) fails E) {
-  var known = State.new(antenna)
+  var state = State.new(antenna)
   while mailbox.receive(Owner) is some((ticket, (line, question))) {
-    outcome = answer(edit known, question)
+    outcome = answer(edit state, question)
     if outcome is :replied(reply) { publish(line, reply) }
     Owner.reply(ticket, outcome)
   }

@@ -134,12 +134,12 @@ fn entry_bytes(numbers: Int, failures: Size) -> Int { 384 + 8 * numbers + 32 * f
 
 fn work_bytes(work: Work) -> Int {
   match work {
-    :weighting(done) => entry_bytes(done.weights.size, done.failed.size)
-    :fitted(done) => entry_bytes(done.weights.size, done.failed.size)
+    :weighting(done) => entry_bytes(done.weights.size, done.excluded.size)
+    :fitted(done) => entry_bytes(done.weights.size, done.excluded.size)
 
     // A refusal has just its failures. Otherwise it has weights too, with a set of their own.
     :widening(done) => entry_bytes(0, done.failed.size) + match done.held {
-      some(held) => entry_bytes(held.fitted.weights.size, held.fitted.failed.size)
+      some(held) => entry_bytes(held.fitted.weights.size, held.fitted.excluded.size)
       none => 0
     }
   }

@@ -48,13 +48,13 @@ type Variables {
   forces: Phasors,
 }
 
-type Goal = lowest_sidelobes | most_gain
+type Objective = lowest_sidelobes | most_gain
 
 // `ratio` is the beam's peak over the highest sidelobe that's good enough. `imbalance` is the
 // share of the dual equations' first residual that's left. `last_share` is how much of its last
 // step both the problem and its dual could take.
 type Search {
-  goal: Goal,
+  objective: Objective,
   elements: Size,
   live: [Size],
   grid: Grid,
@@ -86,7 +86,7 @@ fn Search.new(elements: Size, live: [Size], take grid: Grid, ratio: F64) -> Sear
     forces: Phasors.zeros(grid.size()),
   }
 
-  Search { goal: :lowest_sidelobes, elements, live, grid, ratio, at }
+  Search { objective: :lowest_sidelobes, elements, live, grid, ratio, at }
 }
 
 // Starts from this search's taper, whose sidelobes have to be lower than `ratio` asks. With no
@@ -103,7 +103,7 @@ fn Search.for_gain(take self, ratio: F64) -> Search {
     forces: Phasors.zeros(@grid.size()),
   }
 
-  Search { ..self, goal: :most_gain, ratio, at, imbalance: 0.0, last_share: 1.0 }
+  Search { ..self, objective: :most_gain, ratio, at, imbalance: 0.0, last_share: 1.0 }
 }
 
 fn Search.beam_peak(self) -> F64 { math.sum(@at.amplitudes) }
@@ -136,7 +136,7 @@ fn Search.target(self) -> F64 {
 }
 
 fn Search.has_converged(self) -> Bool {
-  match @goal {
+  match @objective {
     :lowest_sidelobes =>
       @reaches(@ratio) or (@imbalance <= 1e-8 and @duality_gap() <= tolerance * @beam_peak())
     :most_gain => @duality_gap() <= tolerance * math.dot(@at.amplitudes, @at.amplitudes)
@@ -164,7 +164,7 @@ fn Search.amplitude_step(self, target: F64) -> List<F64>? {
   by_difference = @grid.moments(for_difference, @elements)
   by_sum = @grid.moments(for_sum, 2 * @elements - 1)
 
-  curvature = if @goal is :most_gain { 1.0 } else { 0.0 }
+  curvature = if @objective is :most_gain { 1.0 } else { 0.0 }
   system = try cholesky.factor(@live.size, (i, j) => {
     coupling = by_difference[@live[i] - @live[j]] + by_sum[@live[i] + @live[j]]
     if i != j { return coupling }
@@ -175,11 +175,11 @@ fn Search.amplitude_step(self, target: F64) -> List<F64>? {
   })
 
   var step = system.solve(List.filled_by(@live.size, i => {
-    slope = if @goal is :most_gain { -@at.amplitudes[i] } else { 1.0 }
+    slope = if @objective is :most_gain { -@at.amplitudes[i] } else { 1.0 }
     slope + target / @at.amplitudes[i] - resistance[@live[i]]
   }))
 
-  if @goal is :most_gain {
+  if @objective is :most_gain {
     // An equal push on every element holds the sum.
     pushed = system.solve(List.filled(@live.size, 1.0))
     add_share(edit step, pushed, -math.sum(step) / math.sum(pushed))
@@ -262,7 +262,7 @@ fn Search.advance(edit self, step: Variables) {
     room_in_circles(@at.forces, step.forces, i => (@at.point_prices[i], step.point_prices[i])),
   )
   @last_share = min(step_caution * min(primal_room, dual_room), 1.0)
-  (primal_share, dual_share) = match @goal {
+  (primal_share, dual_share) = match @objective {
     :lowest_sidelobes => (min(step_caution * primal_room, 1.0), min(step_caution * dual_room, 1.0))
     :most_gain => (@last_share, @last_share)
   }

@@ -204,7 +204,7 @@ fn expect_best_for_sidelobes(array: Antenna, direction: Direction, dead: [Int], 
   if is_equal and served <= array.sidelobe_db + 0.06 { return }
 
   hint = finished_search(array, view, live, max_steps)
-  if hint.goal is :most_gain {
+  if hint.objective is :most_gain {
     expect served <= array.sidelobe_db + 0.06
     expect gain(weights) >= gain_ceiling(array.sidelobe_db, view, live, hint) - 0.1
     return

@@ -16,14 +16,14 @@ const min_improvement = 0.01
 // all.
 const lowest_peak_db = -120.0
 
-// `failed` is the set of failures that it was solved against, with any elements that were left out
-// as too weak. `view` is the offsets outside the main lobe. There's no peak just if that's empty
-// and the pattern has no dip before it.
-// `has_stalled` means that its taper may not be the best.
+// `excluded` is the elements that it was solved without: the failed ones, and any that a later try
+// left out as too weak. `view` is the offsets outside the main lobe. The peak is none just if
+// that's empty and the pattern has no dip before it. `has_stalled` means that its taper may not be
+// the best.
 pub type Weighting {
   pub readonly antenna: Antenna,
   pub readonly view: Offsets,
-  pub readonly failed: Set<Int>,
+  pub readonly excluded: Set<Int>,
   pub readonly weights: List<F64>,
   pub readonly peak_sidelobe_db: F64?,
   pub readonly half_power_offset: F64?,
@@ -31,9 +31,9 @@ pub type Weighting {
 }
   claim @weights.size == @antenna.elements
 
-  // Every failed element has a weight of exactly zero.
+  // Every excluded element has a weight of exactly zero.
   claim every element in 0..@weights.size {
-    if @failed.has(element) { @weights[element] == 0.0 }
+    if @excluded.has(element) { @weights[element] == 0.0 }
   }
 
   // The squares of the weights add up to one.
@@ -66,12 +66,12 @@ pub fn Weighting.is_solved_for(self, view: Offsets) -> Bool {
   problem_key(@view) == problem_key(view)
 }
 
-fn live_elements(antenna: Antenna, failed: Set<Int>) -> List<Size> {
+fn live_elements(antenna: Antenna, excluded: Set<Int>) -> List<Size> {
   var live = List<Size>()
   for element in 0..antenna.elements {
-    invariant every index in live { not failed.has(index) }
+    invariant every index in live { not excluded.has(index) }
 
-    if not failed.has(element) { live.push(element) }
+    if not excluded.has(element) { live.push(element) }
   }
 
   live
@@ -80,11 +80,11 @@ fn live_elements(antenna: Antenna, failed: Set<Int>) -> List<Size> {
 fn from_taper(
   antenna: Antenna,
   view: Offsets,
-  failed: Set<Int>,
+  excluded: Set<Int>,
   live: [Size],
   solved: Taper,
 ) -> Weighting {
-  proved require every element in live { not failed.has(element) }
+  proved require every element in live { not excluded.has(element) }
 
   var amplitudes = List.filled(antenna.elements, 0.0)
   for i, element in live { amplitudes[element] = solved.amplitudes[i] }
@@ -93,7 +93,7 @@ fn from_taper(
   Weighting {
     antenna,
     view,
-    failed,
+    excluded,
     peak_sidelobe_db: peak_sidelobe_db(weights, view),
     half_power_offset: pattern.half_power_offset(weights),
     has_stalled: solved.has_stalled,
@@ -102,24 +102,26 @@ fn from_taper(
 }
 
 // Solves the taper that's best for all of these offsets.
-pub fn solve(antenna: Antenna, view: Offsets, failed: Set<Int>, steps: Size) -> Weighting {
+pub fn solve(antenna: Antenna, view: Offsets, excluded: Set<Int>, steps: Size) -> Weighting {
   claim identical(result.antenna, antenna) and identical(result.view, view)
-  claim identical(result.failed, failed)
+  claim identical(result.excluded, excluded)
 
   // The taper is solved once, for this array and view, and with just the live elements.
   claim if succeeds { taper.solve.calls.size == 1 }
   claim before taper.solve(solved_antenna, solved_view, elements) {
     identical(solved_antenna, antenna)
       and identical(solved_view, view)
-      and every element in 0..antenna.elements { elements.has(element) == not failed.has(element) }
+      and every element in 0..antenna.elements {
+        elements.has(element) == not excluded.has(element)
+      }
   }
 
   claim if succeeds {
     last taper.solve returned found and result.has_stalled == found.has_stalled
   }
 
-  live = live_elements(antenna, failed)
-  from_taper(antenna, view, failed, live, taper.solve(antenna, view, live, steps))
+  live = live_elements(antenna, excluded)
+  from_taper(antenna, view, excluded, live, taper.solve(antenna, view, live, steps))
 }
 
 // `found` is the position of a view, and the weighting for it.
@@ -129,12 +131,14 @@ pub data Choice { found: (Size, Weighting)?, has_stalled: Bool }
 pub fn first_under_limit(
   antenna: Antenna,
   views: [Offsets],
-  failed: Set<Int>,
+  excluded: Set<Int>,
   limit_db: F64,
   steps: Size,
 ) -> Choice {
   claim if result.found is some((position, found)) {
-    position < views.size and identical(found.antenna, antenna) and identical(found.failed, failed)
+    position < views.size
+      and identical(found.antenna, antenna)
+      and identical(found.excluded, excluded)
   }
 
   // The search is for these views and this limit, and with just the live elements.
@@ -142,24 +146,24 @@ pub fn first_under_limit(
     count == antenna.elements
       and identical(searched, views)
       and identical(level, limit_db)
-      and every element in 0..antenna.elements { used.has(element) == not failed.has(element) }
+      and every element in 0..antenna.elements { used.has(element) == not excluded.has(element) }
   }
 
   claim if succeeds {
     last taper.first_under_limit returned choice and result.has_stalled == choice.has_stalled
   }
 
-  live = live_elements(antenna, failed)
+  live = live_elements(antenna, excluded)
   taper.Choice { found, has_stalled } =
     taper.first_under_limit(antenna.elements, views, live, limit_db, steps)
   (position, amplitudes) = found else return Choice { found: none, has_stalled }
-  made = from_taper(antenna, views[position], failed, live, Taper { amplitudes, has_stalled })
+  made = from_taper(antenna, views[position], excluded, live, Taper { amplitudes, has_stalled })
   Choice { found: (position, made), has_stalled }
 }
 
 // The same weights, with the prediction for another view.
 pub fn Weighting.seen_in(self, view: Offsets) -> Weighting {
-  claim identical(result.antenna, @antenna) and identical(result.failed, @failed)
+  claim identical(result.antenna, @antenna) and identical(result.excluded, @excluded)
   claim identical(result.view, view) and identical(result.weights, @weights)
   claim result.has_stalled == @has_stalled
 
@@ -186,7 +190,7 @@ fn Weighting.gives_way_to(self, other: Weighting, view: Offsets) -> Bool {
 // Takes a weighting for the ordinary sidelobes to a view that has some of a grating lobe too.
 pub fn Weighting.with_grating_lobe(self, view: Offsets, steps: Size) -> Weighting {
   claim identical(result.antenna, @antenna) and identical(result.view, view)
-  claim identical(result.failed, @failed)
+  claim identical(result.excluded, @excluded)
 
   // The choice rests on both searches, so a stall in either is passed on.
   claim if succeeds {
@@ -201,7 +205,7 @@ pub fn Weighting.with_grating_lobe(self, view: Offsets, steps: Size) -> Weightin
   // No taper can lower the grating lobe's peak.
   if view.low == 0.0 { return @seen_in(view) }
 
-  lowered = solve(@antenna, view, @failed, steps)
+  lowered = solve(@antenna, view, @excluded, steps)
   has_stalled = @has_stalled or lowered.has_stalled
   Weighting { ..if @gives_way_to(lowered, view) { lowered } else { @seen_in(view) }, has_stalled }
 }
@@ -219,24 +223,24 @@ pub data Plain { weighting: Frozen<Weighting>, made: List<Frozen<Weighting>> }
 pub fn solve_plain(
   antenna: Antenna,
   view: Offsets,
-  failed: Set<Int>,
+  excluded: Set<Int>,
   steps: Size,
   shared: Frozen<Weighting>? = none,
 ) -> Plain {
   proved require if shared is some(given) {
-    given.antenna == antenna and given.failed == failed and given.leads_to(view)
+    given.antenna == antenna and given.excluded == excluded and given.leads_to(view)
   }
 
-  claim result.weighting.antenna == antenna and result.weighting.failed == failed
+  claim result.weighting.antenna == antenna and result.weighting.excluded == excluded
   claim identical(result.weighting.view, view)
-  claim every one in result.made { one.antenna == antenna and one.failed == failed }
+  claim every one in result.made { one.antenna == antenna and one.excluded == excluded }
 
   spec sidelobes = antenna.sidelobes_in(view)
 
   // A plain taper is only solved for this array, these elements, and the view or its sidelobes.
-  claim before solve(solved_antenna, solved_view, solved_failed, _) {
+  claim before solve(solved_antenna, solved_view, solved_excluded, _) {
     solved_antenna == antenna
-      and solved_failed == failed
+      and solved_excluded == excluded
       and (identical(solved_view, sidelobes) or identical(solved_view, view))
   }
 
@@ -257,7 +261,7 @@ pub fn solve_plain(
         or any solve returned found { found.has_stalled })
   }
 
-  start = shared else Frozen.of(solve(antenna, antenna.sidelobes_in(view), failed, steps))
+  start = shared else Frozen.of(solve(antenna, antenna.sidelobes_in(view), excluded, steps))
   made: List<Frozen<Weighting>> = if shared is none { [start] } else { [] }
 
   // Empty views share their weights, but each ends at its own horizon and may have its own dip.

@@ -63,7 +63,7 @@ pub type Widening {
 }
   claim if @held is some(held) {
     held.fitted.antenna == @antenna
-      and held.fitted.failed.has_all(@failed)
+      and held.fitted.excluded.has_all(@failed)
       and held.percent <= @goal.widest
       and attenuator.can_set(held.fitted.weights, @antenna.range_db)
   }
@@ -93,7 +93,7 @@ data Try { candidate: Candidate?, has_stalled: Bool }
 fn Goal.search(self, plain: Weighting, steps: Size) -> Try {
   claim if result.candidate is some(met) {
     identical(met.weighting.antenna, plain.antenna)
-      and identical(met.weighting.failed, plain.failed)
+      and identical(met.weighting.excluded, plain.excluded)
       and met.percent <= @widest
       and identical(met.weighting.view, @view(plain.antenna, met.percent))
       and is_under(met.weighting.peak_sidelobe_db, @level_db)
@@ -118,7 +118,7 @@ fn Goal.search(self, plain: Weighting, steps: Size) -> Try {
   if not (0.0 < @outside.low < @outside.high) { return unwidened }
 
   views = List.filled_by(@widest + 1, percent => @view(plain.antenna, percent))
-  choice = weighting.first_under_limit(plain.antenna, views, plain.failed, @level_db, steps)
+  choice = weighting.first_under_limit(plain.antenna, views, plain.excluded, @level_db, steps)
   candidate = match choice.found {
     some((percent, found)) => @check(found, percent)
     none => none
@@ -130,7 +130,7 @@ fn Goal.search(self, plain: Weighting, steps: Size) -> Try {
 // `plain` is the weighting of the same beam with no limit, before it's fitted to the range.
 pub fn solve(plain: Weighting, goal: Goal, steps: Size) -> Widening {
   claim identical(result.antenna, plain.antenna) and identical(result.goal, goal)
-  claim identical(result.failed, plain.failed)
+  claim identical(result.failed, plain.excluded)
 
   // The plain weights are served just as they are, with no search, if they meet the limit and none
   // is too weak.
@@ -168,10 +168,10 @@ pub fn solve(plain: Weighting, goal: Goal, steps: Size) -> Widening {
         or any weighting.first_under_limit returned choice { choice.has_stalled })
   }
 
-  (antenna, failed) = (plain.antenna, plain.failed)
+  (antenna, failed) = (plain.antenna, plain.excluded)
   var start = plain, has_stalled = false
   for tries in 1..=max_tries {
-    invariant start.antenna == antenna and start.failed.has_all(failed)
+    invariant start.antenna == antenna and start.excluded.has_all(failed)
     invariant if tries == 1 {
       identical(start, plain)
     } else if goal.check(plain, 0) returns some(first) {
@@ -190,7 +190,7 @@ pub fn solve(plain: Weighting, goal: Goal, steps: Size) -> Widening {
     if tries == max_tries { break }
     range_db = antenna.range_db else panic("only a range changes the weights")
     weak = attenuator.weak_elements(met.weighting.weights, range_db)
-    start = weighting.solve_plain(antenna, plain.view, start.failed.union(weak), steps).weighting
+    start = weighting.solve_plain(antenna, plain.view, start.excluded.union(weak), steps).weighting
   }
 
   Widening { antenna, goal, failed, held: none, has_stalled }
