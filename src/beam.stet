@@ -126,8 +126,8 @@ pub type Work = weighting(Frozen<Weighting>) | fitted(Frozen<Fitted>) | widening
 
 pub fn Work.is_for(self, antenna: Antenna, failed: Set<Int>) -> Bool {
   match self {
-    :weighting(done) => done.antenna == antenna and done.excluded == failed
-    :fitted(done) => done.antenna == antenna and done.excluded == failed
+    :weighting(done) => done.antenna == antenna and done.excluded.value == failed
+    :fitted(done) => done.antenna == antenna and done.excluded.value == failed
     :widening(done) => done.antenna == antenna and done.failed == failed
   }
 }

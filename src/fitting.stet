@@ -6,12 +6,12 @@ import ./pattern
 import ./scaling
 import ./weighting { Weighting }
 
-// The fields mean what a `Weighting`'s do.
+// The fields mean what a `Weighting`'s do. The large ones are frozen, so that it can share them.
 pub type Fitted {
   pub readonly antenna: Antenna,
   pub readonly view: Offsets,
-  pub readonly excluded: Set<Int>,
-  pub readonly weights: List<F64>,
+  pub readonly excluded: Frozen<Set<Int>>,
+  pub readonly weights: Frozen<List<F64>>,
   pub readonly peak_sidelobe_db: F64?,
   pub readonly half_power_offset: F64?,
   pub readonly has_stalled: Bool,
@@ -50,7 +50,7 @@ pub fn Fitted.new(solved: Weighting) -> Fitted {
 
   (weights, peak_sidelobe_db, half_power_offset) = match changed_weights(solved) {
     some(changed) => (
-      changed,
+      Frozen.of(changed),
       weighting.peak_sidelobe_db(changed, solved.view),
       pattern.half_power_offset(changed),
     )

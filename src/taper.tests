@@ -249,7 +249,7 @@ fn expect_best_taper(array: Antenna, direction: Direction, dead: [Int]) {
   expect_best_for_sidelobes(array, direction, dead, plain)
   match view_with_grating_edge(array, direction) {
     some(view) => expect_best_for_edge(array, view, dead, plain, solved.weights)
-    none => expect solved.weights == plain
+    none => expect solved.weights == plain.value
   }
 }
 

@@ -23,8 +23,8 @@ const lowest_peak_db = -120.0
 pub type Weighting {
   pub readonly antenna: Antenna,
   pub readonly view: Offsets,
-  pub readonly excluded: Set<Int>,
-  pub readonly weights: List<F64>,
+  pub readonly excluded: Frozen<Set<Int>>,
+  pub readonly weights: Frozen<List<F64>>,
   pub readonly peak_sidelobe_db: F64?,
   pub readonly half_power_offset: F64?,
   pub readonly has_stalled: Bool,
@@ -89,11 +89,11 @@ fn from_taper(
   var amplitudes = List.filled(antenna.elements, 0.0)
   for i, element in live { amplitudes[element] = solved.amplitudes[i] }
 
-  weights = scaling.to_unit_power(amplitudes)
+  weights = Frozen.of(scaling.to_unit_power(amplitudes))
   Weighting {
     antenna,
     view,
-    excluded,
+    excluded: Frozen.of(excluded),
     peak_sidelobe_db: peak_sidelobe_db(weights, view),
     half_power_offset: pattern.half_power_offset(weights),
     has_stalled: solved.has_stalled,

@@ -190,7 +190,7 @@ pub fn solve(plain: Weighting, goal: Goal, steps: Size) -> Widening {
     if tries == max_tries { break }
     range_db = antenna.range_db else panic("only a range changes the weights")
     weak = attenuator.weak_elements(met.weighting.weights, range_db)
-    start = weighting.solve_plain(antenna, plain.view, start.excluded.union(weak), steps).weighting
+    start = weighting.solve_plain(antenna, plain.view, weak.union(start.excluded), steps).weighting
   }
 
   Widening { antenna, goal, failed, held: none, has_stalled }

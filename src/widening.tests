@@ -102,7 +102,7 @@ test "weak elements are only left out if fitting the range takes a taper over it
     and not first.fitted.weights.has(0.0)
   expect held(array, [], 0.0, -26.0) is some(second)
     and second.percent == 3
-    and second.fitted.excluded == Set.of([0, 15])
+    and second.fitted.excluded.value == Set.of([0, 15])
 
   // A later try may widen no more than the first.
   expect held(array, [], 0.0, -26.0, 2) is none
