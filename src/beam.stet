@@ -132,6 +132,15 @@ pub fn Work.is_for(self, antenna: Antenna, failed: Set<Int>) -> Bool {
   }
 }
 
+spec fn has_shared_stall(shared: Work?) -> Bool {
+  match shared {
+    some(:weighting(done)) => done.has_stalled
+    some(:fitted(done)) => done.has_stalled
+    some(:widening(done)) => done.has_stalled
+    none => false
+  }
+}
+
 // Any beam can start from a weighting. A plain one can also take the fitted weights for its view,
 // and a limited one the end of a search for the same goal.
 pub fn can_start_from(shared: Work?, antenna: Antenna, aim: Aim, failed: Set<Int>) -> Bool {
@@ -189,6 +198,12 @@ fn first_weighting(
       and if shared is some(:weighting(found)) { identical(given, some(found)) }
   }
 
+  claim if succeeds {
+    result.0.has_stalled
+      == ((shared is some(:weighting(given)) and given.has_stalled)
+        or any weighting.solve returned found { found.has_stalled })
+  }
+
   start = if shared is some(:weighting(found)) { some(found) } else { none }
   plain = weighting.solve_plain(antenna, antenna.view(aim.direction), failed, steps, start)
   (plain.weighting, plain.made.map(one => Work.weighting(one)))
@@ -203,6 +218,32 @@ fn plain_solution(
 ) -> Solution {
   proved require has_live_element(antenna, failed), can_start_from(shared, antenna, aim, failed)
   proved require aim.limit is none
+
+  claim identical(result.antenna, antenna) and identical(result.aim, aim)
+  claim identical(result.failed, failed)
+
+  // The prediction and the phases are those of the beam that's returned.
+  claim if result.beam is some(beam) {
+    identical(beam.phases, antenna.steering_phases(aim.direction))
+      and identical(
+        beam.peak_sidelobe_db,
+        weighting.peak_sidelobe_db(beam.weights, antenna.view(aim.direction)),
+      )
+  }
+
+  // It only solves a first weighting, for this request, and not if the fitted weights are shared.
+  claim never uses taper.solve except [first_weighting]
+  claim never uses widening.solve
+  claim first_weighting.calls.size <= if shared is some(:fitted(_)) { 0 } else { 1 }
+  claim before first_weighting(array, asked, dead, given, _) {
+    identical((array, asked, dead, given), (antenna, aim, failed, shared))
+  }
+
+  // It has stalled just if one of its searches has, even one that was for another direction.
+  claim if succeeds {
+    result.has_stalled
+      == (has_shared_stall(shared) or any weighting.solve returned found { found.has_stalled })
+  }
 
   (fitted, made) = if shared is some(:fitted(ready)) {
     (ready, List<Work>())
@@ -228,6 +269,47 @@ fn limited_solution(
 ) -> Solution {
   proved require has_live_element(antenna, failed), can_start_from(shared, antenna, aim, failed)
   proved require aim.limit is not none
+
+  claim identical(result.antenna, antenna) and identical(result.aim, aim)
+  claim identical(result.failed, failed)
+
+  // The prediction and the phases are those of the beam that's returned.
+  claim if result.beam is some(beam) and aim.limit is some(limit) {
+    identical(beam.phases, antenna.steering_phases(aim.direction))
+      and identical(
+        beam.peak_sidelobe_db,
+        weighting.peak_sidelobe_db(
+          beam.weights,
+          Goal.new(antenna, aim.direction, limit).view(antenna, beam.widened_pct),
+        ),
+      )
+  }
+
+  // It takes at most one first weighting and one search, and neither if the search's end is shared.
+  // Only a search's later tries solve any other weighting.
+  spec most_calls = if shared is some(:widening(_)) { 0 } else { 1 }
+  claim never uses taper.solve except [first_weighting, widening.solve]
+  claim first_weighting.calls.size <= most_calls and widening.solve.calls.size <= most_calls
+  claim before first_weighting(array, asked, dead, given, _) {
+    identical((array, asked, dead, given), (antenna, aim, failed, shared))
+  }
+
+  // The search is for this request, and starts from its plain beam.
+  claim before widening.solve(plain, goal, _) {
+    plain.antenna == antenna
+      and plain.excluded == failed
+      and identical(plain.view, antenna.view(aim.direction))
+      and aim.limit is some(limit)
+      and identical(goal, Goal.new(antenna, aim.direction, limit))
+  }
+
+  // It has stalled just if one of its searches has, even one that was for another direction.
+  claim if succeeds {
+    result.has_stalled
+      == (has_shared_stall(shared)
+        or any weighting.solve returned found { found.has_stalled }
+        or any widening.solve returned found { found.has_stalled })
+  }
 
   limit = aim.limit else panic("it has a limit")
   (searched, made) = if shared is some(:widening(ended)) {
@@ -263,49 +345,15 @@ pub fn solve(
   claim identical(result.antenna, antenna) and identical(result.aim, aim)
   claim result.failed == failed
 
-  // A first weighting is worked out at most once for this request, and not if what follows from it
-  // is shared. Only a search's later tries solve any other.
-  claim never uses taper.solve except [first_weighting, widening.solve]
-  claim first_weighting.calls.size <= if shared is some(:fitted(_) | :widening(_)) { 0 } else { 1 }
-  claim before first_weighting(array, asked, dead, given, _) {
-    identical(array, antenna)
-      and identical(asked, aim)
-      and identical(dead, failed)
-      and identical(given, shared)
-  }
-
-  // Only a limit takes a search for a width, and only if its end isn't shared. The search is for
-  // this request, and starts from its plain beam.
-  claim widening.solve.calls.size
-    <= if aim.limit is none or shared is some(:widening(_)) { 0 } else { 1 }
-  claim before widening.solve(plain, goal, _) {
-    plain.antenna == antenna
-      and plain.excluded == failed
-      and identical(plain.view, antenna.view(aim.direction))
-      and aim.limit is some(limit)
-      and identical(goal, Goal.new(antenna, aim.direction, limit))
-  }
-
-  // A beam has stalled just if one of its searches has, even one that was for another direction.
+  // All of the work is in one call for this kind of beam, which is given what's shared.
+  claim never uses taper.solve except [plain_solution, limited_solution]
+  claim never uses widening.solve except [limited_solution]
+  claim plain_solution.calls.size + limited_solution.calls.size <= 1
   claim if succeeds {
-    result.has_stalled
-      == ((shared is some(:weighting(start)) and start.has_stalled)
-        or (shared is some(:fitted(ready)) and ready.has_stalled)
-        or (shared is some(:widening(ended)) and ended.has_stalled)
-        or any weighting.solve returned found { found.has_stalled }
-        or any widening.solve returned found { found.has_stalled })
-  }
-
-  // The prediction and the phases are those of the beam that's returned.
-  claim if result.beam is some(beam) {
-    identical(beam.phases, antenna.steering_phases(aim.direction))
-  }
-
-  claim if result.beam is some(beam) {
-    identical(beam.peak_sidelobe_db, weighting.peak_sidelobe_db(beam.weights, match aim.limit {
-      some(limit) => Goal.new(antenna, aim.direction, limit).view(antenna, beam.widened_pct)
-      none => antenna.view(aim.direction)
-    }))
+    (last plain_solution(antenna, aim, failed, shared, steps) returned plain
+        and identical(result, plain))
+      or (last limited_solution(antenna, aim, failed, shared, steps) returned limited
+        and identical(result, limited))
   }
 
   if aim.limit is none {

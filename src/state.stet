@@ -145,6 +145,14 @@ fn work_bytes(work: Work) -> Int {
   }
 }
 
+fn State.keep(edit self, work: Work) {
+  proved require work.is_for(@antenna, @failed)
+
+  claim identical(@failed, old @failed)
+
+  _ = @cache.put(work_key(work), :work(work), weight: work_bytes(work))
+}
+
 // Caches a solution and returns true, unless the failures have changed since it was looked up.
 pub fn State.accept(edit self, solution: Solution) -> Bool {
   require solution.antenna == @antenna
@@ -153,10 +161,7 @@ pub fn State.accept(edit self, solution: Solution) -> Bool {
   claim result == (solution.failed == @failed)
 
   if solution.failed != @failed { return false }
-  for work in solution.made {
-    _ = @cache.put(work_key(work), :work(work), weight: work_bytes(work))
-  }
-
+  for work in solution.made { @keep(work) }
   if solution.beam is some(solved) {
     bytes = entry_bytes(solved.weights.size + solved.phases.size, solved.failed.size)
     _ = @cache.put(beam_key(solution.aim), :beam(solved), weight: bytes)
