@@ -1,5 +1,5 @@
 import math
-import ./helpers { plain_beam }
+import ./helpers { Degrees, plain_beam }
 
 // The level toward one angle, worked out from the elements' positions and the served phases alone.
 fn level_toward(array: Antenna, beam: Beam, sine: F64) -> F64 {
@@ -89,7 +89,6 @@ fn expect_true_costs(array: Antenna, beam: Beam) {
 }
 
 type Element = Int where 0 <= it < 10
-type Degrees = Int where -90 <= it <= 90
 type Tenths = Int where 1 <= it <= 12
 
 test "a beam keeps its rules, and a sweep of the sky finds the predicted sidelobe" (

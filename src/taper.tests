@@ -1,40 +1,28 @@
-import ./antenna { Aim, Direction, Limit }
-import ./beam
-import ./helpers { plain_beam }
-import ./weighting
+import ./antenna { Direction }
+import ./helpers {
+  Count, Decibels, Hundredths, edge_and_horizon, gain, half_wave, live_elements, plain_beam,
+}
 
-fn half_wave(elements: antenna.ElementCount, sidelobe_db: antenna.SidelobeLevel) -> Antenna {
-  Antenna { elements, spacing: 0.5, sidelobe_db }
+fn broadside_sidelobes(array: Antenna) -> Offsets {
+  sidelobes = array.sidelobes_in(array.view(0.0))
+  expect not sidelobes.is_empty()
+  sidelobes
 }
 
 fn level(array: Antenna, weights: [F64]) -> F64 {
-  sidelobes = array.sidelobes_in(array.view(0.0))
-  expect not sidelobes.is_empty()
-  pattern.peak_level_db(weights, sidelobes)
+  pattern.peak_level_db(weights, broadside_sidelobes(array))
 }
 
-// In dB, for weights at any scale.
-fn gain(weights: [F64]) -> F64 {
-  10.0 * (math.sum(weights).powi(2) / math.dot(weights, weights) / F64(weights.size)).log10()
-}
-
-fn live_elements(array: Antenna, dead: [Int]) -> List<Size> {
-  var live = List<Size>()
-  for element in 0..array.elements {
-    if not dead.has(element) { live.push(element) }
-  }
-
-  live
+// Gives each live element its amplitude, and the rest zero.
+fn spread(array: Antenna, live: [Size], amplitudes: [F64]) -> List<F64> {
+  var weights = List.filled(array.elements, 0.0)
+  for i, element in live { weights[element] = amplitudes[i] }
+  weights
 }
 
 fn solved_weights(array: Antenna, dead: [Int]) -> List<F64> {
   live = live_elements(array, dead)
-  var weights = List.filled(array.elements, 0.0)
-  for i, amplitude in solve(array, array.sidelobes_in(array.view(0.0)), live).amplitudes {
-    weights[live[i]] = amplitude
-  }
-
-  weights
+  spread(array, live, solve(array, broadside_sidelobes(array), live).amplitudes)
 }
 
 fn solved_level(array: Antenna, dead: [Int]) -> F64 { level(array, solved_weights(array, dead)) }
@@ -54,7 +42,7 @@ test "a healthy array reaches its design level" {
 }
 
 test "solving again beats switching the dead elements off" {
-  array = half_wave(32, -30.0)
+  array = half_wave(32)
   var switched_off = solved_weights(array, [])
   switched_off[3] = 0.0
   switched_off[4] = 0.0
@@ -77,7 +65,7 @@ test "no taper that a search by brute force finds is better" {
 type Element = Int where 0 <= it < 15
 
 test "one more failure never lowers the sidelobes" (dead: List<Element>, another: Element) {
-  array = half_wave(16, -30.0)
+  array = half_wave(16)
   expect solved_level(array, dead) <= solved_level(array, dead + [another]) + 0.06
 }
 
@@ -119,27 +107,10 @@ test "with every sidelobe in view, a healthy array has the gain of Dolph-Chebysh
   expect gain(solved_weights(array, [])) >= 10.0 * (powers[0] / math.sum(powers)).log10() - 0.1
 }
 
-// The offsets of the main lobe's edge and the farther horizon, worked out without the code that
-// they check. The main lobe ends where the Chebyshev polynomial's argument has fallen to 1.
-fn edge_and_horizon(array: Antenna, direction: Direction) -> (F64, F64) {
-  ratio = F64(10).pow(-array.sidelobe_db / 20.0)
-  root = (ratio + (ratio * ratio - 1.0).sqrt()).pow(1.0 / F64(array.elements - 1))
-  edge = 2.0 * (2.0 / (root + 1.0 / root)).acos()
-  sine = (direction * math.pi / 180.0).sin()
-  (edge, math.tau * array.spacing * max(1.0 - sine, 1.0 + sine))
-}
-
 // The ordinary sidelobes in view.
 fn sidelobes_in_view(array: Antenna, direction: Direction) -> Offsets? {
   (edge, farthest) = edge_and_horizon(array, direction)
   if farthest > edge { Offsets { low: edge, high: min(farthest, math.pi) } } else { none }
-}
-
-// All that's outside the main lobe, if that has part of a grating lobe but not its peak.
-fn view_with_grating_edge(array: Antenna, direction: Direction) -> Offsets? {
-  (edge, farthest) = edge_and_horizon(array, direction)
-  to_peak = math.tau - farthest
-  if 0.0 < to_peak < edge { Offsets { low: to_peak, high: math.pi } } else { none }
 }
 
 // Returns the pull of a search's forces on each live element, and the forces' total size.
@@ -188,7 +159,12 @@ fn gain_ceiling(level_db: F64, view: Offsets, live: [Size], hint: Search) -> F64
 
 // Ignoring grating lobes, the taper has to be at the design level with nearly the most gain, or
 // within 0.06 dB of the lowest level. That's what the grid and the tolerance may cost together.
-fn expect_best_for_sidelobes(array: Antenna, direction: Direction, dead: [Int], weights: [F64]) {
+pub fn expect_best_for_sidelobes(
+  array: Antenna,
+  direction: Direction,
+  dead: [Int],
+  weights: [F64],
+) {
   live = live_elements(array, dead)
   is_equal = live.all(element => weights[element].is_near(1.0 / F64(live.size).sqrt(), 1e-12))
   view = sidelobes_in_view(array, direction) else {
@@ -217,78 +193,21 @@ fn expect_best_for_sidelobes(array: Antenna, direction: Direction, dead: [Int], 
   expect floor > array.sidelobe_db or view.high == math.pi
 }
 
-// The beam has to have the lowest peak, unless that costs over 1 dB of the `plain` taper's gain.
-fn expect_best_for_edge(array: Antenna, view: Offsets, dead: [Int], plain: [F64], weights: [F64]) {
+// The taper with the lowest peak in this view, and a floor that it's within 0.06 dB of.
+pub fn lowest_with_floor(array: Antenna, view: Offsets, dead: [Int]) -> (List<F64>, F64) {
   live = live_elements(array, dead)
   hint = finished_search(array, view, live, max_steps)
-  var lowest = List.filled(array.elements, 0.0)
-  for i, element in live { lowest[element] = hint.at.amplitudes[i] }
-
+  lowest = spread(array, live, hint.at.amplitudes)
   floor = level_floor(view, live, hint)
   expect floor - 0.001 <= pattern.peak_level_db(lowest, view) <= floor + 0.06
-
-  served = pattern.peak_level_db(weights, view)
-  loss = gain(plain) - gain(lowest)
-  if loss > 1.2 { expect weights == plain }
-  if loss < 0.8 or weights != plain { expect served <= floor + 0.06 }
-
-  // Whichever it is, giving way does no harm.
-  expect served <= pattern.peak_level_db(plain, view) and gain(weights) >= gain(plain) - 1.2
+  (lowest, floor)
 }
 
+// For a direction with no grating lobe in view.
 fn expect_best_taper(array: Antenna, direction: Direction, dead: [Int]) {
   solved = plain_beam(array, direction, Set.of(dead))
   expect not solved.has_stalled
-
-  plain = weighting.solve(
-    array,
-    array.sidelobes_in(array.view(direction)),
-    Set.of(dead),
-    max_steps,
-  ).weights
-  expect_best_for_sidelobes(array, direction, dead, plain)
-  match view_with_grating_edge(array, direction) {
-    some(view) => expect_best_for_edge(array, view, dead, plain, solved.weights)
-    none => expect solved.weights == plain.value
-  }
-}
-
-type Count = Int where 2 <= it <= 24
-type Hundredths = Int where 1 <= it <= 70
-type Decibels = Int where -80 <= it <= -1
-type Degrees = Int where -90 <= it <= 90
-
-test "any small array gets the best taper for its direction" (
-  elements: Count,
-  spacing: Hundredths,
-  sidelobe: Decibels,
-  degrees: Degrees,
-  failures: List<u8>,
-) {
-  array = Antenna { elements, spacing: F64(spacing) / 100.0, sidelobe_db: F64(sidelobe) }
-  dead = failures.first_items(elements - 1).map(failure => Int(failure) % elements)
-  expect_best_taper(array, F64(degrees), dead)
-}
-
-type Percent = Int where 1 <= it <= 99
-
-test "any small array gets the best taper while a grating lobe's edge is in view" (
-  elements: Count,
-  sidelobe: Decibels,
-  in_view: Percent,
-  failures: List<u8>,
-) {
-  healthy = half_wave(elements, F64(sidelobe))
-  spacing = 1.0 - healthy.main_lobe_edge() * F64(100 - in_view) / 100.0 / math.tau
-  array = Antenna { ..healthy, spacing }
-  expect view_with_grating_edge(array, 0.0) is not none
-
-  dead = failures.first_items(elements - 1).map(failure => Int(failure) % elements)
-  expect_best_taper(array, 0.0, dead)
-}
-
-test "a scan into a grating lobe gets the best taper all the way" {
-  expect_best_taper(half_wave(16, -30.0), F64(each(54..=90)), [1])
+  expect_best_for_sidelobes(array, direction, dead, solved.weights)
 }
 
 test "under half a wavelength, each direction gets its own best taper" {
@@ -321,7 +240,7 @@ test "a lightly damaged array's search ends within 60 steps" (
   for count in 1..=2 {
     expect not solve(
       array,
-      array.sidelobes_in(array.view(0.0)),
+      broadside_sidelobes(array),
       live_elements(array, dead[..count]),
       steps: 60,
     ).has_stalled
@@ -344,54 +263,13 @@ test "a search for gain that runs out of steps says so, and stays at the design 
 }
 
 test "a search that runs out of steps says so, and leaves a usable taper" {
-  array = half_wave(16, -30.0)
-  cut_short =
-    solve(array, array.sidelobes_in(array.view(0.0)), live_elements(array, [4]), steps: each(0, 3))
+  array = half_wave(16)
+  cut_short = solve(array, broadside_sidelobes(array), live_elements(array, [4]), steps: each(0, 3))
   expect cut_short.has_stalled and cut_short.amplitudes.all(amplitude => amplitude > 0.0)
 }
 
 test "an array on which a search can easily creep gets the best taper" {
   expect_best_taper(half_wave(128, -40.0), 0.0, [32])
-}
-
-test "from half a wavelength up, the amplitudes are the same unless just a grating lobe's edge shows" {
-  array = Antenna { elements: 12, spacing: each(0.5, 0.8, 3.0), sidelobe_db: -30.0 }
-  failed = Set<Int>.of([4])
-  expect plain_beam(array, each(-90.0, 25.0), failed).weights
-    == plain_beam(array, 0.0, failed).weights
-}
-
-test "the taper gives way to a grating lobe's edge" {
-  (elements, direction, peak, expected_gain) = each(
-    (16, 60.0, -20.6, -0.4),
-    (16, -60.0, -20.6, -0.4),
-    (16, 65.0, -13.2, -0.85),
-    (32, 70.0, -19.48, -0.5),
-  )
-
-  solved = plain_beam(half_wave(elements, -30.0), direction, Set.of([1]))
-  expect solved.peak_sidelobe_db is some(served) and served.is_near(peak, 0.06)
-  expect gain(solved.weights).is_near(expected_gain, 0.05)
-}
-
-test "the taper stays before the edge is in view, and where giving way would cost too much gain" {
-  array = half_wave(16, -30.0)
-  (direction, peak) = each((55.0, -26.7), (70.0, -2.1), (89.99, 0.0))
-  solved = plain_beam(array, direction, Set.of([1]))
-  expect solved.peak_sidelobe_db is some(served) and served.is_near(peak, 0.06)
-  expect solved.weights == plain_beam(array, 0.0, Set.of([1])).weights
-
-  // The edge comes into view at 55.7 degrees.
-  expect array.view(55.6) == array.sidelobes_in(array.view(55.6))
-  expect array.view(55.8) != array.sidelobes_in(array.view(55.8))
-}
-
-test "a stall in either search for a grating lobe's edge is passed on" {
-  array = half_wave(16, -30.0)
-  (first_steps, second_steps) = each((2, max_steps), (max_steps, 2))
-  plain = weighting.solve(array, array.sidelobes_in(array.view(60.0)), Set.of([1]), first_steps)
-  view = array.view(each(60.0, 70.0))
-  expect plain.with_grating_lobe(view, second_steps).has_stalled
 }
 
 // This is README.md's example of where the taper isn't the best.
@@ -402,14 +280,14 @@ test "negative amplitudes can do better" {
 }
 
 // No taper may be more than 0.1 dB under the limit in this view.
-fn expect_out_of_reach(elements: Size, view: Offsets, live: [Size], limit_db: F64) {
+pub fn expect_out_of_reach(elements: Size, view: Offsets, live: [Size], limit_db: F64) {
   hint = probe(elements, view, live, ratio_at(limit_db - limit_margin_db), max_steps)
   expect level_floor(view, live, hint) >= limit_db - 0.1
 }
 
 // The weights have to be under the limit, and no taper that's 0.1 dB under may have 0.1 dB more
 // gain.
-fn expect_most_gain(view: Offsets, live: [Size], limit_db: F64, weights: [F64]) {
+pub fn expect_most_gain(view: Offsets, live: [Size], limit_db: F64, weights: [F64]) {
   expect pattern.peak_level_db(weights, view) <= limit_db - 0.006
 
   // No taper has more gain than equal weights.
@@ -431,9 +309,7 @@ fn expect_best_choice(array: Antenna, views: [Offsets], dead: [Int], limit_db: F
   }
 
   (position, amplitudes) = choice.found else return
-  var weights = List.filled(array.elements, 0.0)
-  for i, element in live { weights[element] = amplitudes[i] }
-  expect_most_gain(views[position], live, limit_db, weights)
+  expect_most_gain(views[position], live, limit_db, spread(array, live, amplitudes))
 }
 
 // Up to `count` views that end at `high`, each with a main lobe that's 1% wider than the last.
@@ -457,80 +333,16 @@ test "any small array gets the first view that can meet a limit, and the most ga
 }
 
 test "an array of an everyday size gets the first view that can meet a limit" {
-  array = half_wave(64, -30.0)
+  array = half_wave(64)
   views = narrowing_views(array, each(2.0, math.pi), 301)
   dead: List<Int> = each(List.filled(1, 9), [3, 4, 50, 58])
   expect_best_choice(array, views, dead, each(-12.0, -33.0, -80.0))
 }
 
 test "a search under a limit says if it ran out of steps, whether or not it found a taper" {
-  array = half_wave(16, -30.0)
+  array = half_wave(16)
   (steps, is_found) = each((0, false), (12, true))
   views = narrowing_views(array, math.pi, 101)
   choice = first_under_limit(16, views, live_elements(array, [1]), -30.0, steps)
   expect choice.has_stalled and (choice.found is not none) == is_found
-}
-
-// What's in view outside the main lobe at each allowed widening, from the rule's words.
-fn allowed_views(array: Antenna, direction: Direction, widest: Size) -> List<Offsets> {
-  (edge, farthest) = edge_and_horizon(array, direction)
-  List
-    .filled_by(widest + 1, percent => edge * F64(100 + percent) / 100.0)
-    .filter(low => low < farthest and low < math.pi)
-    .map(low => Offsets {
-      low: min(low, max(math.tau - farthest, 0.0)),
-      high: min(farthest, math.pi),
-    })
-}
-
-fn expect_best_under_limit(array: Antenna, direction: Direction, dead: [Int], limit: Limit) {
-  (live, views) = (live_elements(array, dead), allowed_views(array, direction, limit.widest))
-  solved = beam.solve(array, Aim { direction, limit }, Set.of(dead))
-  expect not solved.has_stalled
-
-  if solved.beam is some(served) {
-    percent = served.widened_pct
-    if percent == 0 and served.weights == plain_beam(array, direction, Set.of(dead)).weights {
-      return
-    }
-
-    if percent > 0 {
-      expect_out_of_reach(array.elements, views[percent - 1], live, limit.level_db)
-    }
-
-    expect_most_gain(views[percent], live, limit.level_db, served.weights)
-    return
-  }
-
-  // With no view, the main lobe fills the sky. At an offset of zero, every taper is at 0 dB.
-  widest = views.last() else return
-  if widest.low == 0.0 { return }
-
-  // It's refused because no width will do, or because the first that does hides a sidelobe.
-  choice = weighting.first_under_limit(array, views, Set.of(dead), limit.level_db, max_steps)
-  (percent, found) = choice.found else {
-    expect_out_of_reach(array.elements, widest, live, limit.level_db)
-    return
-  }
-
-  expect pattern.first_rise(found.weights, views[percent].low) is some(low)
-    and pattern.peak_level_db(found.weights, Offsets { ..widest, low }) > limit.level_db - 0.006
-}
-
-test "any small array's limited beam is widened the least, or refused for a reason" (
-  elements: Count,
-  spacing: Hundredths,
-  degrees: Degrees,
-  level: Decibels,
-  widest: antenna.Percent,
-  failures: List<u8>,
-) {
-  array = Antenna { elements, spacing: F64(spacing) / 100.0, sidelobe_db: -20.0 }
-  dead = failures.first_items(elements / 4).map(failure => Int(failure) % elements)
-  expect_best_under_limit(array, F64(degrees), dead, Limit { level_db: F64(level), widest })
-}
-
-test "a scan into a grating lobe gets the best beam under its limit all the way" {
-  limit = Limit { level_db: each(-6.0, -30.0), widest: 100 }
-  expect_best_under_limit(half_wave(16, -30.0), F64(2 * each(20..=45)), [1], limit)
 }

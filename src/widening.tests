@@ -1,10 +1,11 @@
 import math
-import ./pattern
-import ./taper
-
-fn half_wave(elements: antenna.ElementCount) -> Antenna {
-  Antenna { elements, spacing: 0.5, sidelobe_db: -30.0 }
+import ./antenna { Aim }
+import ./beam
+import ./helpers {
+  Count, Decibels, Degrees, Hundredths, edge_and_horizon, half_wave, live_elements, plain_beam,
 }
+import ./pattern
+import ./taper { expect_most_gain, expect_out_of_reach }
 
 fn plain(array: Antenna, dead: [Int], direction: Direction) -> Frozen<Weighting> {
   weighting.solve_plain(array, array.view(direction), Set.of(dead), taper.max_steps).weighting
@@ -124,4 +125,68 @@ test "a stall in a later try is passed on" {
   (level_db, has_stalled) = each((-25.9, false), (-26.0, true))
   goal = Goal.new(array, 0.0, Limit { level_db, widest: 100 })
   expect solve(plain(array, [], 0.0), goal, 2).has_stalled == has_stalled
+}
+
+// What's in view outside the main lobe at each allowed widening, from the rule's words.
+fn allowed_views(array: Antenna, direction: Direction, widest: Size) -> List<Offsets> {
+  (edge, farthest) = edge_and_horizon(array, direction)
+  List
+    .filled_by(widest + 1, percent => edge * F64(100 + percent) / 100.0)
+    .filter(low => low < farthest and low < math.pi)
+    .map(low => Offsets {
+      low: min(low, max(math.tau - farthest, 0.0)),
+      high: min(farthest, math.pi),
+    })
+}
+
+fn expect_best_under_limit(array: Antenna, direction: Direction, dead: [Int], limit: Limit) {
+  (live, views) = (live_elements(array, dead), allowed_views(array, direction, limit.widest))
+  solved = beam.solve(array, Aim { direction, limit }, Set.of(dead))
+  expect not solved.has_stalled
+
+  if solved.beam is some(served) {
+    percent = served.widened_pct
+    if percent == 0 and served.weights == plain_beam(array, direction, Set.of(dead)).weights {
+      return
+    }
+
+    if percent > 0 {
+      expect_out_of_reach(array.elements, views[percent - 1], live, limit.level_db)
+    }
+
+    expect_most_gain(views[percent], live, limit.level_db, served.weights)
+    return
+  }
+
+  // With no view, the main lobe fills the sky. At an offset of zero, every taper is at 0 dB.
+  widest = views.last() else return
+  if widest.low == 0.0 { return }
+
+  // It's refused because no width will do, or because the first that does hides a sidelobe.
+  choice = weighting.first_under_limit(array, views, Set.of(dead), limit.level_db, taper.max_steps)
+  (percent, found) = choice.found else {
+    expect_out_of_reach(array.elements, widest, live, limit.level_db)
+    return
+  }
+
+  expect pattern.first_rise(found.weights, views[percent].low) is some(low)
+    and pattern.peak_level_db(found.weights, Offsets { ..widest, low }) > limit.level_db - 0.006
+}
+
+test "any small array's limited beam is widened the least, or refused for a reason" (
+  elements: Count,
+  spacing: Hundredths,
+  degrees: Degrees,
+  level: Decibels,
+  widest: Percent,
+  failures: List<u8>,
+) {
+  array = Antenna { elements, spacing: F64(spacing) / 100.0, sidelobe_db: -20.0 }
+  dead = failures.first_items(elements / 4).map(failure => Int(failure) % elements)
+  expect_best_under_limit(array, F64(degrees), dead, Limit { level_db: F64(level), widest })
+}
+
+test "a scan into a grating lobe gets the best beam under its limit all the way" {
+  limit = Limit { level_db: each(-6.0, -30.0), widest: 100 }
+  expect_best_under_limit(half_wave(16, -30.0), F64(2 * each(20..=45)), [1], limit)
 }
