@@ -90,6 +90,17 @@ test "a limit is unmet if widening would hide a sidelobe" with scenarios {
   ])
 }
 
+test "a peak is over its limit even if only its rounding is" with scenarios {
+  expect_session("-n 4 --spacing 0.4 --sidelobe -80", [
+    "beam 0 limit -11.3",
+    `{"type":"beam","line":1,"direction_deg":0,"failed":[],"cached":false,"peak_sidelobe_db":-11.3,"gain_db":0,"beamwidth_deg":33.07,"main_lobe_deg":[-90,90],"limit_db":-11.3,"widened_pct":0,"weights":[0.5,0.5,0.5,0.5],"phases_deg":[0,0,0,0]}`,
+    "beam 0 limit -11.301",
+    `{"type":"error","line":2,"code":"limit_unmet","message":"the beam can't be held to that limit","failed":[],"direction_deg":0,"limit_db":-11.301}`,
+    "beam 0 limit -11.31",
+    `{"type":"error","line":3,"code":"limit_unmet","message":"the beam can't be held to that limit","failed":[],"direction_deg":0,"limit_db":-11.31}`,
+  ])
+}
+
 test "a lone element meets no limit, and its plain beam is still served" with scenarios {
   expect_session("-n 4", [
     "fail 0 1 3",

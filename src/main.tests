@@ -88,11 +88,13 @@ test "a wrong option is refused" with scenarios {
   })
 }
 
-test "a wrong range is refused by name" with scenarios {
+test "a wrong range or spacing is refused by name" with scenarios {
   with_tool(() => {
-    for range in ["0", "-3", "120.5", "nan", "inf", "wide"] {
-      ended = run_command("-n 4 --range {range}", input: "beam 0\n")
-      expect ended.exit_code == 2 and ended.stdout == "" and ended.stderr.contains("range")
+    for (name, values) in [("range", "0 -3 120.5 nan inf wide"), ("spacing", "0")] {
+      for value in values.words() {
+        ended = run_command("-n 4 --{name} {value}", input: "beam 0\n")
+        expect ended.exit_code == 2 and ended.stdout == "" and ended.stderr.contains(name)
+      }
     }
   })
 }
@@ -104,6 +106,21 @@ test "a byte-order mark is skipped at the start of the input, and nowhere else" 
     replies = run_command("-n 3", input: "\u{FEFF}fail 1\n\u{FEFF}fail 2\n").stdout.lines()
     expect replies[0] == `{"type":"ack","line":1,"failed":[1]}`
     expect replies[1].starts_with(`{"type":"error","line":2,"code":"unknown_request"`)
+  })
+}
+
+test "blank lines count as lines, and spacing and repeats in a report don't matter" with scenarios {
+  with_tool(() => {
+    input = "\u{FEFF}fail 5 2 5\r\n\r\n  \n\trepair\t7 \nfail 2\nrepair 2 5\n"
+    expect run_command("-n 8", input: input) == CommandResult {
+      stdout: """
+        \{"type":"ack","line":1,"failed":[2,5]}
+        \{"type":"ack","line":4,"failed":[2,5]}
+        \{"type":"ack","line":5,"failed":[2,5]}
+        \{"type":"ack","line":6,"failed":[]}
+
+        """,
+    }
   })
 }
 
@@ -131,6 +148,34 @@ test "a bad line is refused and changes nothing, and the rest are served" with s
     expect replies[2].starts_with(`{"type":"error","line":3,"code":"unknown_request"`)
     expect replies[3].starts_with(`{"type":"beam","line":4,"direction_deg":0,"failed":[],`)
   })
+}
+
+test "elements are numbered from 0 to one less than the array's size" with scenarios {
+  expect_session("-n 65535", [
+    "fail 65534 0",
+    `{"type":"ack","line":1,"failed":[0,65534]}`,
+    "fail 65535",
+    `{"type":"error","line":2,"code":"bad_elements","message":"expected one or more element numbers, from 0 to one less than the array's size"}`,
+  ])
+}
+
+test "a report has to be spelled exactly, and one bad element spoils it" with scenarios {
+  expect_session("-n 4 --spacing 0.05", [
+    "fail 1 4",
+    `{"type":"error","line":1,"code":"bad_elements","message":"expected one or more element numbers, from 0 to one less than the array's size"}`,
+    "fail",
+    `{"type":"error","line":2,"code":"bad_elements","message":"expected one or more element numbers, from 0 to one less than the array's size"}`,
+    "repair -1",
+    `{"type":"error","line":3,"code":"bad_elements","message":"expected one or more element numbers, from 0 to one less than the array's size"}`,
+    "fail 1.0",
+    `{"type":"error","line":4,"code":"bad_elements","message":"expected one or more element numbers, from 0 to one less than the array's size"}`,
+    "steer 10",
+    `{"type":"error","line":5,"code":"unknown_request","message":"expected fail, repair or beam"}`,
+    "FAIL 1",
+    `{"type":"error","line":6,"code":"unknown_request","message":"expected fail, repair or beam"}`,
+    "beam 0",
+    `{"type":"beam","line":7,"direction_deg":0,"failed":[],"cached":false,"peak_sidelobe_db":null,"gain_db":0,"beamwidth_deg":null,"main_lobe_deg":[-90,90],"weights":[0.5,0.5,0.5,0.5],"phases_deg":[0,0,0,0]}`,
+  ])
 }
 
 test "a bad limit has its own error" with scenarios {
@@ -180,6 +225,32 @@ test "it answers as requests arrive, from the cache until the failures change" w
     process.close_input()
     expect process.wait_for_exit(1s) == 0
   })
+}
+
+test "a direction is cached however it's spelled" with scenarios {
+  expect_session("-n 4 --spacing 0.05", [
+    "beam -0",
+    `{"type":"beam","line":1,"direction_deg":0,"failed":[],"cached":false,"peak_sidelobe_db":null,"gain_db":0,"beamwidth_deg":null,"main_lobe_deg":[-90,90],"weights":[0.5,0.5,0.5,0.5],"phases_deg":[0,0,0,0]}`,
+    "beam 0.0",
+    `{"type":"beam","line":2,"direction_deg":0,"failed":[],"cached":true,"peak_sidelobe_db":null,"gain_db":0,"beamwidth_deg":null,"main_lobe_deg":[-90,90],"weights":[0.5,0.5,0.5,0.5],"phases_deg":[0,0,0,0]}`,
+    "beam 90",
+    `{"type":"beam","line":3,"direction_deg":90,"failed":[],"cached":false,"peak_sidelobe_db":null,"gain_db":0,"beamwidth_deg":null,"main_lobe_deg":[-90,90],"weights":[0.5,0.5,0.5,0.5],"phases_deg":[0,-18,-36,-54]}`,
+    "beam 9e1",
+    `{"type":"beam","line":4,"direction_deg":90,"failed":[],"cached":true,"peak_sidelobe_db":null,"gain_db":0,"beamwidth_deg":null,"main_lobe_deg":[-90,90],"weights":[0.5,0.5,0.5,0.5],"phases_deg":[0,-18,-36,-54]}`,
+    "beam -90",
+    `{"type":"beam","line":5,"direction_deg":-90,"failed":[],"cached":false,"peak_sidelobe_db":null,"gain_db":0,"beamwidth_deg":null,"main_lobe_deg":[-90,90],"weights":[0.5,0.5,0.5,0.5],"phases_deg":[0,18,36,54]}`,
+  ])
+}
+
+test "every beam is refused while every element is dead" with scenarios {
+  expect_session("-n 3", [
+    "fail 0 1 2",
+    `{"type":"ack","line":1,"failed":[0,1,2]}`,
+    "beam 0",
+    `{"type":"error","line":2,"code":"no_live_elements","message":"every element has failed"}`,
+    "beam 0",
+    `{"type":"error","line":3,"code":"no_live_elements","message":"every element has failed"}`,
+  ])
 }
 
 type Element = Int where 0 <= it < 3

@@ -36,6 +36,15 @@ test "a lone element is served with a grating lobe's edge in view" with scenario
   ])
 }
 
+test "a lone element is served with a grating lobe's peak in view" with scenarios {
+  expect_session("-n 4 --spacing 1.3 --sidelobe -20", [
+    "fail 0 1 2",
+    `{"type":"ack","line":1,"failed":[0,1,2]}`,
+    "beam 40",
+    `{"type":"beam","line":2,"direction_deg":40,"failed":[0,1,2],"cached":false,"peak_sidelobe_db":0,"gain_db":-6.02,"beamwidth_deg":null,"main_lobe_deg":[25.54,58.7],"weights":[0,0,0,1],"phases_deg":[0,59.175399,118.350797,177.526196]}`,
+  ])
+}
+
 test "a plain beam's peak counts a lobe inside the main lobe's width" with scenarios {
   with_tool(() => {
     expect run_command("-n 16 --sidelobe -60", input: "fail 7\nbeam 0\n").stdout
